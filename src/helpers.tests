@@ -1,0 +1,19 @@
+// Lets tests write dates and times as text.
+import time
+import tzdata
+import ./clock { Day, Minute, WallClock }
+
+pub fn day(text: Str) -> Day {
+  (time.Date.parse(text) else panic("not a date")).day_number()
+}
+
+// Reads a time in UTC, such as "2027-01-06 14:00".
+pub fn moment(text: Str) -> Moment {
+  time.parse("{text.replace(" ", "T")}:00Z") else panic("not a time")
+}
+
+pub fn minute(text: Str) -> Minute { moment(text).seconds() / 60 }
+
+pub fn clock_in(name: Str) -> WallClock {
+  WallClock { zone: tzdata.load(name) else panic("not a time zone") }
+}
