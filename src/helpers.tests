@@ -2,6 +2,7 @@
 import time
 import tzdata
 import ./clock { Day, Minute, WallClock }
+import ./days { Weekday, WorkingDays }
 
 pub fn day(text: Str) -> Day {
   (time.Date.parse(text) else panic("not a date")).day_number()
@@ -16,4 +17,10 @@ pub fn minute(text: Str) -> Minute { moment(text).seconds() / 60 }
 
 pub fn clock_in(name: Str) -> WallClock {
   WallClock { zone: tzdata.load(name) else panic("not a time zone") }
+}
+
+pub const monday_to_friday: List<Weekday> = [:mon, :tue, :wed, :thu, :fri]
+
+pub fn working_days(weekdays: [Weekday], holidays: [Str] = []) -> WorkingDays {
+  WorkingDays { weekdays, holidays: Set.of(holidays.map(holiday => Int(day(holiday)))) }
 }

@@ -1,0 +1,58 @@
+// Follows a parcel from the day that it's collected to the day that it's delivered.
+import ./clock { Day, first_day, last_day }
+import ./days { WorkingDays }
+
+// `days` counts the carrier's working days, starting with the first one after the pickup.
+pub data Transit { carrier: read WorkingDays, days: Size, destination: read WorkingDays }
+
+// A delivery needs both a carrier that's working and a destination that takes deliveries.
+pub fn Transit.delivers_on(self, day: Int) -> Bool { @carrier.has(day) and @destination.has(day) }
+
+// Whether a parcel that's collected on one day can be delivered on another.
+pub spec fn Transit.connects(self, collected: Int, delivered: Int) -> Bool {
+  collected <= delivered
+    and @carrier.total_by(delivered) - @carrier.total_by(collected) >= @days
+    and @delivers_on(delivered)
+}
+
+pub spec fn Transit.delivers_by(self, collected: Int, deadline: Int) -> Bool {
+  any delivered in first_day..=deadline { @connects(collected, delivered) }
+}
+
+// A parcel reaches the destination's area, and may then wait for a delivery day.
+pub data Trip { reached: Day, delivered: Day }
+
+// Returns the quickest trip, or none if the calendar ends first.
+pub fn Transit.trip(self, collected: Day) -> Trip? {
+  claim if result is some(trip) {
+    collected <= trip.reached <= trip.delivered and @connects(collected, trip.delivered)
+  }
+
+  claim every deadline: Day {
+    @delivers_by(collected, deadline) == (result is some(trip) and trip.delivered <= deadline)
+  }
+
+  reached = try @carrier.count_forward(collected, @days)
+  for day in reached..last_day + 1 {
+    invariant every earlier in reached..day { not @delivers_on(earlier) }
+
+    if @delivers_on(day) { return Trip { reached, delivered: day } }
+  }
+
+  none
+}
+
+// Returns the last day on which a parcel can be collected and still be delivered by `deadline`.
+pub fn Transit.last_collection(self, deadline: Day) -> Day? {
+  claim every collected: Day {
+    @delivers_by(collected, deadline) == (result is some(last) and collected <= last)
+  }
+
+  for day in reverse first_day..deadline + 1 {
+    invariant every later in day..=deadline { not @delivers_on(later) }
+
+    if @delivers_on(day) { return @carrier.count_back(day, @days) }
+  }
+
+  none
+}

@@ -1,0 +1,20 @@
+import ./days { Weekday }
+import ./helpers { day, monday_to_friday, working_days }
+
+test "a parcel waits for a day that suits both the carrier and the destination" {
+  carrier = working_days(monday_to_friday)
+  destination = working_days(Weekday.all, ["2027-01-08"])
+  transit = Transit { carrier, days: 2, destination }
+
+  expect transit.trip(day("2027-01-06"))
+    == Trip { reached: day("2027-01-08"), delivered: day("2027-01-11") }
+  expect transit.last_collection(day("2027-01-11")) == day("2027-01-07")
+  expect transit.last_collection(day("2027-01-10")) == day("2027-01-05")
+}
+
+test "with no transit days, a parcel can arrive on the day that it's collected" {
+  weekdays = working_days(monday_to_friday)
+  transit = Transit { carrier: weekdays, days: 0, destination: weekdays }
+  expect transit.trip(day("2027-01-06"))?.delivered == day("2027-01-06")
+  expect transit.trip(day("2027-01-09"))?.delivered == day("2027-01-11")
+}
