@@ -3,6 +3,7 @@ import time
 import tzdata
 import ./clock { Day, Minute, WallClock }
 import ./days { Weekday, WorkingDays }
+import ./packing { PackingHours, Shift }
 
 pub fn day(text: Str) -> Day {
   (time.Date.parse(text) else panic("not a date")).day_number()
@@ -23,4 +24,16 @@ pub const monday_to_friday: List<Weekday> = [:mon, :tue, :wed, :thu, :fri]
 
 pub fn working_days(weekdays: [Weekday], holidays: [Str] = []) -> WorkingDays {
   WorkingDays { weekdays, holidays: Set.of(holidays.map(holiday => Int(day(holiday)))) }
+}
+
+// A warehouse in London that packs from 09:00 to 12:00 and from 13:00 to 17:00 on weekdays.
+pub fn office_hours(holidays: [Str] = []) -> PackingHours {
+  PackingHours {
+    clock: clock_in("Europe/London"),
+    shifts: [
+      Shift { weekdays: monday_to_friday, from: 13 * 60, to: 17 * 60 },
+      Shift { weekdays: monday_to_friday, from: 9 * 60, to: 12 * 60 },
+    ],
+    holidays: working_days([], holidays).holidays,
+  }
 }
