@@ -1,0 +1,59 @@
+// Follows one parcel from one warehouse, by one shipping method, to one destination: forward to the
+// day that it arrives, and back from a day to the last minute at which it can be ordered.
+import ./clock { Day, Minute }
+import ./packing { PackingHours }
+import ./pickups { Pickup, Pickups }
+import ./transit { Transit, Trip }
+
+pub data Route { hours: read PackingHours, pickups: Pickups, transit: Transit }
+
+// Whether the calendars allow any way at all for a parcel to arrive by `deadline`, if it needs
+// `work` minutes of preparation. Every promise is measured against this.
+pub spec fn Route.arrives_by(self, ordered: Minute, work: Int, deadline: Day) -> Bool {
+  any day: Day {
+    any at: Minute {
+      @pickups.has(day, at)
+        and @hours.packs_by(ordered, work, at)
+        and @transit.delivers_by(day, deadline)
+    }
+  }
+}
+
+pub data Journey { started: Minute, packed: Minute, pickup: Pickup, trip: Trip }
+
+// Whether each step of a journey is allowed by its calendar, and waits for the one before.
+pub spec fn Route.allows(self, ordered: Minute, work: Int, journey: Journey) -> Bool {
+  ordered <= journey.started <= journey.packed <= journey.pickup.at
+    and @hours.packs_by(journey.started, work, journey.packed)
+    and @pickups.has(journey.pickup.day, journey.pickup.at)
+    and journey.pickup.day <= journey.trip.reached <= journey.trip.delivered
+    and @transit.connects(journey.pickup.day, journey.trip.delivered)
+}
+
+// Returns the journey that arrives first, or none if the calendar ends before any does.
+pub fn Route.journey(self, ordered: Minute, work: Size) -> Journey? {
+  claim if result is some(journey) { @allows(ordered, work, journey) }
+  claim every deadline: Day {
+    @arrives_by(ordered, work, deadline)
+      == (result is some(journey) and journey.trip.delivered <= deadline)
+  }
+
+  packed = try @hours.finish(ordered, work)
+  started = @hours.last_start(ordered, work, packed) else panic("it's packed by then")
+  pickup = try @pickups.first_from(packed)
+  Journey { started, packed, pickup, trip: try @transit.trip(pickup.day) }
+}
+
+// Returns the last minute, from `now` on, at which an order still arrives by `deadline`. Returns
+// none if it's already too late.
+pub fn Route.last_order(self, now: Minute, work: Size, deadline: Day) -> Minute? {
+  claim if result is some(last) { now <= last }
+  claim every ordered: Minute {
+    if now <= ordered {
+      @arrives_by(ordered, work, deadline) == (result is some(last) and ordered <= last)
+    }
+  }
+
+  pickup = try @pickups.last_by(try @transit.last_collection(deadline))
+  @hours.last_start(now, work, pickup.at)
+}
