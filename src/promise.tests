@@ -1,0 +1,60 @@
+import zone
+import ./days { WorkingDays }
+import ./helpers { moment, monday_to_friday, office_hours, working_days }
+import ./packing { PackingHours }
+import ./pickups { Pickups, WeeklyPickup }
+import ./route { Route }
+import ./transit { Transit }
+
+const at_four: List<WeeklyPickup> = [WeeklyPickup { weekdays: monday_to_friday, at: 16 * 60 }]
+
+fn route_from(hours: PackingHours, weekdays: WorkingDays, days: Size) -> Route {
+  pickups = Pickups {
+    clock: hours.clock,
+    weekly: at_four,
+    warehouse_holidays: hours.holidays,
+    carrier_holidays: weekdays.holidays,
+  }
+
+  Route { hours, pickups, transit: Transit { carrier: weekdays, days, destination: weekdays } }
+}
+
+// "near" is a day away, and closes for the week of January 11. "far" is three days away.
+fn promised(parcels: Parcels, ordered: Str) -> Text {
+  weekdays = working_days(monday_to_friday)
+  near_hours = office_hours(["2027-01-11", "2027-01-12", "2027-01-13", "2027-01-14", "2027-01-15"])
+  far_hours = office_hours()
+  near_items = Map<Text, Size>.of_pairs([("mug", 30), ("lamp", 120), ("pen", 10)])
+  far_items = Map<Text, Size>.of_pairs([("mug", 10), ("desk", 600)])
+  both = [
+    Source {
+      warehouse: "near",
+      preparation: near_items,
+      route: route_from(near_hours, weekdays, 1),
+    },
+    Source { warehouse: "far", preparation: far_items, route: route_from(far_hours, weekdays, 3) },
+  ]
+
+  made = promise(both, parcels, moment(ordered)) else return "nothing"
+  "{made.arrives} by {zone.format("%F %R", made.order_by)}"
+}
+
+test "a parcel waits for its slowest item" {
+  expect promised([["mug"]], "2027-01-06 14:30") == "2027-01-07 by 2027-01-06 15:30"
+  expect promised([["mug", "lamp"]], "2027-01-06 14:00") == "2027-01-07 by 2027-01-06 14:00"
+  expect promised([["mug", "lamp"]], "2027-01-06 14:01") == "2027-01-08 by 2027-01-07 14:00"
+}
+
+test "another warehouse takes over when it's quicker" {
+  expect promised([["mug"]], "2027-01-08 15:30") == "2027-01-11 by 2027-01-08 15:30"
+  expect promised([["mug"]], "2027-01-08 15:31") == "2027-01-13 by 2027-01-08 15:50"
+}
+
+test "a parcel has to come from one warehouse" {
+  expect promised([["pen", "desk"]], "2027-01-06 10:00") == "nothing"
+}
+
+test "a quick parcel can end the countdown before the slow one does" {
+  expect promised([["desk"]], "2027-01-08 14:00") == "2027-01-15 by 2027-01-11 13:00"
+  expect promised([["pen"], ["desk"]], "2027-01-08 14:00") == "2027-01-15 by 2027-01-08 15:50"
+}

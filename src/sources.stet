@@ -1,0 +1,103 @@
+// Chooses among the warehouses that could send a parcel.
+import ./clock { Day, Minute }
+import ./route { Journey, Route }
+
+// The names of some items that travel together.
+pub type Parcel = List<Text> where it.size > 0
+
+// A warehouse that can reach the destination. It has the items that it has a preparation time for.
+pub data Source { warehouse: Str, preparation: read Map<Text, Size>, route: Route }
+
+// Whether this warehouse has every item in the parcel, and each of them can arrive by `deadline`.
+pub spec fn Source.sends_by(self, parcel: [Text], ordered: Minute, deadline: Day) -> Bool {
+  every item in parcel {
+    @preparation.get(item) is some(work) and @route.arrives_by(ordered, work, deadline)
+  }
+}
+
+pub spec fn can_arrive_by(
+  sources: [Source],
+  parcel: [Text],
+  ordered: Minute,
+  deadline: Day,
+) -> Bool {
+  any source in sources { source.sends_by(parcel, ordered, deadline) }
+}
+
+pub data SlowestItem { name: Str, work: Size }
+
+// Returns the first item that takes longest to prepare, or none if the warehouse lacks an item.
+pub fn Source.slowest(self, parcel: Parcel) -> SlowestItem? {
+  claim (result is not none) == every item in parcel { @preparation.has(item) }
+  claim if result is some(slowest) {
+    (any item in parcel {
+      item == slowest.name and @preparation.get(item) == slowest.work
+    })
+      and every item in parcel {
+        @preparation.get(item) is some(work) and work <= slowest.work
+      }
+  }
+
+  var slowest = SlowestItem { name: parcel[0], work: try @preparation.get(parcel[0]) }
+  for at, name in parcel {
+    invariant any item in parcel {
+      item == slowest.name and @preparation.get(item) == slowest.work
+    }
+
+    invariant every item in parcel[..at] {
+      @preparation.get(item) is some(work) and work <= slowest.work
+    }
+
+    work = try @preparation.get(name)
+    if work > slowest.work { slowest = SlowestItem { name, work } }
+  }
+
+  slowest
+}
+
+pub fn Source.journey(self, parcel: Parcel, ordered: Minute) -> Journey? {
+  // The parcel isn't packed until each of its items has had its preparation time.
+  claim if result is some(journey) {
+    every item in parcel {
+      @preparation.get(item) is some(work) and @route.allows(ordered, work, journey)
+    }
+  }
+
+  claim every deadline: Day {
+    @sends_by(parcel, ordered, deadline)
+      == (result is some(journey) and journey.trip.delivered <= deadline)
+  }
+
+  @route.journey(ordered, (try @slowest(parcel)).work)
+}
+
+fn Source.last_order(self, parcel: Parcel, now: Minute, deadline: Day) -> Minute? {
+  claim every ordered: Minute {
+    if now <= ordered {
+      @sends_by(parcel, ordered, deadline) == (result is some(last) and ordered <= last)
+    }
+  }
+
+  @route.last_order(now, (try @slowest(parcel)).work, deadline)
+}
+
+// Returns the first day on which any warehouse can deliver the parcel.
+pub fn first_arrival(sources: [Source], parcel: Parcel, ordered: Minute) -> Day? {
+  claim every deadline: Day {
+    can_arrive_by(sources, parcel, ordered, deadline) == (result is some(day) and day <= deadline)
+  }
+
+  sources.filter_map(source => source.journey(parcel, ordered)?.trip.delivered).min()
+}
+
+// Returns the last minute, from `now` on, at which any warehouse can still make the deadline.
+pub fn last_order(sources: [Source], parcel: Parcel, now: Minute, deadline: Day) -> Minute? {
+  claim every ordered: Minute {
+    if now <= ordered {
+      can_arrive_by(sources, parcel, ordered, deadline)
+        == (result is some(last) and ordered <= last)
+    }
+  }
+
+  sources.filter_map(source => source.last_order(parcel, now, deadline)).max()
+}
