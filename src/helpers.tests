@@ -37,3 +37,7 @@ pub fn office_hours(holidays: [Str] = []) -> PackingHours {
     holidays: working_days([], holidays).holidays,
   }
 }
+
+const example_bytes: [u8] = embed "../examples/shop.json"
+
+pub fn example_json() -> Text { example_bytes.utf8_lossy() }

@@ -1,0 +1,146 @@
+// A shop's calendars, checked and ready to answer any number of quotes.
+import json
+import time
+import tzdata
+import ./clock { WallClock }
+import ./days { WorkingDays }
+import ./packing { PackingHours, Shift }
+import ./pickups { Pickups, WeeklyPickup }
+import ./route { Route }
+import ./settings { ShopSettings, WarehouseSettings }
+import ./sources { Source }
+import ./transit { Transit }
+
+pub type Shop {
+  pub readonly carriers: Map<Text, WorkingDays>,  // by method
+  pub readonly destinations: Map<Text, Destination>,
+  pub readonly warehouses: Map<Text, Warehouse>,
+}
+
+pub data Destination { clock: WallClock, days: WorkingDays }
+
+pub data Warehouse {
+  hours: PackingHours,
+  preparation: Map<Text, Size>,  // by item
+  services: Map<Text, Service>,  // by method
+}
+
+pub data Service { pickups: List<WeeklyPickup>, transit_days: Map<Text, Size> }
+
+pub type ShopError =
+  | unknown_time_zone(name: Text)
+  | unknown_method(warehouse: Text, method: Text)
+  | unknown_destination(warehouse: Text, destination: Text)
+  | no_delivery_day(method: Text, destination: Text)
+
+pub ShopError is Shown {
+  fn text(self) -> Text {
+    match self {
+      :unknown_time_zone(name) => "there's no time zone called \"{name}\""
+      :unknown_method(warehouse, method) =>
+        "{warehouse} ships by \"{method}\", which isn't a method"
+      :unknown_destination(warehouse, destination) =>
+        "{warehouse} ships to \"{destination}\", which isn't a destination"
+      :no_delivery_day(method, destination) =>
+        "{method} works on none of the delivery days of {destination}"
+    }
+  }
+}
+
+// Unknown fields are refused, since a misspelled "holidays" would otherwise promise too much.
+pub fn Shop.from_json(source: [u8]) -> Shop { Shop.new(json.decode_strict<ShopSettings>(source)) }
+
+pub fn Shop.new(given: ShopSettings) -> Shop {
+  var shop = Shop { carriers: Map(), destinations: Map(), warehouses: Map() }
+  for name, method in given.methods {
+    shop.carriers[name] = WorkingDays {
+      weekdays: method.working_days,
+      holidays: day_numbers(method.holidays),
+    }
+  }
+
+  for name, place in given.destinations {
+    shop.destinations[name] = Destination {
+      clock: clock_in(place.time_zone),
+      days: WorkingDays { weekdays: place.delivery_days, holidays: day_numbers(place.holidays) },
+    }
+  }
+
+  for name, warehouse in given.warehouses {
+    shop.check_shipping(name, warehouse)
+    shop.warehouses[name] = Warehouse.new(warehouse)
+  }
+
+  shop
+}
+
+fn Shop.check_shipping(self, name: Str, warehouse: WarehouseSettings) {
+  for method, shipping in warehouse.shipping {
+    carrier = @carriers.get(method) else fail ShopError.unknown_method(name, method)
+    for destination, _ in shipping.transit_days {
+      place =
+        @destinations.get(destination) else fail ShopError.unknown_destination(name, destination)
+      if not carrier.weekdays.any(weekday => place.days.weekdays.has(weekday)) {
+        fail ShopError.no_delivery_day(method, destination)
+      }
+    }
+  }
+}
+
+fn Warehouse.new(given: WarehouseSettings) -> Warehouse {
+  shifts = given.packing_hours.map(shift => {
+    Shift { weekdays: shift.days, from: shift.from.minutes, to: shift.to.minutes }
+  })
+
+  var services = Map<Text, Service>()
+  for method, shipping in given.shipping {
+    pickups =
+      shipping.pickups.map(each => WeeklyPickup { weekdays: each.days, at: each.at.minutes })
+    services[method] = Service { pickups, transit_days: shipping.transit_days }
+  }
+
+  Warehouse {
+    hours: PackingHours {
+      clock: clock_in(given.time_zone),
+      shifts,
+      holidays: day_numbers(given.holidays),
+    },
+    preparation: given.preparation_minutes,
+    services,
+  }
+}
+
+fn day_numbers(dates: [time.Date]) -> Set<Int> { Set.of(dates.map(date => Int(date.day_number()))) }
+
+fn clock_in(name: Str) -> WallClock {
+  WallClock { zone: tzdata.load(name) else fail ShopError.unknown_time_zone(name) }
+}
+
+pub fn Shop.sells(self, item: Str) -> Bool {
+  @warehouses.any((_, warehouse) => warehouse.preparation.has(item))
+}
+
+// Returns the warehouses that ship to a destination by a method, in the order of the settings.
+pub fn Shop.sources(self, method: Str, destination: Str) -> List<Source> {
+  from self
+
+  var found = List<Source>()
+  carrier = @carriers.get(method) else return found
+  place = @destinations.get(destination) else return found
+  for name, warehouse in @warehouses {
+    service = warehouse.services.get(method) else continue
+    days = service.transit_days.get(destination) else continue
+    pickups = Pickups {
+      clock: warehouse.hours.clock,
+      weekly: service.pickups,
+      warehouse_holidays: warehouse.hours.holidays,
+      carrier_holidays: carrier.holidays,
+    }
+
+    transit = Transit { carrier, days, destination: place.days }
+    route = Route { hours: warehouse.hours, pickups, transit }
+    found.push(Source { warehouse: name, preparation: warehouse.preparation, route })
+  }
+
+  found
+}

@@ -1,0 +1,46 @@
+import ./helpers { example_json }
+
+test "a warehouse is a source only where it has transit days" {
+  shop = Shop.from_json(example_json())
+  expect shop.sources("standard", "orkney").map(source => source.warehouse) == ["leeds", "venlo"]
+  expect shop.sources("express", "london").map(source => source.warehouse) == ["leeds"]
+  expect shop.sources("express", "orkney").is_empty()
+  expect shop.sells("kettle") and not shop.sells("sofa")
+}
+
+// Returns the error for the example with one piece of its text replaced.
+fn error_with(good: Str, bad: Str) -> Text {
+  _ = Shop.from_json(example_json().replace(good, bad)) catch e { return "{e}" }
+  "none"
+}
+
+test "names have to refer to something" {
+  expect error_with("Europe/Amsterdam", "Venlo") == `there's no time zone called "Venlo"`
+  expect error_with(`"london": 1`, `"paris": 1`)
+    == `leeds ships to "paris", which isn't a destination`
+  expect error_with(`        "express"`, `"drone"`)
+    == `leeds ships by "drone", which isn't a method`
+}
+
+test "a calendar that could never deliver is refused" {
+  expect error_with(`["tue", "fri"]`, `["sun"]`)
+    == "standard works on none of the delivery days of orkney"
+  expect error_with(`["tue", "fri"]`, "[]").ends_with("must have at least one day")
+  expect error_with(`[{ "days": ["mon", "tue", "wed", "thu", "fri"], "at": "20:00" }]`, "[]")
+    .ends_with("must have at least one pickup")
+}
+
+test "times are whole minutes, and a shift ends by midnight" {
+  expect error_with("22:00", "24:00") == "none"
+  expect error_with("22:00", "02:00").ends_with("split a night shift at 24:00")
+  expect error_with("22:00", "24:01").ends_with("must be a time from 00:00 to 24:00")
+  expect error_with("22:00", "22:00:30").ends_with("must be a time from 00:00 to 24:00")
+}
+
+test "slips that would change a promise are refused" {
+  expect error_with(`"holidays"`, `"holiday"`).ends_with("Did you mean holidays?")
+  expect error_with(`"teapot": 45`, `"mug": 45`).ends_with("appears twice")
+  expect error_with(`"teapot": 45`, `"teapot": -45`)
+    .ends_with("must be at least 0, and not too large")
+  expect error_with("2027-04-27", "2027-04-31").ends_with("must be a date, such as 2026-01-02")
+}
