@@ -1,0 +1,99 @@
+// The library's main call: quotes a basket by each shipping method.
+import time
+import ./clock { Minute, date_of, minute_from, moment_of }
+import ./promise { Promise, promise }
+import ./shop { Shop }
+import ./sources { Parcel, Source }
+
+pub data Order { items: List<Text>, destination: Text, placed: Moment }
+
+pub data Offer {
+  method: Text,
+  one_shipment: Plan?,  // This is none unless one warehouse can send everything.
+}
+
+// The plan's promise is for the whole order.
+pub data Plan { promise: Promise, shipments: List<Shipment> }
+
+pub data Shipment { warehouse: Text, items: List<Text>, promise: Promise, steps: Steps }
+
+// What happens to a shipment if the order is placed when the Order says.
+pub data Steps {
+  slowest_item: Text,
+  preparation_minutes: Int,
+  preparation_starts: Moment,
+  packed: Moment,
+  picked_up: Moment,
+  transit_days: Int,
+  transit_ends: time.Date,
+  delivered: time.Date,
+}
+
+pub type OrderError = empty_basket | unknown_item(Text) | unknown_destination(Text) | out_of_range
+
+pub OrderError is Shown {
+  fn text(self) -> Text {
+    match self {
+      :empty_basket => "the basket is empty"
+      :unknown_item(item) => "no warehouse has \"{item}\""
+      :unknown_destination(name) => "there's no destination called \"{name}\""
+      :out_of_range => "the order or its arrival is outside the years 1 to 9998"
+    }
+  }
+}
+
+// Returns an offer for each of the shop's methods, in the order of its settings.
+pub fn quote(shop: Shop, order: Order) -> List<Offer> {
+  basket = Parcel.of(copy order.items) else fail OrderError.empty_basket
+  if basket.first_where(item => not shop.sells(item)) is some(item) {
+    fail OrderError.unknown_item(item)
+  }
+
+  if not shop.destinations.has(order.destination) {
+    fail OrderError.unknown_destination(order.destination)
+  }
+
+  if minute_from(order.placed) is none { fail OrderError.out_of_range }
+  shop.carriers.map((method, _) => {
+    sources = shop.sources(method, order.destination)
+    Offer { method, one_shipment: one_shipment(sources, basket, order.placed) }
+  })
+}
+
+fn one_shipment(sources: [Source], basket: Parcel, placed: Moment) -> Plan? {
+  claim if succeeds { result?.promise == promise(sources, [basket], placed) }
+
+  if sources.all(source => source.slowest(basket) is none) { return none }
+  made = promise(sources, [basket], placed) else fail OrderError.out_of_range
+  Plan { promise: made, shipments: [shipment(sources, basket, made, placed)] }
+}
+
+// Explains a promise by the first warehouse that keeps it.
+fn shipment(sources: [Source], parcel: Parcel, made: Promise, placed: Moment) -> Shipment {
+  claim result.items == parcel and result.promise == made and result.steps.delivered == made.arrives
+
+  now = minute_from(placed) else panic("a promise was made for that time")
+  for source in sources {
+    steps = steps_from(source, parcel, now) else continue
+    if steps.delivered == made.arrives {
+      return Shipment { warehouse: source.warehouse, items: parcel, promise: made, steps }
+    }
+  }
+
+  panic("some warehouse delivers the parcel on the promised date")
+}
+
+fn steps_from(source: Source, parcel: Parcel, now: Minute) -> Steps? {
+  slowest = try source.slowest(parcel)
+  journey = try source.journey(parcel, now)
+  Steps {
+    slowest_item: slowest.name,
+    preparation_minutes: slowest.work,
+    preparation_starts: moment_of(journey.started),
+    packed: moment_of(journey.packed),
+    picked_up: moment_of(journey.pickup.at),
+    transit_days: source.route.transit.days,
+    transit_ends: date_of(journey.trip.reached),
+    delivered: date_of(journey.trip.delivered),
+  }
+}

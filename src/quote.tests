@@ -1,0 +1,53 @@
+import zone
+import ./helpers { day, example_json, moment }
+
+fn offers(items: List<Text>, destination: Str, placed: Str) -> List<Offer> {
+  quote(Shop.from_json(example_json()), Order { items, destination, placed: moment(placed) })
+}
+
+fn summary(made: Promise?) -> Text {
+  if made is some(it) { "{it.arrives} by {zone.format("%F %R", it.order_by)}" } else { "nothing" }
+}
+
+test "order within two hours for delivery on Thursday" {
+  [standard, express] = offers(["mug"], "london", "2027-01-06 14:00") else panic("two methods")
+  expect standard.method == "standard" and express.method == "express"
+  expect summary(standard.one_shipment?.promise) == "2027-01-08 by 2027-01-06 14:30"
+  expect summary(express.one_shipment?.promise) == "2027-01-07 by 2027-01-06 16:00"
+}
+
+test "the steps follow the slowest item, over a weekend and to an island" {
+  plan = try offers(["mug", "engraved-tray"], "orkney", "2027-01-07 18:00")[0].one_shipment
+  expect plan.shipments.map(each => each.warehouse) == ["leeds"]
+  expect plan.shipments[0].steps == Steps {
+    slowest_item: "engraved-tray",
+    preparation_minutes: 960,
+    preparation_starts: moment("2027-01-08 08:00"),
+    packed: moment("2027-01-11 12:00"),
+    picked_up: moment("2027-01-11 15:00"),
+    transit_days: 4,
+    transit_ends: date_of(day("2027-01-15")),
+    delivered: date_of(day("2027-01-15")),
+  }
+
+  expect summary(plan.promise) == "2027-01-15 by 2027-01-08 11:00"
+}
+
+test "a second after the cutoff is too late" {
+  shop = Shop.from_json(example_json())
+  order = Order { items: ["mug"], destination: "london", placed: moment("2027-01-06 16:00") + 1s }
+  expect summary(quote(shop, order)[1].one_shipment?.promise) == "2027-01-08 by 2027-01-07 16:00"
+}
+
+test "there's no single shipment unless one warehouse can send everything" {
+  expect offers(["teapot", "kettle"], "london", "2027-01-06 14:00")[0].one_shipment is none
+  expect offers(["mug"], "orkney", "2027-01-06 14:00")[1].one_shipment is none
+}
+
+test "an order that can't be quoted says why" {
+  expect offers([], "london", "2027-01-06 14:00") fails OrderError.empty_basket
+  expect offers(["mug", "sofa"], "london", "2027-01-06 14:00") fails OrderError.unknown_item("sofa")
+  expect offers(["mug"], "paris", "2027-01-06 14:00") fails OrderError.unknown_destination("paris")
+  expect offers(["mug"], "london", "0000-01-06 14:00") fails OrderError.out_of_range
+  expect offers(["mug"], "london", "9998-12-30 23:00") fails OrderError.out_of_range
+}
