@@ -1,18 +1,22 @@
 // The library's main call: quotes a basket by each shipping method.
 import time
 import ./clock { Minute, date_of, minute_from, moment_of }
-import ./promise { Promise, promise }
+import ./promise { Parcels, Promise, promise }
 import ./shop { Shop }
 import ./sources { Parcel, Source }
+import ./split { split }
 
 pub data Order { items: List<Text>, destination: Text, placed: Moment }
 
 pub data Offer {
   method: Text,
-  one_shipment: Plan?,  // This is none unless one warehouse can send everything.
+  one_shipment: Plan?,            // This is none unless one warehouse can send everything.
+  several_shipments: Plan?,       // This is none if any item is unavailable.
+  unavailable_items: List<Text>,  // No warehouse sends these to the destination by this method.
 }
 
-// The plan's promise is for the whole order.
+// The plan's promise is for the day on which everything has arrived. A shipment that arrives sooner
+// may have an earlier cutoff, so show each shipment's date with its own.
 pub data Plan { promise: Promise, shipments: List<Shipment> }
 
 pub data Shipment { warehouse: Text, items: List<Text>, promise: Promise, steps: Steps }
@@ -56,7 +60,17 @@ pub fn quote(shop: Shop, order: Order) -> List<Offer> {
   if minute_from(order.placed) is none { fail OrderError.out_of_range }
   shop.carriers.map((method, _) => {
     sources = shop.sources(method, order.destination)
-    Offer { method, one_shipment: one_shipment(sources, basket, order.placed) }
+    unavailable_items = basket.filter(item => not sources.any(each => each.preparation.has(item)))
+    Offer {
+      method,
+      one_shipment: one_shipment(sources, basket, order.placed),
+      several_shipments: if unavailable_items.is_empty() {
+        several_shipments(sources, basket, order.placed)
+      } else {
+        none
+      },
+      unavailable_items,
+    }
   })
 }
 
@@ -67,6 +81,35 @@ fn one_shipment(sources: [Source], basket: Parcel, placed: Moment) -> Plan? {
   made = promise(sources, [basket], placed) else fail OrderError.out_of_range
   Plan { promise: made, shipments: [shipment(sources, basket, made, placed)] }
 }
+
+fn several_shipments(sources: [Source], basket: Parcel, placed: Moment) -> Plan {
+  claim if succeeds {
+    promise(sources, one_by_one(basket), placed) == result.promise
+      and every each in result.shipments {
+        Parcel.of(each.items) is some(items)
+          and promise(sources, one_by_one(items), placed) == each.promise
+      }
+  }
+
+  claim if succeeds {
+    every item: Text {
+      result.shipments.sum(each => each.items.count_of(item)) == basket.count_of(item)
+    }
+  }
+
+  whole = promise(sources, one_by_one(basket), placed) else fail OrderError.out_of_range
+  now = minute_from(placed) else panic("a promise was made for that time")
+  parcels = split(sources, basket, now) else panic("every item can arrive")
+  shipments = parcels.map(parcel => {
+    // A later order would be split afresh, so the countdown lets each item find its own way.
+    made = promise(sources, one_by_one(parcel), placed) else panic("every item can arrive")
+    shipment(sources, parcel, made, placed)
+  })
+
+  Plan { promise: whole, shipments }
+}
+
+fn one_by_one(items: Parcel) -> Parcels { items.map(item => Parcel([item])) }
 
 // Explains a promise by the first warehouse that keeps it.
 fn shipment(sources: [Source], parcel: Parcel, made: Promise, placed: Moment) -> Shipment {

@@ -51,3 +51,43 @@ test "an order that can't be quoted says why" {
   expect offers(["mug"], "london", "0000-01-06 14:00") fails OrderError.out_of_range
   expect offers(["mug"], "london", "9998-12-30 23:00") fails OrderError.out_of_range
 }
+
+fn shipments(items: List<Text>, placed: Str) -> List<Text> {
+  plan = offers(items, "london", placed)[0].several_shipments else return []
+  plan.shipments.map(
+    each => "{each.items.join("+")} from {each.warehouse}: {summary(each.promise)}"
+  )
+}
+
+test "several shipments let the quick items go ahead" {
+  expect shipments(["engraved-tray", "kettle", "mug", "teapot", "mug"], "2027-01-06 14:00") == [
+    "mug+teapot+mug from leeds: 2027-01-08 by 2027-01-06 14:15",
+    "engraved-tray from leeds: 2027-01-12 by 2027-01-07 08:00",
+    "kettle from venlo: 2027-01-12 by 2027-01-06 18:00",
+  ]
+}
+
+test "a split order's own promise is for the day when everything is there" {
+  offer = offers(["mug", "engraved-tray"], "london", "2027-01-06 14:00")[0]
+  expect summary(offer.several_shipments?.promise) == "2027-01-12 by 2027-01-07 08:00"
+  expect offer.one_shipment?.promise == offer.several_shipments?.promise
+}
+
+test "items that can arrive together from one warehouse aren't split" {
+  // With the same transit time, either warehouse can send the mug, but only the second the kettle.
+  shop = Shop.from_json(example_json().replace(`"london": 4`, `"london": 2`))
+  order = Order {
+    items: ["mug", "kettle"],
+    destination: "london",
+    placed: moment("2027-01-06 10:00"),
+  }
+
+  plan = try quote(shop, order)[0].several_shipments
+  expect plan.shipments.map(each => each.warehouse) == ["venlo"]
+}
+
+test "a method names the items that it can't send" {
+  express = offers(["mug", "kettle"], "london", "2027-01-06 14:00")[1]
+  expect express.unavailable_items == ["kettle"]
+  expect express.one_shipment is none and express.several_shipments is none
+}
