@@ -1,4 +1,5 @@
 // The library's main call: quotes a basket by each shipping method.
+import json { Json }
 import time
 import ./clock { Minute, date_of, minute_from, moment_of }
 import ./promise { Parcels, Promise, promise }
@@ -8,7 +9,7 @@ import ./split { split }
 
 pub data Order { items: List<Text>, destination: Text, placed: Moment }
 
-pub data Offer {
+pub data Offer is Json {
   method: Text,
   one_shipment: Plan?,            // This is none unless one warehouse can send everything.
   several_shipments: Plan?,       // This is none if any item is unavailable.

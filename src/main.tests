@@ -1,0 +1,90 @@
+// These tests run the real main on a simulated machine.
+import server/scenarios { CommandResult, run_command, write_file }
+import ./helpers { example_json }
+import ./quote { Offer }
+
+fn with_tool(scene: fn()) {
+  scenarios.run(main, autostart: false, () => {
+    write_file("shop.json", example_json())
+    scene()
+  })
+}
+
+test "a basket gets a date and a countdown for each method" with scenarios {
+  expected = """
+    standard
+      In one shipment: order within 30 min (by Wed 6 Jan 14:30 GMT) for Fri 8 Jan 2027
+        mug from leeds
+    express
+      In one shipment: order within 2 h (by Wed 6 Jan 16:00 GMT) for Thu 7 Jan 2027
+        mug from leeds
+
+    """
+  with_tool(() => {
+    expect run_command("shop.json mug --to london --at 2027-01-06T15:00:00+01:00")
+      == CommandResult { stdout: expected }
+  })
+}
+
+test "steps are on each warehouse's clock, and cutoffs on the customer's" with scenarios {
+  expected = """
+    standard
+      No warehouse can send it all in one shipment.
+      As items are ready: order within 33 h (by Thu 25 Mar 18:00 GMT) to have it all by Tue 6 Apr 2027
+        teapot from leeds: order within 29 h 15 min (by Thu 25 Mar 14:15 GMT) for Fri 2 Apr 2027
+          started     Wed 24 Mar 09:00 GMT, needing 45 min of packing hours for teapot
+          packed      Wed 24 Mar 09:45 GMT
+          picked up   Wed 24 Mar 15:00 GMT
+          in transit  for 4 working days, until Thu 1 Apr 2027
+          delivered   Fri 2 Apr 2027, the next delivery day
+        kettle from venlo: order within 33 h (by Thu 25 Mar 18:00 GMT) for Tue 6 Apr 2027
+          started     Wed 24 Mar 10:00 CET, needing 1 h of packing hours for kettle
+          packed      Wed 24 Mar 11:00 CET
+          picked up   Wed 24 Mar 20:00 CET
+          in transit  for 6 working days, until Mon 5 Apr 2027
+          delivered   Tue 6 Apr 2027, the next delivery day
+    express
+      Can't send teapot, kettle to orkney.
+
+    """
+  with_tool(() => {
+    expect run_command("shop.json teapot kettle --to orkney --at 2027-03-24T09:00:00Z --steps")
+      == CommandResult { stdout: expected }
+  })
+}
+
+test "the countdown never overstates the time that's left" with scenarios {
+  with_tool(() => {
+    mug_at = "shop.json mug --to london --at 2027-01-06T"
+    expect run_command("{mug_at}15:58:01Z").stdout.contains("within 1 min (by Wed 6 Jan 16:00 GMT)")
+    expect run_command("{mug_at}15:59:01Z").stdout.contains("order now (by Wed 6 Jan 16:00 GMT)")
+  })
+}
+
+test "the JSON has the library's whole answer, for the present time by default" with scenarios {
+  with_tool(() => {
+    order = Order {
+      items: ["mug", "engraved-tray"],
+      destination: "london",
+      placed: Clock.now() + 1s,
+    }
+
+    printed = run_command("shop.json mug engraved-tray --to london --json").stdout
+    expect json.decode<List<Offer>>(printed) == quote(Shop.from_json(example_json()), order)
+  })
+}
+
+test "a bad order exits with 1, and a bad shop or command line with 2" with scenarios {
+  with_tool(() => {
+    write_file("bad.json", example_json().replace("Europe/Amsterdam", "Venlo"))
+    expect run_command("shop.json sofa --to london")
+      == CommandResult { exit_code: 1, stderr: "arrive-by: no warehouse has \"sofa\"\n" }
+    expect run_command("bad.json mug --to london") == CommandResult {
+      exit_code: 2,
+      stderr: "arrive-by: there's no time zone called \"Venlo\"\n",
+    }
+
+    expect run_command("missing.json mug --to london").exit_code == 2
+    expect run_command("shop.json mug --to london --at noon").exit_code == 2
+  })
+}

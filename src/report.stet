@@ -1,0 +1,86 @@
+// Words a quote for people. Cutoffs are shown on the customer's clock, and steps on the
+// warehouse's.
+import time
+import zone
+import ./promise { Promise }
+import ./quote { Offer, Order, Plan, Shipment }
+import ./shop { Shop }
+
+// `offers` has to be the quote for this shop and this order.
+pub fn report(shop: Shop, order: Order, offers: [Offer], shows_steps: Bool) -> Text {
+  var page = Page { shop, order, shows_steps }
+  for offer in offers { page.add_offer(offer) }
+  page.text
+}
+
+type Page { shop: read Shop, order: read Order, shows_steps: Bool, text: Text = "" }
+
+fn Page.add_line(edit self, depth: Size, line: Str) { @text.add("{"  ".repeat(depth)}{line}\n") }
+
+fn Page.add_offer(edit self, offer: Offer) {
+  @add_line(0, offer.method)
+  several = offer.several_shipments else return @add_line(
+    1,
+    "Can't send {offer.unavailable_items.join(", ")} to {@order.destination}.",
+  )
+
+  if offer.one_shipment is some(one) {
+    @add_plan(one, "In one shipment")
+
+    // A split that gains nothing isn't worth showing.
+    if several.shipments.size == 1 and several.promise == one.promise { return }
+  } else {
+    @add_line(1, "No warehouse can send it all in one shipment.")
+  }
+
+  @add_plan(several, "As items are ready")
+}
+
+fn Page.add_plan(edit self, plan: Plan, title: Str) {
+  goal = if plan.shipments.size == 1 { "for" } else { "to have it all by" }
+  @add_line(1, "{title}: {@countdown(plan.promise)} {goal} {day(plan.promise.arrives)}")
+  for shipment in plan.shipments {
+    contents = "{shipment.items.join(", ")} from {shipment.warehouse}"
+    if plan.shipments.size == 1 {
+      @add_line(2, contents)
+    } else {
+      @add_line(2, "{contents}: {@countdown(shipment.promise)} for {day(shipment.promise.arrives)}")
+    }
+
+    if @shows_steps { @add_steps(shipment) }
+  }
+}
+
+fn Page.countdown(self, made: Promise) -> Text {
+  place = @shop.destinations.get(@order.destination) else panic("the order was quoted")
+  left = (made.order_by - @order.placed).seconds() / 60
+  when = if left == 0 { "now" } else { "within {length(left)}" }
+  "order {when} (by {place.clock.zone.format(time_format, made.order_by)})"
+}
+
+fn Page.add_steps(edit self, shipment: Shipment) {
+  warehouse = @shop.warehouses.get(shipment.warehouse) else panic("the order was quoted")
+  local = warehouse.hours.clock.zone
+  steps = shipment.steps
+  work = "{length(steps.preparation_minutes)} of packing hours for {steps.slowest_item}"
+  @add_step("started", "{local.format(time_format, steps.preparation_starts)}, needing {work}")
+  @add_step("packed", local.format(time_format, steps.packed))
+  @add_step("picked up", local.format(time_format, steps.picked_up))
+  transit = steps.transit_days.with_noun("working day", "working days")
+  @add_step("in transit", "for {transit}, until {day(steps.transit_ends)}")
+  wait = if steps.transit_ends < steps.delivered { ", the next delivery day" } else { "" }
+  @add_step("delivered", "{day(steps.delivered)}{wait}")
+}
+
+fn Page.add_step(edit self, name: Str, detail: Str) { @add_line(3, "{name.pad_end(12)}{detail}") }
+
+const time_format = "%a %-d %b %H:%M %Z"
+
+fn day(date: time.Date) -> Text { zone.format("%a %-d %b %Y", date.start_of_day()) }
+
+fn length(minutes: Int) -> Text {
+  if minutes < 60 { return "{minutes} min" }
+  if minutes % 60 == 0 { "{minutes / 60} h" } else { "{minutes / 60} h {minutes % 60} min" }
+}
+
+expect [0, 59, 60, 1501].map(length) == ["0 min", "59 min", "1 h", "25 h 1 min"]

@@ -1,0 +1,44 @@
+#!/bin/sh
+# Runs the built program on a large shop and basket, and on waits that outlast the calendar.
+set -eu
+
+# Prints a shop with $1 warehouses, each of which has most of 2,000 items, and $2 days in transit.
+# Preparation takes up to three days, plus $3 minutes.
+make_shop() {
+  awk -v warehouses="$1" -v transit="$2" -v extra="$3" 'BEGIN {
+    days = "[\"mon\",\"tue\",\"wed\",\"thu\",\"fri\"]"
+    zone = "\"time_zone\":\"Europe/Berlin\""
+    printf "{\"methods\":{\"post\":{\"working_days\":%s}},", days
+    printf "\"destinations\":{\"home\":{%s,\"delivery_days\":%s}},\"warehouses\":{", zone, days
+    for (w = 0; w < warehouses; w++) {
+      printf "%s\"w%d\":{%s,", (w ? "," : ""), w, zone
+      printf "\"packing_hours\":[{\"days\":%s,\"from\":\"08:00\",\"to\":\"16:00\"}],", days
+      printf "\"shipping\":{\"post\":{\"pickups\":[{\"days\":%s,\"at\":\"16:00\"}],", days
+      printf "\"transit_days\":{\"home\":%d}}},\"preparation_minutes\":{\"i0\":%d", transit, 60 + extra
+      for (i = 1; i < 2000; i++) if (i != w + 1) printf ",\"i%d\":%d", i, (i * 7 + w) % 1440 + extra
+      printf "}}"
+    }
+    print "}}"
+  }'
+}
+
+ask() { "$PROGRAM" shop.json "$@" --to home --at 2027-01-06T09:00:00Z; }
+
+make_shop 50 2 0 > shop.json
+ask $(seq -f 'i%g' 0 1999) > out
+grep -q 'No warehouse can send it all' out
+grep -qF '(by Thu 7 Jan 08:50 CET) to have it all by Wed 13 Jan 2027' out
+[ "$(grep -oE '\bi[0-9]+' out | wc -l)" -eq 2000 ]
+[ "$(grep -oE '\bi[0-9]+' out | sort -u | wc -l)" -eq 2000 ]
+
+# 20,871 weeks are exactly 400 years.
+make_shop 1 $((20871 * 5)) 0 > shop.json
+ask i0 | grep -qF '(by Wed 6 Jan 15:00 CET) for Wed 6 Jan 2427'
+
+for waits in '2000000000 0' '2 2000000000'; do
+  make_shop 1 $waits > shop.json
+  code=0
+  ask i0 2> err || code=$?
+  [ "$code" -eq 1 ]
+  grep -q 'outside the years 1 to 9998' err
+done
