@@ -1,0 +1,144 @@
+// Compares quotes with the model's, for random shops around the days when their clocks change.
+import random
+import time
+import ./days { Weekday }
+import ./helpers { moment }
+import ./model { arrival_apart, arrival_from, arrival_together }
+import ./promise { Promise }
+import ./quote { Order, Plan, quote }
+import ./settings {
+  DestinationSettings, HourAndMinute, MethodSettings, PickupSettings, ShiftSettings,
+  ShippingSettings, ShopSettings, WarehouseSettings,
+}
+import ./shop { Shop }
+
+// Each has a time zone, and a time some days before its clocks change.
+table Season        | zone: Str             | start: Str {
+  spring            | "Europe/Berlin"       | "2027-03-24 00:00"
+  autumn            | "America/New_York"    | "2027-11-03 00:00"
+  half_hour_change  | "Australia/Lord_Howe" | "2027-03-31 00:00"
+  no_midnight       | "America/Santiago"    | "2027-09-01 00:00"
+  back_to_yesterday | "America/St_Johns"    | "2010-11-03 00:00"
+  lost_day          | "Pacific/Apia"        | "2011-12-26 00:00"
+  before_1970       | "Asia/Kathmandu"      | "1969-12-26 00:00"
+}
+
+const all_items: List<Text> = ["a", "b", "c"]
+
+type Dice { rng: random.Rng, season: Season }
+
+fn Dice.weekdays(edit self) -> List<Weekday> {
+  Weekday.all.filter(weekday => weekday == :wed or @rng.below(3) > 0)
+}
+
+fn Dice.holidays(edit self) -> List<time.Date> {
+  List.filled_by(@rng.below(5), _ => time.date(moment(@season.start) + 24h * @rng.below(14)))
+}
+
+// Times are on the half hour, so that they often tie, and many are in the small hours.
+fn Dice.half_hours(edit self) -> Int {
+  if @rng.below(3) == 0 { @rng.below(7) } else { @rng.below(48) }
+}
+
+fn Dice.shift(edit self) -> ShiftSettings {
+  start = @half_hours()
+  end = min(start + 4 + @rng.below(24), 48)
+  ShiftSettings {
+    days: @weekdays(),
+    from: HourAndMinute { minutes: start * 30 },
+    to: HourAndMinute { minutes: end * 30 },
+  }
+}
+
+fn Dice.pickup(edit self) -> PickupSettings {
+  minutes = (@half_hours() + @rng.below(2)) * 30
+  PickupSettings { days: @weekdays(), at: HourAndMinute { minutes } }
+}
+
+fn Dice.warehouse(edit self) -> WarehouseSettings {
+  var preparation_minutes = Map<Text, Size>()
+  for item in all_items {
+    if @rng.below(4) > 0 {
+      preparation_minutes[item] = @rng.below(5) * @rng.below(5) * 15
+    }
+  }
+
+  shipping = ShippingSettings {
+    pickups: List.filled_by(1 + @rng.below(2), _ => @pickup()),
+    transit_days: Map<Text, Size>.of_pairs([("home", @rng.below(3))]),
+  }
+
+  WarehouseSettings {
+    time_zone: if @rng.below(4) > 0 { @season.zone } else { "UTC" },
+    packing_hours: List.filled_by(1 + @rng.below(2), _ => @shift()),
+    holidays: @holidays(),
+    preparation_minutes,
+    shipping: Map.of_pairs([("post", shipping)]),
+  }
+}
+
+fn Dice.shop(edit self) -> ShopSettings {
+  post = MethodSettings { working_days: @weekdays(), holidays: @holidays() }
+  home = DestinationSettings { time_zone: "UTC", delivery_days: @weekdays(), holidays: @holidays() }
+  var warehouses = Map<Text, WarehouseSettings>()
+  for number in 0..1 + @rng.below(3) { warehouses["w{number}"] = @warehouse() }
+  ShopSettings {
+    methods: Map.of_pairs([("post", post)]),
+    destinations: Map.of_pairs([("home", home)]),
+    warehouses,
+  }
+}
+
+// The model has to give the promised date now and at the cutoff, and a later one a minute after.
+fn check(made: Promise?, placed: Moment, arrival: fn(Moment) -> time.Date?) {
+  expect made?.arrives == arrival(placed)
+  promised = made else return
+  expect placed <= promised.order_by and arrival(promised.order_by) == promised.arrives
+  expect arrival(promised.order_by + 1m) is some(later) and promised.arrives < later
+}
+
+fn check_shipments(given: ShopSettings, order: Order, plan: Plan) {
+  expect plan.shipments.flat_map(each => each.items).sorted() == order.items.sorted()
+  expect plan.shipments.map(each => each.promise.arrives).is_sorted()
+  for each in plan.shipments {
+    warehouse = given.warehouses.get(each.warehouse) else panic("not a warehouse")
+    expect model.packed(warehouse, each.items, order.placed) == each.steps.packed
+    expect arrival_from(given, each.warehouse, each.items, order.placed) == each.steps.delivered
+    expect order.placed
+      <= each.steps.preparation_starts
+      <= each.steps.packed
+      <= each.steps.picked_up
+  }
+}
+
+test "quotes agree with the model" (season: Season, seed: u32, has_seconds: Bool) {
+  var dice = Dice { rng: random.new(seed), season }
+  given = dice.shop()
+  calendars = Shop.new(given)
+  items = List.filled_by(1 + dice.rng.below(3), _ => all_items[dice.rng.below(3)])
+  placed = moment(season.start) + 15m * dice.rng.below(6 * 96) + if has_seconds { 1s } else { 0s }
+  order = Order { items, destination: "home", placed }
+  if arrival_apart(given, items, placed) is none {
+    expect quote(calendars, order) fails quote.OrderError.unknown_item(_)
+    return
+  }
+
+  offer = quote(calendars, order)[0]
+  check(offer.one_shipment?.promise, placed, at => arrival_together(given, items, at))
+  check(offer.several_shipments?.promise, placed, at => arrival_apart(given, items, at))
+  if offer.one_shipment is some(one) { check_shipments(given, order, one) }
+
+  several = try offer.several_shipments
+  check_shipments(given, order, several)
+  for each in several.shipments {
+    check(each.promise, placed, at => arrival_apart(given, each.items, at))
+    for item in each.items {
+      expect arrival_together(given, [item], placed) == each.promise.arrives
+    }
+  }
+
+  // The basket is only split if that gets something there sooner, or it can't go together.
+  if offer.one_shipment?.promise.arrives == several.shipments[0].promise.arrives {
+    expect several.shipments.size == 1
+  }
+}
