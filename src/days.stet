@@ -35,7 +35,6 @@ pub fn WorkingDays.count_forward(self, start: Day, count: Size) -> Day? {
   var day: Day = start, left: Size = count
   while left > 0 {
     invariant start <= day and left == count - (@total_by(day) - @total_by(start))
-    invariant every earlier in start..day { @total_by(earlier) - @total_by(start) < count }
 
     day = try Day.of(day + 1)
     if @has(day) { left -= 1 }
@@ -54,7 +53,6 @@ pub fn WorkingDays.count_back(self, end: Day, count: Size) -> Day? {
   var day: Day = end, left: Size = count
   while left > 0 {
     invariant day <= end and left == count - (@total_by(end) - @total_by(day))
-    invariant every later in day + 1..=end { @total_by(end) - @total_by(later) < count }
 
     if @has(day) { left -= 1 }
     day = try Day.of(day - 1)

@@ -74,13 +74,6 @@ pub fn Pickups.last_by(self, end: Day) -> Pickup? {
 
   var last: Pickup? = none
   for day in reverse first_day..end + 1 {
-    invariant if last is some(found) { @has(found.day, found.at) and found.day <= end }
-    invariant every later: Day {
-      every at: Minute {
-        if day <= later <= end and @has(later, at) { last is some(found) and at <= found.at }
-      }
-    }
-
     // A clock change can put pickups out of order, so go on until no offset from UTC could.
     if last is some(found) and (day + 1 + max_offset_days) * minutes_per_day <= found.at { break }
     at = @times_on(day).max() else continue

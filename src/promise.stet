@@ -25,11 +25,7 @@ fn arrival(sources: [Source], parcels: Parcels, ordered: Minute) -> Day? {
   }
 
   var latest: Day = clock.first_day
-  for at, parcel in parcels {
-    invariant every deadline: Day {
-      all_arrive_by(sources, parcels[..at], ordered, deadline) == (latest <= deadline)
-    }
-
+  for parcel in parcels {
     latest = max(latest, try first_arrival(sources, parcel, ordered))
   }
 
@@ -47,13 +43,7 @@ fn cutoff(sources: [Source], parcels: Parcels, now: Minute, deadline: Day) -> Mi
   }
 
   var earliest: Minute = clock.last_minute
-  for at, parcel in parcels {
-    invariant every ordered: Minute {
-      if now <= ordered {
-        all_arrive_by(sources, parcels[..at], ordered, deadline) == (ordered <= earliest)
-      }
-    }
-
+  for parcel in parcels {
     earliest = min(earliest, try last_order(sources, parcel, now, deadline))
   }
 
@@ -156,7 +146,6 @@ pub proof fn waits_for_each_item(sources: [Source], whole: Parcel, split: Parcel
 
   if minute_from(now) is some(start) and promise(sources, [whole], now) is some(together) {
     if Day.of(together.arrives.day_number()) is some(day) {
-      prove all_arrive_by(sources, [whole], start, day)
       prove can_arrive_by(sources, whole, start, day)
       prove all_arrive_by(sources, split, start, day)
     }

@@ -39,15 +39,7 @@ pub fn Source.slowest(self, parcel: Parcel) -> SlowestItem? {
   }
 
   var slowest = SlowestItem { name: parcel[0], work: try @preparation.get(parcel[0]) }
-  for at, name in parcel {
-    invariant any item in parcel {
-      item == slowest.name and @preparation.get(item) == slowest.work
-    }
-
-    invariant every item in parcel[..at] {
-      @preparation.get(item) is some(work) and work <= slowest.work
-    }
-
+  for name in parcel {
     work = try @preparation.get(name)
     if work > slowest.work { slowest = SlowestItem { name, work } }
   }

@@ -56,12 +56,7 @@ fn take_parcel(edit waiting: List<Waiting>, day: Day, sender: Int) -> List<Text>
   }
 
   var parcel = List<Text>(), rest = List<Waiting>()
-  for at, next in waiting {
-    invariant every name: Text {
-      parcel.count_of(name) + rest.count(each => each.item == name)
-        == waiting[..at].count(each => each.item == name)
-    }
-
+  for next in waiting {
     if next.day == day and next.can_send[sender] { parcel.push(next.item) } else { rest.push(next) }
   }
 

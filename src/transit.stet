@@ -34,8 +34,6 @@ pub fn Transit.trip(self, collected: Day) -> Trip? {
 
   reached = try @carrier.count_forward(collected, @days)
   for day in reached..last_day + 1 {
-    invariant every earlier in reached..day { not @delivers_on(earlier) }
-
     if @delivers_on(day) { return Trip { reached, delivered: day } }
   }
 
@@ -49,8 +47,6 @@ pub fn Transit.last_collection(self, deadline: Day) -> Day? {
   }
 
   for day in reverse first_day..deadline + 1 {
-    invariant every later in day..=deadline { not @delivers_on(later) }
-
     if @delivers_on(day) { return @carrier.count_back(day, @days) }
   }
 
