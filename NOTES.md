@@ -18,3 +18,27 @@
    is closed, collected before it's packed, or delivered on a day with no deliveries.
 6. I'm promised the earliest date that they can keep.
 7. Everything in my basket is in exactly one shipment.
+
+## Other rules
+- Time goes in whole minutes. An order at 14:00:01 counts as 14:01, so the cutoff is exact.
+- A parcel that's ready on the very minute of a pickup catches it.
+- An item with no preparation time is ready at once, even while the warehouse is closed.
+- A holiday lasts from midnight to midnight. So a night shift is written as two, split at 24:00.
+- A listed pickup happens even outside packing hours or the carrier's working days, but never on a
+  holiday of the warehouse or the carrier.
+- Packing hours follow the wall clock, so a night shift is longer or shorter when the clocks change.
+  A pickup at a time that's skipped or shown twice is taken at the earlier instant that it could mean.
+- Transit days count from the pickup's date at the warehouse, whatever the destination's time zone.
+  With none, a parcel can arrive on that date.
+- Only listed holidays are known, so a shop has to list them as far ahead as it promises.
+- Stock isn't counted. An item that's in the basket twice is listed twice in its shipment.
+- Each item, or the whole basket as one shipment, leaves from the warehouse that delivers it first.
+  On a tie, the steps show the first in the shop's file. A later order may get the same date from
+  another warehouse or a later pickup, and the cutoff allows for that.
+- Items that arrive on the same day share a shipment if one warehouse can send them all. Otherwise
+  the warehouse that can send most of them goes first, which may not give the very fewest shipments.
+- A method that can't send some item is still listed, with those items. An empty basket, an unknown
+  item or destination, and an order or arrival outside the years 1 to 9998 fail the whole quote.
+- A shop is refused for an unknown or repeated field, an unknown name or time zone, an empty list of
+  days, shifts or pickups, or a carrier that works on none of the delivery days of a place it serves.
+- The command's countdown is rounded down, and it leaves out a split that gains nothing.
