@@ -39,13 +39,16 @@ pub fn packed(warehouse: WarehouseSettings, items: [Text], placed: Moment) -> Mo
   now
 }
 
-// Returns when a parcel from one warehouse arrives at "home" by "post", if it can.
-pub fn arrival_from(shop: ShopSettings, name: Str, items: [Text], placed: Moment) -> time.Date? {
-  warehouse = try shop.warehouses.get(name)
-  carrier = try shop.methods.get("post")
-  home = try shop.destinations.get("home")
-  shipping = try warehouse.shipping.get("post")
-  var days_left: Int = try shipping.transit_days.get("home")
+// One of a shop's methods, going to one of its destinations.
+pub data Model { shop: read ShopSettings, method: Str, destination: Str }
+
+// Returns when a parcel from one warehouse arrives, if it can.
+pub fn Model.arrival_from(self, name: Str, items: [Text], placed: Moment) -> time.Date? {
+  warehouse = try @shop.warehouses.get(name)
+  carrier = try @shop.methods.get(@method)
+  home = try @shop.destinations.get(@destination)
+  shipping = try warehouse.shipping.get(@method)
+  var days_left: Int = try shipping.transit_days.get(@destination)
   ready = try packed(warehouse, items, placed)
 
   local = zone_of(warehouse)
@@ -78,12 +81,12 @@ fn pickup_time(local: zone.Zone, date: time.Date, minutes: Int) -> Moment {
   }
 }
 
-pub fn arrival_together(shop: ShopSettings, items: [Text], placed: Moment) -> time.Date? {
-  shop.warehouses.filter_map((name, _) => arrival_from(shop, name, items, placed)).min()
+pub fn Model.arrival_together(self, items: [Text], placed: Moment) -> time.Date? {
+  @shop.warehouses.filter_map((name, _) => @arrival_from(name, items, placed)).min()
 }
 
-pub fn arrival_apart(shop: ShopSettings, items: [Text], placed: Moment) -> time.Date? {
+pub fn Model.arrival_apart(self, items: [Text], placed: Moment) -> time.Date? {
   var dates = List<time.Date>()
-  for item in items { dates.push(try arrival_together(shop, [item], placed)) }
+  for item in items { dates.push(try @arrival_together([item], placed)) }
   dates.max()
 }

@@ -16,6 +16,13 @@ test "order within two hours for delivery on Thursday" {
   expect summary(express.one_shipment?.promise) == "2027-01-07 by 2027-01-06 16:00"
 }
 
+test "each method goes by its own carrier's working days" {
+  // Only express works on Saturdays.
+  [standard, express] = offers(["mug"], "london", "2027-01-08 14:00") else panic("two methods")
+  expect summary(standard.one_shipment?.promise) == "2027-01-12 by 2027-01-08 14:30"
+  expect summary(express.one_shipment?.promise) == "2027-01-09 by 2027-01-08 16:00"
+}
+
 test "the steps follow the slowest item, over a weekend and to an island" {
   plan = try offers(["mug", "engraved-tray"], "orkney", "2027-01-07 18:00")[0].one_shipment
   expect plan.shipments.map(each => each.warehouse) == ["leeds"]

@@ -3,9 +3,9 @@ import random
 import time
 import ./days { Weekday }
 import ./helpers { moment }
-import ./model { arrival_apart, arrival_from, arrival_together }
+import ./model { Model }
 import ./promise { Promise }
-import ./quote { Order, Plan, quote }
+import ./quote { Offer, Order, Plan, quote }
 import ./settings {
   DestinationSettings, HourAndMinute, MethodSettings, PickupSettings, ShiftSettings,
   ShippingSettings, ShopSettings, WarehouseSettings,
@@ -23,7 +23,11 @@ table Season        | zone: Str             | start: Str {
   before_1970       | "Asia/Kathmandu"      | "1969-12-26 00:00"
 }
 
-const all_items: List<Text> = ["a", "b", "c"]
+// None of these is in alphabetical order, so that a quote can't get the settings' order by sorting.
+const all_items: List<Text> = ["c", "a", "b"]
+const all_methods: List<Text> = ["post", "courier"]
+const all_destinations: List<Text> = ["home", "abroad"]
+const all_warehouses: List<Text> = ["north", "west", "east"]
 
 type Dice { rng: random.Rng, season: Season }
 
@@ -55,6 +59,20 @@ fn Dice.pickup(edit self) -> PickupSettings {
   PickupSettings { days: @weekdays(), at: HourAndMinute { minutes } }
 }
 
+fn Dice.time_zone(edit self) -> Text {
+  if @rng.below(4) > 0 { @season.zone } else { "UTC" }
+}
+
+// Returns most of the names, and now and then none of them.
+fn Dice.most_of(edit self, names: [Text]) -> List<Text> { names.filter(_ => @rng.below(6) > 0) }
+
+fn Dice.shipping(edit self) -> ShippingSettings {
+  ShippingSettings {
+    pickups: List.filled_by(1 + @rng.below(2), _ => @pickup()),
+    transit_days: Map<Text, Size>.of(@most_of(all_destinations), name => (name, @rng.below(3))),
+  }
+}
+
 fn Dice.warehouse(edit self) -> WarehouseSettings {
   var preparation_minutes = Map<Text, Size>()
   for item in all_items {
@@ -63,29 +81,36 @@ fn Dice.warehouse(edit self) -> WarehouseSettings {
     }
   }
 
-  shipping = ShippingSettings {
-    pickups: List.filled_by(1 + @rng.below(2), _ => @pickup()),
-    transit_days: Map<Text, Size>.of_pairs([("home", @rng.below(3))]),
-  }
-
   WarehouseSettings {
-    time_zone: if @rng.below(4) > 0 { @season.zone } else { "UTC" },
+    time_zone: @time_zone(),
     packing_hours: List.filled_by(1 + @rng.below(2), _ => @shift()),
     holidays: @holidays(),
     preparation_minutes,
-    shipping: Map.of_pairs([("post", shipping)]),
+    shipping: Map.of(@most_of(all_methods), name => (name, @shipping())),
   }
 }
 
+fn Dice.method(edit self) -> MethodSettings {
+  MethodSettings { working_days: @weekdays(), holidays: @holidays() }
+}
+
+fn Dice.destination(edit self) -> DestinationSettings {
+  DestinationSettings { time_zone: @time_zone(), delivery_days: @weekdays(), holidays: @holidays() }
+}
+
 fn Dice.shop(edit self) -> ShopSettings {
-  post = MethodSettings { working_days: @weekdays(), holidays: @holidays() }
-  home = DestinationSettings { time_zone: "UTC", delivery_days: @weekdays(), holidays: @holidays() }
-  var warehouses = Map<Text, WarehouseSettings>()
-  for number in 0..1 + @rng.below(3) { warehouses["w{number}"] = @warehouse() }
   ShopSettings {
-    methods: Map.of_pairs([("post", post)]),
-    destinations: Map.of_pairs([("home", home)]),
-    warehouses,
+    methods: Map.of(all_methods, name => (name, @method())),
+    destinations: Map.of(all_destinations, name => (name, @destination())),
+    warehouses: Map.of(all_warehouses[..1 + @rng.below(3)], name => (name, @warehouse())),
+  }
+}
+
+fn Dice.order(edit self, has_seconds: Bool) -> Order {
+  Order {
+    items: List.filled_by(1 + @rng.below(3), _ => all_items[@rng.below(3)]),
+    destination: all_destinations[@rng.below(2)],
+    placed: moment(@season.start) + 15m * @rng.below(6 * 96) + if has_seconds { 1s } else { 0s },
   }
 }
 
@@ -97,13 +122,13 @@ fn check(made: Promise?, placed: Moment, arrival: fn(Moment) -> time.Date?) {
   expect arrival(promised.order_by + 1m) is some(later) and promised.arrives < later
 }
 
-fn check_shipments(given: ShopSettings, order: Order, plan: Plan) {
+fn check_shipments(slow: Model, order: Order, plan: Plan) {
   expect plan.shipments.flat_map(each => each.items).sorted() == order.items.sorted()
   expect plan.shipments.map(each => each.promise.arrives).is_sorted()
   for each in plan.shipments {
-    warehouse = given.warehouses.get(each.warehouse) else panic("not a warehouse")
+    warehouse = slow.shop.warehouses.get(each.warehouse) else panic("not a warehouse")
     expect model.packed(warehouse, each.items, order.placed) == each.steps.packed
-    expect arrival_from(given, each.warehouse, each.items, order.placed) == each.steps.delivered
+    expect slow.arrival_from(each.warehouse, each.items, order.placed) == each.steps.delivered
     expect order.placed
       <= each.steps.preparation_starts
       <= each.steps.packed
@@ -111,34 +136,47 @@ fn check_shipments(given: ShopSettings, order: Order, plan: Plan) {
   }
 }
 
-test "quotes agree with the model" (season: Season, seed: u32, has_seconds: Bool) {
-  var dice = Dice { rng: random.new(seed), season }
-  given = dice.shop()
-  calendars = Shop.new(given)
-  items = List.filled_by(1 + dice.rng.below(3), _ => all_items[dice.rng.below(3)])
-  placed = moment(season.start) + 15m * dice.rng.below(6 * 96) + if has_seconds { 1s } else { 0s }
-  order = Order { items, destination: "home", placed }
-  if arrival_apart(given, items, placed) is none {
-    expect quote(calendars, order) fails quote.OrderError.unknown_item(_)
-    return
-  }
+fn check_offer(slow: Model, order: Order, offer: Offer) {
+  Order { items, placed, .. } = order
+  expect offer.unavailable_items
+    == items.filter(item => slow.arrival_together([item], placed) is none)
+  check(offer.one_shipment?.promise, placed, at => slow.arrival_together(items, at))
+  check(offer.several_shipments?.promise, placed, at => slow.arrival_apart(items, at))
+  if offer.one_shipment is some(one) { check_shipments(slow, order, one) }
 
-  offer = quote(calendars, order)[0]
-  check(offer.one_shipment?.promise, placed, at => arrival_together(given, items, at))
-  check(offer.several_shipments?.promise, placed, at => arrival_apart(given, items, at))
-  if offer.one_shipment is some(one) { check_shipments(given, order, one) }
-
-  several = try offer.several_shipments
-  check_shipments(given, order, several)
+  several = offer.several_shipments else return
+  check_shipments(slow, order, several)
   for each in several.shipments {
-    check(each.promise, placed, at => arrival_apart(given, each.items, at))
+    check(each.promise, placed, at => slow.arrival_apart(each.items, at))
     for item in each.items {
-      expect arrival_together(given, [item], placed) == each.promise.arrives
+      expect slow.arrival_together([item], placed) == each.promise.arrives
     }
   }
 
   // The basket is only split if that gets something there sooner, or it can't go together.
   if offer.one_shipment?.promise.arrives == several.shipments[0].promise.arrives {
     expect several.shipments.size == 1
+  }
+}
+
+test "quotes agree with the model" (season: Season, seed: u32, has_seconds: Bool) {
+  var dice = Dice { rng: random.new(seed), season }
+  given = dice.shop()
+  calendars = Shop.new(given)
+  order = dice.order(has_seconds)
+  unknown = order.items.first_where(item => {
+    not given.warehouses.any((_, warehouse) => warehouse.preparation_minutes.has(item))
+  })
+
+  if unknown is some(item) {
+    expect quote(calendars, order) fails quote.OrderError.unknown_item(item)
+    return
+  }
+
+  offers = quote(calendars, order)
+  expect offers.map(offer => offer.method) == all_methods
+  for offer in offers {
+    slow = Model { shop: given, method: offer.method, destination: order.destination }
+    check_offer(slow, order, offer)
   }
 }
