@@ -4,6 +4,7 @@ import time
 import tzdata
 import zone
 import ./days { Weekday }
+import ./quote { Steps }
 import ./settings { ShopSettings, WarehouseSettings }
 
 fn is_listed(weekdays: [Weekday], holidays: [time.Date], date: time.Date) -> Bool {
@@ -16,13 +17,16 @@ fn zone_of(warehouse: WarehouseSettings) -> zone.Zone {
   tzdata.load(warehouse.time_zone) else panic("not a time zone")
 }
 
-// Returns when every item is ready, or none if the warehouse lacks one.
-pub fn packed(warehouse: WarehouseSettings, items: [Text], placed: Moment) -> Moment? {
+// The item that's ready last, the minutes that were spent on it, and when those began and ended.
+data Packing { item: Text, minutes: Int, started: Moment, packed: Moment }
+
+// Prepares the items side by side. Returns none if the warehouse lacks one.
+fn pack(warehouse: WarehouseSettings, items: [Text], placed: Moment) -> Packing? {
   var left = List<Int>()
   for item in items { left.push(try warehouse.preparation_minutes.get(item)) }
   local = zone_of(warehouse)
-  var now = placed.round_up(1m)
-  while left.any(minutes => minutes > 0) {
+  var now = placed.round_up(1m), started = now, item = items[0], minutes = 0
+  while left.find_where(needed => needed > 0) is some(unfinished) {
     wall = local.to_local(now)
     is_open = warehouse.packing_hours.any(shift => {
       shift.from.minutes <= wall.time.hour * 60 + wall.time.minute < shift.to.minutes
@@ -30,47 +34,16 @@ pub fn packed(warehouse: WarehouseSettings, items: [Text], placed: Moment) -> Mo
     })
 
     if is_open {
-      for edit minutes in left { minutes -= 1 }
+      if minutes == 0 { started = now }
+      minutes += 1
+      item = items[unfinished]
+      for edit needed in left { needed -= 1 }
     }
 
     now += 1m
   }
 
-  now
-}
-
-// One of a shop's methods, going to one of its destinations.
-pub data Model { shop: read ShopSettings, method: Str, destination: Str }
-
-// Returns when a parcel from one warehouse arrives, if it can.
-pub fn Model.arrival_from(self, name: Str, items: [Text], placed: Moment) -> time.Date? {
-  warehouse = try @shop.warehouses.get(name)
-  carrier = try @shop.methods.get(@method)
-  home = try @shop.destinations.get(@destination)
-  shipping = try warehouse.shipping.get(@method)
-  var days_left: Int = try shipping.transit_days.get(@destination)
-  ready = try packed(warehouse, items, placed)
-
-  local = zone_of(warehouse)
-  holidays = warehouse.holidays + carrier.holidays
-  var date = time.date(placed - 48h)
-  while not shipping.pickups.any(pickup => {
-    is_listed(pickup.days, holidays, date) and ready <= pickup_time(local, date, pickup.at.minutes)
-  }) {
-    date = next_day(date)
-  }
-
-  while days_left > 0 {
-    date = next_day(date)
-    if is_listed(carrier.working_days, carrier.holidays, date) { days_left -= 1 }
-  }
-
-  while not is_listed(carrier.working_days, carrier.holidays, date)
-      or not is_listed(home.delivery_days, home.holidays, date) {
-    date = next_day(date)
-  }
-
-  date
+  Packing { item, minutes, started, packed: now }
 }
 
 fn pickup_time(local: zone.Zone, date: time.Date, minutes: Int) -> Moment {
@@ -81,12 +54,82 @@ fn pickup_time(local: zone.Zone, date: time.Date, minutes: Int) -> Moment {
   }
 }
 
+// One of a shop's methods, going to one of its destinations.
+pub data Model { shop: read ShopSettings, method: Str, destination: Str }
+
+// Follows a parcel from one warehouse, if that can send it.
+pub fn Model.steps_from(self, name: Str, items: [Text], placed: Moment) -> Steps? {
+  warehouse = try @shop.warehouses.get(name)
+  carrier = try @shop.methods.get(@method)
+  home = try @shop.destinations.get(@destination)
+  shipping = try warehouse.shipping.get(@method)
+  transit_days: Int = try shipping.transit_days.get(@destination)
+  packing = try pack(warehouse, items, placed)
+
+  local = zone_of(warehouse)
+  holidays = warehouse.holidays + carrier.holidays
+  var date = time.date(placed - 72h), caught = List<Moment>()
+  while caught.is_empty() {
+    date = next_day(date)
+    caught = shipping.pickups
+      .filter(pickup => is_listed(pickup.days, holidays, date))
+      .map(pickup => pickup_time(local, date, pickup.at.minutes))
+      .filter(at => packing.packed <= at)
+  }
+
+  var days_left = transit_days
+  while days_left > 0 {
+    date = next_day(date)
+    if is_listed(carrier.working_days, carrier.holidays, date) { days_left -= 1 }
+  }
+
+  var delivered = date
+  while not is_listed(carrier.working_days, carrier.holidays, delivered)
+      or not is_listed(home.delivery_days, home.holidays, delivered) {
+    delivered = next_day(delivered)
+  }
+
+  Steps {
+    slowest_item: packing.item,
+    preparation_minutes: packing.minutes,
+    preparation_starts: packing.started,
+    packed: packing.packed,
+    picked_up: caught.sorted()[0],
+    transit_days,
+    transit_ends: date,
+    delivered,
+  }
+}
+
 pub fn Model.arrival_together(self, items: [Text], placed: Moment) -> time.Date? {
-  @shop.warehouses.filter_map((name, _) => @arrival_from(name, items, placed)).min()
+  @shop.warehouses.filter_map((name, _) => @steps_from(name, items, placed)?.delivered).min()
 }
 
 pub fn Model.arrival_apart(self, items: [Text], placed: Moment) -> time.Date? {
   var dates = List<time.Date>()
   for item in items { dates.push(try @arrival_together([item], placed)) }
   dates.max()
+}
+
+// Returns the warehouse that delivers a parcel first, or on a tie, the first in the shop's file.
+pub fn Model.sender(self, items: [Text], placed: Moment) -> Text? {
+  first = try @arrival_together(items, placed)
+  for name, _ in @shop.warehouses {
+    if @steps_from(name, items, placed)?.delivered == first { return name }
+  }
+
+  none
+}
+
+// Groups the items by the day that each can first arrive. The warehouse that can send most of a
+// day's items goes first.
+pub fn Model.parcels(self, items: [Text], placed: Moment) -> List<List<Text>> {
+  day = items.filter_map(item => @arrival_together([item], placed)).min() else return []
+  var fullest = List<Text>()
+  for name, _ in @shop.warehouses {
+    load = items.filter(item => @steps_from(name, [item], placed)?.delivered == day)
+    if load.size > fullest.size { fullest = load }
+  }
+
+  [fullest] + @parcels(items.filter(item => not fullest.has(item)), placed)
 }

@@ -1,5 +1,6 @@
 import zone
 import ./helpers { day, example_json, moment }
+import ./settings { ShopSettings }
 
 fn offers(items: List<Text>, destination: Str, placed: Str) -> List<Offer> {
   quote(Shop.from_json(example_json()), Order { items, destination, placed: moment(placed) })
@@ -91,6 +92,23 @@ test "items that can arrive together from one warehouse aren't split" {
 
   plan = try quote(shop, order)[0].several_shipments
   expect plan.shipments.map(each => each.warehouse) == ["venlo"]
+}
+
+test "on a tie, the steps show the first warehouse in the shop's file" {
+  // With the same transit time, both warehouses get the mug there on Friday.
+  var given = json.decode<ShopSettings>(example_json().replace(`"london": 4`, `"london": 2`))
+  order = Order { items: ["mug"], destination: "london", placed: moment("2027-01-06 10:00") }
+  for first in ["leeds", "venlo"] {
+    offer = quote(Shop.new(given), order)[0]
+    for plan in [try offer.one_shipment, try offer.several_shipments] {
+      expect plan.shipments.map(each => each.warehouse) == [first]
+
+      // The cutoff is Venlo's either way, since its pickup is later.
+      expect summary(plan.promise) == "2027-01-08 by 2027-01-06 18:45"
+    }
+
+    given.warehouses = Map.of_pairs(given.warehouses.into_list().reversed())
+  }
 }
 
 test "a method names the items that it can't send" {

@@ -126,9 +126,8 @@ fn check_shipments(slow: Model, order: Order, plan: Plan) {
   expect plan.shipments.flat_map(each => each.items).sorted() == order.items.sorted()
   expect plan.shipments.map(each => each.promise.arrives).is_sorted()
   for each in plan.shipments {
-    warehouse = slow.shop.warehouses.get(each.warehouse) else panic("not a warehouse")
-    expect model.packed(warehouse, each.items, order.placed) == each.steps.packed
-    expect slow.arrival_from(each.warehouse, each.items, order.placed) == each.steps.delivered
+    expect each.warehouse == slow.sender(each.items, order.placed)
+    expect each.steps == slow.steps_from(each.warehouse, each.items, order.placed)
     expect order.placed
       <= each.steps.preparation_starts
       <= each.steps.packed
@@ -146,6 +145,7 @@ fn check_offer(slow: Model, order: Order, offer: Offer) {
 
   several = offer.several_shipments else return
   check_shipments(slow, order, several)
+  expect several.shipments.map(each => each.items) == slow.parcels(items, placed)
   for each in several.shipments {
     check(each.promise, placed, at => slow.arrival_apart(each.items, at))
     for item in each.items {
