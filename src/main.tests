@@ -26,6 +26,24 @@ test "a basket gets a date and a countdown for each method" with scenarios {
   })
 }
 
+test "the README's example shows the split that gets the mug there sooner" with scenarios {
+  expected = """
+    standard
+      In one shipment: order within 45 h (by Fri 8 Jan 11:00 GMT) for Fri 15 Jan 2027
+        mug, engraved-tray from leeds
+      As items are ready: order within 45 h (by Fri 8 Jan 11:00 GMT) to have it all by Fri 15 Jan 2027
+        mug from leeds: order within 30 min (by Wed 6 Jan 14:30 GMT) for Tue 12 Jan 2027
+        engraved-tray from leeds: order within 45 h (by Fri 8 Jan 11:00 GMT) for Fri 15 Jan 2027
+    express
+      Can't send mug, engraved-tray to orkney.
+
+    """
+  with_tool(() => {
+    expect run_command("shop.json mug engraved-tray --to orkney --at 2027-01-06T14:00:00Z")
+      == CommandResult { stdout: expected }
+  })
+}
+
 test "steps are on each warehouse's clock, and cutoffs on the customer's" with scenarios {
   expected = """
     standard
@@ -79,6 +97,13 @@ test "a bad order exits with 1, and a bad shop or command line with 2" with scen
     write_file("bad.json", example_json().replace("Europe/Amsterdam", "Venlo"))
     expect run_command("shop.json sofa --to london")
       == CommandResult { exit_code: 1, stderr: "arrive-by: no warehouse has \"sofa\"\n" }
+    expect run_command("shop.json mug --to paris") == CommandResult {
+      exit_code: 1,
+      stderr: "arrive-by: there's no destination called \"paris\"\n",
+    }
+
+    expect run_command("shop.json --to london")
+      == CommandResult { exit_code: 1, stderr: "arrive-by: the basket is empty\n" }
     expect run_command("bad.json mug --to london") == CommandResult {
       exit_code: 2,
       stderr: "arrive-by: there's no time zone called \"Venlo\"\n",

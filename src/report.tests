@@ -1,0 +1,65 @@
+import json
+import ./helpers { example_json, moment }
+import ./quote { quote }
+import ./settings { ShopSettings }
+
+fn example() -> ShopSettings { json.decode<ShopSettings>(example_json()) }
+
+// Returns the lines about the standard method, without their indents.
+fn standard_lines(given: ShopSettings, order: Order, shows_steps: Bool = false) -> List<Text> {
+  calendars = Shop.new(given)
+  text = report(calendars, order, quote(calendars, order)[..1], shows_steps)
+  text.lines()[1..].map(line => "{line.trim()}")
+}
+
+fn on_wednesday(items: List<Text>, destination: Str) -> Order {
+  Order { items, destination, placed: moment("2027-01-06 10:00") }
+}
+
+test "a cutoff is on the clock of the order's own destination" {
+  var given = example()
+  given.destinations["london"].time_zone = "America/New_York"
+  given.destinations["orkney"].time_zone = "Asia/Tokyo"
+  expect standard_lines(given, on_wednesday(["mug"], "london"))[0]
+    == "In one shipment: order within 4 h 30 min (by Wed 6 Jan 09:30 EST) for Fri 8 Jan 2027"
+  expect standard_lines(given, on_wednesday(["teapot", "kettle"], "orkney")) == [
+    "No warehouse can send it all in one shipment.",
+    "As items are ready: order within 32 h (by Fri 8 Jan 03:00 JST) to have it all by Fri 15 Jan 2027",
+    "teapot from leeds: order within 4 h 15 min (by Wed 6 Jan 23:15 JST) for Tue 12 Jan 2027",
+    "kettle from venlo: order within 32 h (by Fri 8 Jan 03:00 JST) for Fri 15 Jan 2027",
+  ]
+}
+
+test "steps stay on the warehouse's clock, and only mention a wait if there is one" {
+  var given = example()
+  given.destinations["london"].time_zone = "America/New_York"
+  expect standard_lines(given, on_wednesday(["mug", "teapot"], "london"), shows_steps: true) == [
+    "In one shipment: order within 4 h 15 min (by Wed 6 Jan 09:15 EST) for Fri 8 Jan 2027",
+    "mug, teapot from leeds",
+    "started     Wed 6 Jan 10:00 GMT, needing 45 min of packing hours for teapot",
+    "packed      Wed 6 Jan 10:45 GMT",
+    "picked up   Wed 6 Jan 15:00 GMT",
+    "in transit  for 2 working days, until Fri 8 Jan 2027",
+    "delivered   Fri 8 Jan 2027",
+  ]
+}
+
+test "a split is shown if all that it gains is a later cutoff" {
+  // After 14:00, the mug would have to come from Venlo.
+  var given = example()
+  given.warehouses["leeds"].preparation_minutes["mug"] = 60
+  given.warehouses["venlo"].shipping["standard"].transit_days["london"] = 2
+  expect standard_lines(given, on_wednesday(["mug", "teapot"], "london")) == [
+    "In one shipment: order within 4 h (by Wed 6 Jan 14:00 GMT) for Fri 8 Jan 2027",
+    "mug, teapot from leeds",
+    "As items are ready: order within 4 h 15 min (by Wed 6 Jan 14:15 GMT) for Fri 8 Jan 2027",
+    "mug, teapot from leeds",
+  ]
+}
+
+test "only the items that can't be sent are named" {
+  var given = example()
+  given.warehouses["venlo"].shipping.clear()
+  expect standard_lines(given, on_wednesday(["mug", "kettle"], "london"))
+    == ["Can't send kettle to london."]
+}
