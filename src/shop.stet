@@ -120,9 +120,38 @@ pub fn Shop.sells(self, item: Str) -> Bool {
   @warehouses.any((_, warehouse) => warehouse.preparation.has(item))
 }
 
+// Whether a warehouse ships to a destination by a method.
+pub spec fn Shop.ships(self, warehouse: Str, method: Str, destination: Str) -> Bool {
+  @carriers.has(method)
+    and @destinations.has(destination)
+    and @warehouses.get(warehouse) is some(sender)
+    and sender.services.get(method) is some(service)
+    and service.transit_days.has(destination)
+}
+
+// Whether a source goes by the calendars of its own warehouse, this method and this destination.
+pub spec fn Shop.is_source(self, source: Source, method: Str, destination: Str) -> Bool {
+  @carriers.get(method) is some(carrier)
+    and @destinations.get(destination) is some(place)
+    and @warehouses.get(source.warehouse) is some(sender)
+    and sender.services.get(method) is some(service)
+    and identical(source.preparation, sender.preparation)
+    and identical(source.route.hours, sender.hours)
+    and identical(source.route.pickups.clock, sender.hours.clock)
+    and source.route.pickups.weekly == service.pickups
+    and identical(source.route.pickups.warehouse_holidays, sender.hours.holidays)
+    and identical(source.route.pickups.carrier_holidays, carrier.holidays)
+    and identical(source.route.transit.carrier, carrier)
+    and service.transit_days.get(destination) == source.route.transit.days
+    and identical(source.route.transit.destination, place.days)
+}
+
 // Returns the warehouses that ship to a destination by a method, in the order of the settings.
 pub fn Shop.sources(self, method: Str, destination: Str) -> List<Source> {
   from self
+  claim every source in result { @is_source(source, method, destination) }
+  claim result.map(source => source.warehouse)
+    == @warehouses.keys().filter(name => @ships(name, method, destination))
 
   var found = List<Source>()
   carrier = @carriers.get(method) else return found
