@@ -1,13 +1,17 @@
 // A shop's calendars, checked and ready to answer any number of quotes.
+part shop_settings
+
 import json
 import time
 import tzdata
 import ./clock { WallClock }
-import ./days { WorkingDays }
+import ./days { Weekday, WorkingDays }
 import ./packing { PackingHours, Shift }
 import ./pickups { Pickups, WeeklyPickup }
 import ./route { Route }
-import ./settings { ShopSettings, WarehouseSettings }
+import ./settings {
+  DestinationSettings, MethodSettings, ShippingSettings, ShopSettings, WarehouseSettings,
+}
 import ./sources { Source }
 import ./transit { Transit }
 
@@ -51,26 +55,15 @@ pub ShopError is Shown {
 pub fn Shop.from_json(source: [u8]) -> Shop { Shop.new(json.decode_strict<ShopSettings>(source)) }
 
 pub fn Shop.new(given: ShopSettings) -> Shop {
-  var shop = Shop { carriers: Map(), destinations: Map(), warehouses: Map() }
-  for name, method in given.methods {
-    shop.carriers[name] = WorkingDays {
-      weekdays: method.working_days,
-      holidays: day_numbers(method.holidays),
-    }
+  claim if succeeds { result.follows(given) }
+
+  shop = Shop {
+    carriers: carriers_of(given.methods),
+    destinations: destinations_of(given.destinations),
+    warehouses: warehouses_of(given.warehouses),
   }
 
-  for name, place in given.destinations {
-    shop.destinations[name] = Destination {
-      clock: clock_in(place.time_zone),
-      days: WorkingDays { weekdays: place.delivery_days, holidays: day_numbers(place.holidays) },
-    }
-  }
-
-  for name, warehouse in given.warehouses {
-    shop.check_shipping(name, warehouse)
-    shop.warehouses[name] = Warehouse.new(warehouse)
-  }
-
+  for name, warehouse in given.warehouses { shop.check_shipping(name, warehouse) }
   shop
 }
 
@@ -87,17 +80,63 @@ fn Shop.check_shipping(self, name: Str, warehouse: WarehouseSettings) {
   }
 }
 
+fn carriers_of(given: Map<Text, MethodSettings>) -> Map<Text, WorkingDays> {
+  claim result.keys() == given.keys()
+  claim every name, listed in given {
+    result.get(name) is some(carrier)
+      and is_calendar_of(carrier, listed.working_days, listed.holidays)
+  }
+
+  var carriers = Map<Text, WorkingDays>()
+  for name, method in given {
+    carriers[name] = calendar_of(method.working_days, method.holidays)
+  }
+
+  carriers
+}
+
+fn destinations_of(given: Map<Text, DestinationSettings>) -> Map<Text, Destination> {
+  claim if succeeds { result.keys() == given.keys() }
+  claim if succeeds {
+    every name, listed in given { result.get(name) is some(place) and place.follows(listed) }
+  }
+
+  var destinations = Map<Text, Destination>()
+  for name, place in given { destinations[name] = Destination.new(place) }
+  destinations
+}
+
+fn warehouses_of(given: Map<Text, WarehouseSettings>) -> Map<Text, Warehouse> {
+  claim if succeeds { result.keys() == given.keys() }
+  claim if succeeds {
+    every name, listed in given {
+      result.get(name) is some(warehouse) and warehouse.follows(listed)
+    }
+  }
+
+  var warehouses = Map<Text, Warehouse>()
+  for name, warehouse in given { warehouses[name] = Warehouse.new(warehouse) }
+  warehouses
+}
+
+fn Destination.new(given: DestinationSettings) -> Destination {
+  claim if succeeds { result.follows(given) }
+
+  Destination {
+    clock: clock_in(given.time_zone),
+    days: calendar_of(given.delivery_days, given.holidays),
+  }
+}
+
 fn Warehouse.new(given: WarehouseSettings) -> Warehouse {
+  claim if succeeds { result.follows(given) }
+
   shifts = given.packing_hours.map(shift => {
     Shift { weekdays: shift.days, from: shift.from.minutes, to: shift.to.minutes }
   })
 
   var services = Map<Text, Service>()
-  for method, shipping in given.shipping {
-    pickups =
-      shipping.pickups.map(each => WeeklyPickup { weekdays: each.days, at: each.at.minutes })
-    services[method] = Service { pickups, transit_days: shipping.transit_days }
-  }
+  for method, shipping in given.shipping { services[method] = Service.new(shipping) }
 
   Warehouse {
     hours: PackingHours {
@@ -110,7 +149,24 @@ fn Warehouse.new(given: WarehouseSettings) -> Warehouse {
   }
 }
 
-fn day_numbers(dates: [time.Date]) -> Set<Int> { Set.of(dates.map(date => Int(date.day_number()))) }
+fn Service.new(given: ShippingSettings) -> Service {
+  claim result.follows(given)
+
+  pickups = given.pickups.map(each => WeeklyPickup { weekdays: each.days, at: each.at.minutes })
+  Service { pickups, transit_days: given.transit_days }
+}
+
+fn calendar_of(weekdays: [Weekday], holidays: [time.Date]) -> WorkingDays {
+  claim is_calendar_of(result, weekdays, holidays)
+
+  WorkingDays { weekdays, holidays: day_numbers(holidays) }
+}
+
+fn day_numbers(dates: [time.Date]) -> Set<Int> {
+  claim are_days_of(result, dates)
+
+  Set.of(dates.map(date => Int(date.day_number())))
+}
 
 fn clock_in(name: Str) -> WallClock {
   WallClock { zone: tzdata.load(name) else fail ShopError.unknown_time_zone(name) }

@@ -1,0 +1,70 @@
+// What it means for a shop to follow its settings. Only claims use these.
+part of shop
+
+// The shop has just what the settings list, in their order, and each with its own calendar.
+pub spec fn Shop.follows(self, given: ShopSettings) -> Bool {
+  @carriers.keys() == given.methods.keys()
+    and @destinations.keys() == given.destinations.keys()
+    and @warehouses.keys() == given.warehouses.keys()
+    and (every name, listed in given.methods {
+      @carriers.get(name) is some(carrier)
+        and is_calendar_of(carrier, listed.working_days, listed.holidays)
+    })
+    and (every name, listed in given.destinations {
+      @destinations.get(name) is some(place) and place.follows(listed)
+    })
+    and every name, listed in given.warehouses {
+      @warehouses.get(name) is some(warehouse) and warehouse.follows(listed)
+    }
+}
+
+pub spec fn Destination.follows(self, given: DestinationSettings) -> Bool {
+  opaque
+  is_clock_of(@clock, given.time_zone)
+    and is_calendar_of(@days, given.delivery_days, given.holidays)
+}
+
+pub spec fn Warehouse.follows(self, given: WarehouseSettings) -> Bool {
+  opaque
+  is_clock_of(@hours.clock, given.time_zone)
+    and are_days_of(@hours.holidays, given.holidays)
+    and identical(@preparation, given.preparation_minutes)
+    and @hours.shifts.size == given.packing_hours.size
+    and (every at, listed in given.packing_hours {
+      @hours.shifts[at].weekdays == listed.days
+        and @hours.shifts[at].from == listed.from.minutes
+        and @hours.shifts[at].to == listed.to.minutes
+    })
+    and @services.keys() == given.shipping.keys()
+    and every method, listed in given.shipping {
+      @services.get(method) is some(service) and service.follows(listed)
+    }
+}
+
+pub spec fn Service.follows(self, given: ShippingSettings) -> Bool {
+  opaque
+  identical(@transit_days, given.transit_days)
+    and @pickups.size == given.pickups.size
+    and every at, listed in given.pickups {
+      @pickups[at].weekdays == listed.days and @pickups[at].at == listed.at.minutes
+    }
+}
+
+pub spec fn is_calendar_of(
+  calendar: WorkingDays,
+  weekdays: [Weekday],
+  holidays: [time.Date],
+) -> Bool {
+  opaque
+  calendar.weekdays == weekdays and are_days_of(calendar.holidays, holidays)
+}
+
+pub spec fn are_days_of(days: Set<Int>, dates: [time.Date]) -> Bool {
+  every day: Int {
+    days.has(day) == any date in dates { date.day_number() == day }
+  }
+}
+
+pub spec fn is_clock_of(wall: WallClock, time_zone: Str) -> Bool {
+  tzdata.load(time_zone) is some(loaded) and identical(wall.zone, loaded)
+}
