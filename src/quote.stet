@@ -1,10 +1,12 @@
 // The library's main call: quotes a basket by each shipping method.
+part quote_terms
+
 import json { Json }
 import time
-import ./clock { Minute, date_of, minute_from, moment_of }
-import ./promise { Parcels, Promise, promise }
+import ./clock { Day, Minute, date_of, last_day, minute_from, moment_of }
+import ./promise { Promise, promise }
 import ./shop { Shop }
-import ./sources { Parcel, Source }
+import ./sources { Parcel, Source, can_arrive_by }
 import ./split { split }
 
 pub data Order { items: List<Text>, destination: Text, placed: Moment }
@@ -49,6 +51,20 @@ pub OrderError is Shown {
 
 // Returns an offer for each of the shop's methods, in the order of its settings.
 pub fn quote(shop: Shop, order: Order) -> List<Offer> {
+  // Each offer is the right one for its own method's calendars, and the destination's.
+  claim if succeeds { result.map(each => each.method) == shop.carriers.keys() }
+  claim if succeeds {
+    every each in result {
+      each.answers(shop.sources(each.method, order.destination), order.items, order.placed)
+    }
+  }
+
+  // An order is only refused if it's invalid, or would arrive after the calendar ends.
+  claim fails
+    == (not is_valid(shop, order) or any method, _ in shop.carriers {
+      is_out_of_range(shop.sources(method, order.destination), order.items, order.placed)
+    })
+
   basket = Parcel.of(copy order.items) else fail OrderError.empty_basket
   if basket.first_where(item => not shop.sells(item)) is some(item) {
     fail OrderError.unknown_item(item)
@@ -59,24 +75,41 @@ pub fn quote(shop: Shop, order: Order) -> List<Offer> {
   }
 
   if minute_from(order.placed) is none { fail OrderError.out_of_range }
-  shop.carriers.map((method, _) => {
-    sources = shop.sources(method, order.destination)
-    unavailable_items = basket.filter(item => not sources.any(each => each.preparation.has(item)))
-    Offer {
-      method,
-      one_shipment: one_shipment(sources, basket, order.placed),
-      several_shipments: if unavailable_items.is_empty() {
-        several_shipments(sources, basket, order.placed)
-      } else {
-        none
-      },
-      unavailable_items,
-    }
-  })
+  var offers = List<Offer>()
+  for method, _ in shop.carriers {
+    offers.push(offer(method, shop.sources(method, order.destination), basket, order.placed))
+  }
+
+  offers
+}
+
+fn offer(method: Str, sources: [Source], basket: Parcel, placed: Moment) -> Offer {
+  claim if succeeds {
+    result.method == method and result.answers(sources, basket, placed)
+  }
+
+  claim fails == is_out_of_range(sources, basket, placed)
+
+  unavailable_items = basket.filter(item => not sources.any(each => each.preparation.has(item)))
+  Offer {
+    method,
+    one_shipment: one_shipment(sources, basket, placed),
+    several_shipments: if unavailable_items.is_empty() {
+      several_shipments(sources, basket, placed)
+    } else {
+      none
+    },
+    unavailable_items,
+  }
 }
 
 fn one_shipment(sources: [Source], basket: Parcel, placed: Moment) -> Plan? {
-  claim if succeeds { result?.promise == promise(sources, [basket], placed) }
+  claim if succeeds {
+    (result is not none) == are_listed(sources, basket, :together)
+  }
+
+  claim if succeeds and result is some(plan) { plan.sends_together(sources, basket, placed) }
+  claim fails == outlast_calendar(sources, basket, :together, placed)
 
   if sources.all(source => source.slowest(basket) is none) { return none }
   made = promise(sources, [basket], placed) else fail OrderError.out_of_range
@@ -84,33 +117,30 @@ fn one_shipment(sources: [Source], basket: Parcel, placed: Moment) -> Plan? {
 }
 
 fn several_shipments(sources: [Source], basket: Parcel, placed: Moment) -> Plan {
-  claim if succeeds {
-    promise(sources, one_by_one(basket), placed) == result.promise
-      and every each in result.shipments {
-        Parcel.of(each.items) is some(items)
-          and promise(sources, one_by_one(items), placed) == each.promise
-      }
+  claim if succeeds { result.sends_apart(sources, basket, placed) }
+  claim if are_listed(sources, basket, :apart) {
+    fails == outlast_calendar(sources, basket, :apart, placed)
   }
 
-  claim if succeeds {
-    every item: Text {
-      result.shipments.sum(each => each.items.count_of(item)) == basket.count_of(item)
-    }
-  }
-
-  whole = promise(sources, one_by_one(basket), placed) else fail OrderError.out_of_range
+  whole = promise_apart(sources, basket, placed) else fail OrderError.out_of_range
   now = minute_from(placed) else panic("a promise was made for that time")
   parcels = split(sources, basket, now) else panic("every item can arrive")
   shipments = parcels.map(parcel => {
     // A later order would be split afresh, so the countdown lets each item find its own way.
-    made = promise(sources, one_by_one(parcel), placed) else panic("every item can arrive")
+    made = promise_apart(sources, parcel, placed) else panic("every item can arrive")
     shipment(sources, parcel, made, placed)
   })
 
   Plan { promise: whole, shipments }
 }
 
-fn one_by_one(items: Parcel) -> Parcels { items.map(item => Parcel([item])) }
+fn promise_apart(sources: [Source], items: Parcel, placed: Moment) -> Promise? {
+  claim if result is some(made) { is_exact(made, sources, items, :apart, placed) }
+  claim (result is not none)
+    == (minute_from(placed) is some(now) and arrive_by(sources, items, :apart, now, last_day))
+
+  promise(sources, items.map(item => Parcel([item])), placed)
+}
 
 // Explains a promise by the first warehouse that keeps it.
 fn shipment(sources: [Source], parcel: Parcel, made: Promise, placed: Moment) -> Shipment {

@@ -58,6 +58,7 @@ test "an order that can't be quoted says why" {
   expect offers(["mug"], "paris", "2027-01-06 14:00") fails OrderError.unknown_destination("paris")
   expect offers(["mug"], "london", "0000-01-06 14:00") fails OrderError.out_of_range
   expect offers(["mug"], "london", "9998-12-30 23:00") fails OrderError.out_of_range
+  expect offers(["teapot", "kettle"], "london", "9998-12-30 23:00") fails OrderError.out_of_range
 }
 
 fn shipments(items: List<Text>, placed: Str) -> List<Text> {

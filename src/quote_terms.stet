@@ -1,0 +1,110 @@
+// What it means for a quote to be right. Only claims use these.
+part of quote
+
+// Whether items have to leave one warehouse together, or each may find its own way.
+pub type Grouping = together | apart
+
+pub spec fn is_valid(shop: Shop, order: Order) -> Bool {
+  order.items.size > 0
+    and shop.destinations.has(order.destination)
+    and minute_from(order.placed) is not none
+    and every item in order.items {
+      any _, warehouse in shop.warehouses { warehouse.preparation.has(item) }
+    }
+}
+
+// Whether the warehouses list the items at all, however long they take.
+pub spec fn are_listed(sources: [Source], items: [Text], grouping: Grouping) -> Bool {
+  match grouping {
+    :together => any source in sources {
+      every item in items { source.preparation.has(item) }
+    }
+    :apart => every item in items {
+      any source in sources { source.preparation.has(item) }
+    }
+  }
+}
+
+// Whether the calendars allow any way at all for the items to arrive by `deadline`.
+pub spec fn arrive_by(
+  sources: [Source],
+  items: [Text],
+  grouping: Grouping,
+  ordered: Minute,
+  deadline: Day,
+) -> Bool {
+  match grouping {
+    :together => can_arrive_by(sources, items, ordered, deadline)
+    :apart => every item in items { can_arrive_by(sources, [item], ordered, deadline) }
+  }
+}
+
+// A promise is for the first date that the calendars allow, and lasts as long as they allow it.
+pub spec fn is_exact(
+  made: Promise,
+  sources: [Source],
+  items: [Text],
+  grouping: Grouping,
+  placed: Moment,
+) -> Bool {
+  opaque
+  minute_from(placed) is some(now)
+    and Day.of(made.arrives.day_number()) is some(day)
+    and minute_from(made.order_by) is some(last)
+    and made.arrives == date_of(day)
+    and placed <= made.order_by == moment_of(last)
+    and (every deadline: Day {
+      arrive_by(sources, items, grouping, now, deadline) == (day <= deadline)
+    })
+    and every later: Minute {
+      if now <= later {
+        arrive_by(sources, items, grouping, later, day) == (later <= last)
+      }
+    }
+}
+
+// Whether the items are listed, but can't arrive before the calendar ends.
+pub spec fn outlast_calendar(
+  sources: [Source],
+  items: [Text],
+  grouping: Grouping,
+  placed: Moment,
+) -> Bool {
+  opaque
+  are_listed(sources, items, grouping)
+    and not (minute_from(placed) is some(now)
+      and arrive_by(sources, items, grouping, now, last_day))
+}
+
+pub spec fn is_out_of_range(sources: [Source], basket: [Text], placed: Moment) -> Bool {
+  outlast_calendar(sources, basket, :together, placed)
+    or outlast_calendar(sources, basket, :apart, placed)
+}
+
+pub spec fn Plan.sends_together(self, sources: [Source], basket: [Text], placed: Moment) -> Bool {
+  opaque
+  is_exact(@promise, sources, basket, :together, placed)
+    and @shipments.size == 1
+    and @shipments[0].items == basket
+    and @shipments[0].promise == @promise
+}
+
+pub spec fn Plan.sends_apart(self, sources: [Source], basket: [Text], placed: Moment) -> Bool {
+  opaque
+  is_exact(@promise, sources, basket, :apart, placed)
+    and (every each in @shipments { is_exact(each.promise, sources, each.items, :apart, placed) })
+    and every item: Text {
+      @shipments.sum(each => each.items.count_of(item)) == basket.count_of(item)
+    }
+}
+
+// An offer has each plan unless the warehouses don't list the items that it needs.
+pub spec fn Offer.answers(self, sources: [Source], basket: [Text], placed: Moment) -> Bool {
+  opaque
+  @unavailable_items
+      == basket.filter(item => not any source in sources { source.preparation.has(item) })
+    and (@one_shipment is not none) == are_listed(sources, basket, :together)
+    and (@several_shipments is not none) == are_listed(sources, basket, :apart)
+    and (if @one_shipment is some(plan) { plan.sends_together(sources, basket, placed) })
+    and if @several_shipments is some(plan) { plan.sends_apart(sources, basket, placed) }
+}
