@@ -44,7 +44,9 @@ pub fn Pickups.first_from(self, ready: Minute) -> Pickup? {
   claim if result is some(first) { @has(first.day, first.at) and ready <= first.at }
   claim every day: Day {
     every at: Minute {
-      if @has(day, at) and ready <= at { result is some(first) and first.day <= day }
+      if @has(day, at) and ready <= at {
+        result is some(first) and (first.day < day or first.day == day and first.at <= at)
+      }
     }
   }
 

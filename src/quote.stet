@@ -5,9 +5,10 @@ import json { Json }
 import time
 import ./clock { Day, Minute, date_of, last_day, minute_from, moment_of }
 import ./promise { Promise, promise }
+import ./route { Journey }
 import ./shop { Shop }
-import ./sources { Parcel, Source, can_arrive_by }
-import ./split { split }
+import ./sources { Parcel, Source, can_arrive_by, is_first_day, makes_later_deadlines }
+import ./split { delays_nothing, split }
 
 pub data Order { items: List<Text>, destination: Text, placed: Moment }
 
@@ -128,6 +129,7 @@ fn several_shipments(sources: [Source], basket: Parcel, placed: Moment) -> Plan 
   shipments = parcels.map(parcel => {
     // A later order would be split afresh, so the countdown lets each item find its own way.
     made = promise_apart(sources, parcel, placed) else panic("every item can arrive")
+    proof keeps_each_date(sources, parcel, made, placed)
     shipment(sources, parcel, made, placed)
   })
 
@@ -142,13 +144,45 @@ fn promise_apart(sources: [Source], items: Parcel, placed: Moment) -> Promise? {
   promise(sources, items.map(item => Parcel([item])), placed)
 }
 
+// A parcel that delays none of its items is promised for the day that each could first arrive.
+proof fn keeps_each_date(sources: [Source], parcel: Parcel, made: Promise, placed: Moment) {
+  require is_exact(made, sources, parcel, :apart, placed)
+  require minute_from(placed) is some(now)
+    and any due: Day { delays_nothing(sources, parcel, now, due) }
+  claim is_first_arrival(made.arrives, sources, parcel, placed)
+  claim every item in parcel { is_first_arrival(made.arrives, sources, [item], placed) }
+
+  if minute_from(placed) is some(now) {
+    prove every due: Day {
+      if delays_nothing(sources, parcel, now, due) {
+        due == made.arrives.day_number() and is_first_day(sources, parcel, now, due)
+      }
+    } by {
+      makes_later_deadlines(sources, parcel, now, due)
+      prove is_first_day(sources, [parcel[0]], now, due)
+      prove arrive_by(sources, parcel, :apart, now, due)
+      prove every deadline: Day {
+        if can_arrive_by(sources, parcel, now, deadline) {
+          can_arrive_by(sources, [parcel[0]], now, deadline)
+        }
+      }
+    }
+  }
+}
+
 // Explains a promise by the first warehouse that keeps it.
 fn shipment(sources: [Source], parcel: Parcel, made: Promise, placed: Moment) -> Shipment {
-  claim result.items == parcel and result.promise == made and result.steps.delivered == made.arrives
+  proved require is_first_arrival(made.arrives, sources, parcel, placed)
+  claim result.items == parcel and result.promise == made and result.is_explained(sources, placed)
 
   now = minute_from(placed) else panic("a promise was made for that time")
-  for source in sources {
+  for at, source in sources {
+    invariant every earlier in sources[..at] {
+      not earlier.sends_by(parcel, now, made.arrives.day_number())
+    }
+
     steps = steps_from(source, parcel, now) else continue
+    prove can_arrive_by(sources, parcel, now, steps.delivered.day_number())
     if steps.delivered == made.arrives {
       return Shipment { warehouse: source.warehouse, items: parcel, promise: made, steps }
     }
@@ -158,6 +192,12 @@ fn shipment(sources: [Source], parcel: Parcel, made: Promise, placed: Moment) ->
 }
 
 fn steps_from(source: Source, parcel: Parcel, now: Minute) -> Steps? {
+  claim if result is some(steps) { steps.follow(source, parcel, now) }
+  claim every deadline: Day {
+    source.sends_by(parcel, now, deadline)
+      == (result is some(steps) and steps.delivered.day_number() <= deadline)
+  }
+
   slowest = try source.slowest(parcel)
   journey = try source.journey(parcel, now)
   Steps {

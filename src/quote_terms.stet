@@ -81,18 +81,71 @@ pub spec fn is_out_of_range(sources: [Source], basket: [Text], placed: Moment) -
     or outlast_calendar(sources, basket, :apart, placed)
 }
 
+// Whether some warehouse can deliver all the items on this date, and none can sooner.
+pub spec fn is_first_arrival(
+  date: time.Date,
+  sources: [Source],
+  items: [Text],
+  placed: Moment,
+) -> Bool {
+  minute_from(placed) is some(now)
+    and Day.of(date.day_number()) is some(day)
+    and date == date_of(day)
+    and is_first_day(sources, items, now, day)
+}
+
+// The steps are those of the slowest item, and each is as soon as its calendar allows.
+pub spec fn Steps.follow(self, source: Source, items: [Text], now: Minute) -> Bool {
+  opaque
+  items.has(@slowest_item)
+    and source.preparation.get(@slowest_item) == @preparation_minutes
+    and (every item in items {
+      source.preparation.get(item) is some(work) and work <= @preparation_minutes
+    })
+    and @transit_days == source.route.transit.days
+    and any journey: Journey {
+      source.route.allows(now, @preparation_minutes, journey)
+        and source.route.is_prompt(now, @preparation_minutes, journey)
+        and @preparation_starts == moment_of(journey.started)
+        and @packed == moment_of(journey.packed)
+        and @picked_up == moment_of(journey.pickup.at)
+        and @transit_ends == date_of(journey.trip.reached)
+        and @delivered == date_of(journey.trip.delivered)
+    }
+}
+
+// A shipment's steps end on its promised date, and are those of the first warehouse that makes it.
+pub spec fn Shipment.is_explained(self, sources: [Source], placed: Moment) -> Bool {
+  opaque
+  minute_from(placed) is some(now)
+    and Day.of(@promise.arrives.day_number()) is some(day)
+    and @steps.delivered == @promise.arrives
+    and any at, source in sources {
+      source.warehouse == @warehouse
+        and @steps.follow(source, @items, now)
+        and not can_arrive_by(sources[..at], @items, now, day)
+    }
+}
+
 pub spec fn Plan.sends_together(self, sources: [Source], basket: [Text], placed: Moment) -> Bool {
   opaque
   is_exact(@promise, sources, basket, :together, placed)
     and @shipments.size == 1
     and @shipments[0].items == basket
     and @shipments[0].promise == @promise
+    and @shipments[0].is_explained(sources, placed)
 }
 
 pub spec fn Plan.sends_apart(self, sources: [Source], basket: [Text], placed: Moment) -> Bool {
   opaque
   is_exact(@promise, sources, basket, :apart, placed)
-    and (every each in @shipments { is_exact(each.promise, sources, each.items, :apart, placed) })
+    and (every each in @shipments {
+      is_exact(each.promise, sources, each.items, :apart, placed)
+        and each.is_explained(sources, placed)
+        and every item in each.items {
+          is_first_arrival(each.promise.arrives, sources, [item], placed)
+        }
+    })
     and every item: Text {
       @shipments.sum(each => each.items.count_of(item)) == basket.count_of(item)
     }

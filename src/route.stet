@@ -30,9 +30,34 @@ pub spec fn Route.allows(self, ordered: Minute, work: Int, journey: Journey) -> 
     and @transit.connects(journey.pickup.day, journey.trip.delivered)
 }
 
+// Whether no step of a journey waits longer than it has to. Preparation starts with the first
+// minute that's spent on it, which is the last from which it's still done as soon.
+pub spec fn Route.is_prompt(self, ordered: Minute, work: Int, journey: Journey) -> Bool {
+  opaque
+  (every end: Minute {
+    @hours.packs_by(ordered, work, end) == (journey.packed <= end)
+  })
+    and (every start: Minute {
+      if ordered <= start {
+        @hours.packs_by(start, work, journey.packed) == (start <= journey.started)
+      }
+    })
+    and (every day: Day {
+      every at: Minute {
+        if @pickups.has(day, at) and journey.packed <= at {
+          journey.pickup.day < day or journey.pickup.day == day and journey.pickup.at <= at
+        }
+      }
+    })
+    and @transit.is_quickest(journey.pickup.day, journey.trip)
+}
+
 // Returns the journey that arrives first, or none if the calendar ends before any does.
 pub fn Route.journey(self, ordered: Minute, work: Size) -> Journey? {
-  claim if result is some(journey) { @allows(ordered, work, journey) }
+  claim if result is some(journey) {
+    @allows(ordered, work, journey) and @is_prompt(ordered, work, journey)
+  }
+
   claim every deadline: Day {
     @arrives_by(ordered, work, deadline)
       == (result is some(journey) and journey.trip.delivered <= deadline)

@@ -24,6 +24,21 @@ pub spec fn can_arrive_by(
   any source in sources { source.sends_by(parcel, ordered, deadline) }
 }
 
+// Whether some warehouse can deliver the parcel on `day`, and none can sooner.
+pub spec fn is_first_day(sources: [Source], parcel: [Text], ordered: Minute, day: Day) -> Bool {
+  every deadline: Day {
+    can_arrive_by(sources, parcel, ordered, deadline) == (day <= deadline)
+  }
+}
+
+// A parcel that can make one deadline can make any later one.
+pub proof fn makes_later_deadlines(sources: [Source], parcel: [Text], ordered: Minute, day: Day) {
+  require can_arrive_by(sources, parcel, ordered, day)
+  claim every deadline: Day {
+    if day <= deadline { can_arrive_by(sources, parcel, ordered, deadline) }
+  }
+}
+
 pub data SlowestItem { name: Str, work: Size }
 
 // Returns the first item that takes longest to prepare, or none if the warehouse lacks an item.
@@ -53,6 +68,10 @@ pub fn Source.journey(self, parcel: Parcel, ordered: Minute) -> Journey? {
     every item in parcel {
       @preparation.get(item) is some(work) and @route.allows(ordered, work, journey)
     }
+  }
+
+  claim if result is some(journey) {
+    @slowest(parcel) is some(slowest) and @route.is_prompt(ordered, slowest.work, journey)
   }
 
   claim every deadline: Day {

@@ -1,6 +1,13 @@
 // Splits a basket so that each item arrives as soon as it can.
 import ./clock { Day, Minute }
-import ./sources { Parcel, Source, first_arrival }
+import ./sources { Parcel, Source, can_arrive_by, first_arrival, is_first_day }
+
+// Whether `day` is the first on which each item could arrive alone, and one warehouse can deliver
+// them all by then.
+pub spec fn delays_nothing(sources: [Source], parcel: [Text], ordered: Minute, day: Day) -> Bool {
+  can_arrive_by(sources, parcel, ordered, day)
+    and every item in parcel { is_first_day(sources, [item], ordered, day) }
+}
 
 // Returns the parcels in the order that they arrive, or none if some item can't arrive at all.
 // Items that arrive on the same day travel together where they can.
@@ -12,8 +19,17 @@ pub fn split(sources: [Source], basket: [Text], ordered: Minute) -> List<Parcel>
     }
   }
 
+  claim (result is not none)
+    == every item in basket { can_arrive_by(sources, [item], ordered, clock.last_day) }
+  claim if result is some(parcels) {
+    every parcel in parcels {
+      any due: Day { delays_nothing(sources, parcel, ordered, due) }
+    }
+  }
+
   var waiting = List<Waiting>()
   for at, item in basket {
+    invariant every each in waiting { each.is_right(sources, ordered) }
     invariant every name: Text {
       waiting.count(each => each.item == name) == basket[..at].count_of(name)
     }
@@ -25,13 +41,25 @@ pub fn split(sources: [Source], basket: [Text], ordered: Minute) -> List<Parcel>
 
   var parcels = List<Parcel>()
   while waiting.map(each => each.day).min() is some(day) {
+    invariant every each in waiting { each.is_right(sources, ordered) }
+    invariant every parcel in parcels {
+      any due: Day { delays_nothing(sources, parcel, ordered, due) }
+    }
+
     invariant every name: Text {
       parcels.sum(parcel => parcel.count_of(name)) + waiting.count(each => each.item == name)
         == basket.count_of(name)
     }
 
     sender = fullest_source(waiting, day, sources.size)
-    parcels.push(take_parcel(edit waiting, day, sender))
+    parcel = take_parcel(edit waiting, day, sender)
+    prove every item in parcel {
+      is_first_day(sources, [item], ordered, day) and sources[sender].sends_by([item], ordered, day)
+    }
+
+    prove sources[sender].sends_by(parcel, ordered, day)
+    prove delays_nothing(sources, parcel, ordered, day)
+    parcels.push(parcel)
   }
 
   parcels
@@ -40,9 +68,17 @@ pub fn split(sources: [Source], basket: [Text], ordered: Minute) -> List<Parcel>
 // An item that's in no parcel yet, the first day it can arrive, and which sources manage that day.
 data Waiting { item: Text, day: Day, can_send: List<Bool> }
 
+spec fn Waiting.is_right(self, sources: [Source], ordered: Minute) -> Bool {
+  is_first_day(sources, [@item], ordered, @day)
+    and @can_send.size == sources.size
+    and every at, source in sources { @can_send[at] == source.sends_by([@item], ordered, @day) }
+}
+
 // Returns the position of the first source that can send most of a day's items. Choosing that way
 // always finds a single parcel if there is one, but otherwise may not find the very fewest.
 fn fullest_source(waiting: [Waiting], day: Day, source_count: Size) -> Int {
+  claim 0 <= result < source_count
+
   due = waiting.filter(each => each.day == day)
   loads = List.filled_by(source_count, sender => due.count(each => each.can_send[sender]))
   loads.find_min_by(load => -load) else panic("an item that can arrive has a source")
@@ -54,6 +90,14 @@ fn take_parcel(edit waiting: List<Waiting>, day: Day, sender: Int) -> List<Text>
     result.count_of(name) + waiting.count(each => each.item == name)
       == (old waiting).count(each => each.item == name)
   }
+
+  claim every name in result {
+    any each in old waiting {
+      each.item == name and each.day == day and each.can_send.get(sender) == true
+    }
+  }
+
+  claim every each in waiting { (old waiting).has(each) }
 
   var parcel = List<Text>(), rest = List<Waiting>()
   for next in waiting {

@@ -22,12 +22,20 @@ pub spec fn Transit.delivers_by(self, collected: Int, deadline: Int) -> Bool {
 // A parcel reaches the destination's area, and may then wait for a delivery day.
 pub data Trip { reached: Day, delivered: Day }
 
+// Whether transit ends on its last counted day, and delivery is on the first day that it can be.
+pub spec fn Transit.is_quickest(self, collected: Day, trip: Trip) -> Bool {
+  (every day in collected..=last_day {
+    (@carrier.total_by(day) - @carrier.total_by(collected) >= @days) == (trip.reached <= day)
+  }) and every day in trip.reached..trip.delivered { not @delivers_on(day) }
+}
+
 // Returns the quickest trip, or none if the calendar ends first.
 pub fn Transit.trip(self, collected: Day) -> Trip? {
   claim if result is some(trip) {
     collected <= trip.reached <= trip.delivered and @connects(collected, trip.delivered)
   }
 
+  claim if result is some(trip) { @is_quickest(collected, trip) }
   claim every deadline: Day {
     @delivers_by(collected, deadline) == (result is some(trip) and trip.delivered <= deadline)
   }
