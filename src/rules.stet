@@ -1,0 +1,231 @@
+// The rules in NOTES.md, proved of `quote` as a shop calls it. `at` is a method's position.
+import time
+import ./clock { Day, Minute, minute_from }
+import ./days { Weekday, WorkingDays }
+import ./promise { Promise }
+import ./quote { Grouping, Offer, Order, Plan, Shipment, are_listed, arrive_by, is_exact, quote }
+import ./settings { ShopSettings }
+import ./shop { Shop, is_calendar_of }
+import ./sources { Source }
+
+pub spec fn plan_of(offers: [Offer], at: Int, grouping: Grouping) -> Plan? {
+  offer = try offers.get(at)
+  match grouping {
+    :together => offer.one_shipment
+    :apart => offer.several_shipments
+  }
+}
+
+// Whether a promise for a later order keeps the spec's rules, given the one that was made first.
+pub spec fn keeps_to(made: Promise, later: Moment, next: Promise) -> Bool {
+  if later <= made.order_by { next == made } else { made.arrives < next.arrives }
+}
+
+// Up to the cutoff, an order gets the same date and cutoff. After it, the date is later. So
+// ordering later is never sooner, and no plan comes or goes with the time.
+pub proof fn the_cutoff_is_exact(
+  shop: Shop,
+  order: Order,
+  later: Moment,
+  at: Int,
+  grouping: Grouping,
+) {
+  require order.placed <= later
+  claim if quote(shop, order) returns offers
+      and quote(shop, Order { ..order, placed: later }) returns next {
+    if plan_of(offers, at, grouping) is some(plan) {
+      plan_of(next, at, grouping) is some(again)
+        and plan.promise.arrives <= again.promise.arrives
+        and if later <= plan.promise.order_by {
+          again.promise == plan.promise
+        } else {
+          plan.promise.arrives < again.promise.arrives
+        }
+    } else {
+      plan_of(next, at, grouping) is none
+    }
+  }
+
+  if quote(shop, order) returns offers
+      and quote(shop, Order { ..order, placed: later }) returns next {
+    if offers.get(at) is some(offer) {
+      prove next.size == offers.size and next[at].method == offer.method
+      if shop.sources(offer.method, order.destination) returns sources {
+        prove offer.answers(sources, order.items, order.placed)
+        prove next[at].answers(sources, order.items, later)
+        if plan_of(offers, at, grouping) is some(plan)
+            and plan_of(next, at, grouping) is some(again) {
+          exact_promises_agree(
+            sources, order.items, grouping, order.placed, plan.promise, later, again.promise,
+          )
+        }
+      }
+    }
+  }
+}
+
+proof fn exact_promises_agree(
+  sources: [Source],
+  items: [Text],
+  grouping: Grouping,
+  placed: Moment,
+  made: Promise,
+  later: Moment,
+  next: Promise,
+) {
+  require placed <= later
+  require is_exact(made, sources, items, grouping, placed)
+  require is_exact(next, sources, items, grouping, later)
+  claim keeps_to(made, later, next)
+
+  if minute_from(placed) is some(a) and minute_from(later) is some(b) {
+    earlier_is_no_worse(sources, items, grouping, a, b)
+  }
+}
+
+proof fn earlier_is_no_worse(
+  sources: [Source],
+  items: [Text],
+  grouping: Grouping,
+  now: Minute,
+  later: Minute,
+) {
+  require now <= later
+  claim every deadline: Day {
+    if arrive_by(sources, items, grouping, later, deadline) {
+      arrive_by(sources, items, grouping, now, deadline)
+    }
+  }
+}
+
+// A combined shipment never arrives before one of its items would have, if ordered alone.
+pub proof fn one_shipment_waits_for_each_item(shop: Shop, order: Order, item: Text, at: Int) {
+  require order.items.has(item)
+  claim if quote(shop, order) returns offers
+      and quote(shop, Order { ..order, items: [item] }) returns alone {
+    if plan_of(offers, at, :together) is some(whole) {
+      plan_of(alone, at, :together) is some(single)
+        and single.promise.arrives <= whole.promise.arrives
+    }
+  }
+
+  if quote(shop, order) returns offers
+      and quote(shop, Order { ..order, items: [item] }) returns alone {
+    if plan_of(offers, at, :together) is some(whole) {
+      prove alone.size == offers.size and alone[at].method == offers[at].method
+      if shop.sources(offers[at].method, order.destination) returns sources {
+        prove offers[at].answers(sources, order.items, order.placed)
+        prove alone[at].answers(sources, [item], order.placed)
+        prove are_listed(sources, [item], :together)
+        if plan_of(alone, at, :together) is some(single) {
+          fewer_items_are_no_later(
+            sources, order.items, whole.promise, item, single.promise, order.placed,
+          )
+        }
+      }
+    }
+  }
+}
+
+proof fn fewer_items_are_no_later(
+  sources: [Source],
+  items: [Text],
+  whole: Promise,
+  item: Text,
+  single: Promise,
+  placed: Moment,
+) {
+  require items.has(item)
+  require is_exact(whole, sources, items, :together, placed)
+  require is_exact(single, sources, [item], :together, placed)
+  claim single.arrives <= whole.arrives
+
+  if minute_from(placed) is some(now) and Day.of(whole.arrives.day_number()) is some(day) {
+    prove arrive_by(sources, items, :together, now, day)
+    prove arrive_by(sources, [item], :together, now, day)
+  }
+}
+
+// The harm that must never happen, in terms of the shop's own settings: a shipment is never
+// promised for a day when its carrier doesn't work or its destination takes no deliveries.
+pub proof fn never_promises_a_closed_day(
+  given: ShopSettings,
+  order: Order,
+  at: Int,
+  grouping: Grouping,
+) {
+  claim if Shop.new(given) returns shop and quote(shop, order) returns offers {
+    if plan_of(offers, at, grouping) is some(plan) {
+      given.methods.get(offers[at].method) is some(carrier)
+        and given.destinations.get(order.destination) is some(place)
+        and every sent in plan.shipments {
+          is_listed(sent.promise.arrives, carrier.working_days, carrier.holidays)
+            and is_listed(sent.promise.arrives, place.delivery_days, place.holidays)
+        }
+    }
+  }
+
+  if Shop.new(given) returns shop and quote(shop, order) returns offers {
+    if plan_of(offers, at, grouping) is some(plan) {
+      spec method = offers[at].method
+      prove shop.carriers.has(method) and shop.destinations.has(order.destination)
+      if shop.sources(method, order.destination) returns sources
+          and shop.carriers.get(method) is some(carrier)
+          and shop.destinations.get(order.destination) is some(place) {
+        prove offers[at].answers(sources, order.items, order.placed)
+        prove every sent in plan.shipments { sent.is_explained(sources, order.placed) }
+        prove every source in sources {
+          identical(source.route.transit.carrier, carrier)
+            and identical(source.route.transit.destination, place.days)
+        }
+
+        prove given.methods.has(method) and given.destinations.has(order.destination)
+        if given.methods.get(method) is some(a)
+            and given.destinations.get(order.destination) is some(b) {
+          prove is_calendar_of(carrier, a.working_days, a.holidays)
+          prove is_calendar_of(place.days, b.delivery_days, b.holidays)
+          prove every sent in plan.shipments {
+            is_listed(sent.promise.arrives, a.working_days, a.holidays)
+              and is_listed(sent.promise.arrives, b.delivery_days, b.holidays)
+          } by {
+            arrives_on_a_delivery_day(sent, sources, order.placed, carrier, place.days)
+            working_days_are_listed(carrier, a.working_days, a.holidays, sent.promise.arrives)
+            working_days_are_listed(place.days, b.delivery_days, b.holidays, sent.promise.arrives)
+          }
+        }
+      }
+    }
+  }
+}
+
+pub spec fn is_listed(date: time.Date, weekdays: [Weekday], holidays: [time.Date]) -> Bool {
+  opaque
+  not holidays.has(date) and any weekday in weekdays { Int(weekday) + 1 == date.weekday() }
+}
+
+proof fn arrives_on_a_delivery_day(
+  sent: Shipment,
+  sources: [Source],
+  placed: Moment,
+  carrier: WorkingDays,
+  destination: WorkingDays,
+) {
+  require sent.is_explained(sources, placed)
+  require every source in sources {
+    identical(source.route.transit.carrier, carrier)
+      and identical(source.route.transit.destination, destination)
+  }
+
+  claim carrier.has(sent.promise.arrives.day_number())
+    and destination.has(sent.promise.arrives.day_number())
+}
+
+proof fn working_days_are_listed(
+  calendar: WorkingDays,
+  weekdays: [Weekday],
+  holidays: [time.Date],
+  date: time.Date,
+) {
+  require is_calendar_of(calendar, weekdays, holidays)
+  claim calendar.has(date.day_number()) == is_listed(date, weekdays, holidays)
+}
