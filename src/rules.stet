@@ -3,10 +3,12 @@ import time
 import ./clock { Day, Minute, minute_from }
 import ./days { Weekday, WorkingDays }
 import ./promise { Promise }
-import ./quote { Grouping, Offer, Order, Plan, Shipment, are_listed, arrive_by, is_exact, quote }
+import ./quote {
+  Grouping, Offer, Order, Plan, Shipment, are_listed, arrive_by, is_exact, is_first_arrival, quote,
+}
 import ./settings { ShopSettings }
 import ./shop { Shop, is_calendar_of }
-import ./sources { Source }
+import ./sources { Source, can_arrive_by }
 
 pub spec fn plan_of(offers: [Offer], at: Int, grouping: Grouping) -> Plan? {
   offer = try offers.get(at)
@@ -144,6 +146,132 @@ proof fn fewer_items_are_no_later(
     prove arrive_by(sources, items, :together, now, day)
     prove arrive_by(sources, [item], :together, now, day)
   }
+}
+
+// Each shipment of a split has a cutoff of its own. Up to that, its items keep their date, however
+// the later order is split. After it, the shipment that has one of them is later.
+pub proof fn a_shipments_cutoff_is_exact(shop: Shop, order: Order, later: Moment, at: Int) {
+  require order.placed <= later
+  claim if quote(shop, order) returns offers
+      and quote(shop, Order { ..order, placed: later }) returns next {
+    if plan_of(offers, at, :apart) is some(plan) and plan_of(next, at, :apart) is some(again) {
+      every sent in plan.shipments { keeps_its_date(sent, later, again) }
+    }
+  }
+
+  if quote(shop, order) returns offers
+      and quote(shop, Order { ..order, placed: later }) returns next {
+    if plan_of(offers, at, :apart) is some(plan) and plan_of(next, at, :apart) is some(again) {
+      prove next[at].method == offers[at].method
+      if shop.sources(offers[at].method, order.destination) returns sources {
+        prove offers[at].answers(sources, order.items, order.placed)
+        prove next[at].answers(sources, order.items, later)
+        prove plan.sends_apart(sources, order.items, order.placed)
+        prove again.sends_apart(sources, order.items, later)
+        prove every sent in plan.shipments { keeps_its_date(sent, later, again) } by {
+          prove every item in sent.items {
+            any resent in again.shipments { resent.items.has(item) }
+          } by {
+            is_sent_if_counted(plan.shipments, item)
+            is_sent_if_counted(again.shipments, item)
+          }
+
+          shipment_keeps_its_date(sources, sent, order.placed, later, again)
+        }
+      }
+    }
+  }
+}
+
+pub spec fn keeps_its_date(sent: Shipment, later: Moment, again: Plan) -> Bool {
+  opaque
+  (every item in sent.items {
+    every resent in again.shipments {
+      if resent.items.has(item) { sent.promise.arrives <= resent.promise.arrives }
+    }
+  })
+    and (later <= sent.promise.order_by) == every item in sent.items {
+      every resent in again.shipments {
+        if resent.items.has(item) { sent.promise.arrives == resent.promise.arrives }
+      }
+    }
+}
+
+proof fn shipment_keeps_its_date(
+  sources: [Source],
+  sent: Shipment,
+  placed: Moment,
+  later: Moment,
+  again: Plan,
+) {
+  require placed <= later and minute_from(later) is not none
+  require is_exact(sent.promise, sources, sent.items, :apart, placed)
+  require every item in sent.items {
+    is_first_arrival(sent.promise.arrives, sources, [item], placed)
+  }
+
+  require every item in sent.items {
+    any resent in again.shipments { resent.items.has(item) }
+  }
+
+  require every resent in again.shipments {
+    every item in resent.items {
+      is_first_arrival(resent.promise.arrives, sources, [item], later)
+    }
+  }
+
+  claim keeps_its_date(sent, later, again)
+
+  spec date = sent.promise.arrives
+  prove (later <= sent.promise.order_by)
+    == every item in sent.items { still_makes(sources, item, later, date) }
+  prove every item in sent.items {
+    every resent in again.shipments {
+      if resent.items.has(item) {
+        date <= resent.promise.arrives
+          and (date == resent.promise.arrives) == still_makes(sources, item, later, date)
+      }
+    }
+  } by {
+    item_keeps_its_date(sources, item, placed, date, later, resent.promise.arrives)
+  }
+}
+
+spec fn still_makes(sources: [Source], item: Text, later: Moment, date: time.Date) -> Bool {
+  opaque
+  minute_from(later) is some(now)
+    and Day.of(date.day_number()) is some(day)
+    and can_arrive_by(sources, [item], now, day)
+}
+
+proof fn item_keeps_its_date(
+  sources: [Source],
+  item: Text,
+  placed: Moment,
+  date: time.Date,
+  later: Moment,
+  next: time.Date,
+) {
+  require placed <= later
+  require is_first_arrival(date, sources, [item], placed)
+  require is_first_arrival(next, sources, [item], later)
+  claim date <= next and (date == next) == still_makes(sources, item, later, date)
+
+  if minute_from(placed) is some(a)
+      and minute_from(later) is some(b)
+      and Day.of(next.day_number()) is some(day) {
+    earlier_is_no_worse(sources, [item], :together, a, b)
+    prove arrive_by(sources, [item], :together, b, day)
+    prove can_arrive_by(sources, [item], a, day)
+  }
+}
+
+proof fn is_sent_if_counted(shipments: [Shipment], item: Text) {
+  claim (shipments.sum(each => each.items.count_of(item)) > 0)
+    == any sent in shipments { sent.items.has(item) }
+  claim shipments.sum(each => each.items.count_of(item)) >= 0
+
+  if shipments.size > 0 { is_sent_if_counted(shipments[..shipments.size - 1], item) }
 }
 
 // The harm that must never happen, in terms of the shop's own settings: a shipment is never
