@@ -52,6 +52,9 @@ pub OrderError is Shown {
 
 // Returns an offer for each of the shop's methods, in the order of its settings.
 pub fn quote(shop: Shop, order: Order) -> List<Offer> {
+  claim never panics
+  claim terminates
+
   // Each offer is the right one for its own method's calendars, and the destination's.
   claim if succeeds { result.map(each => each.method) == shop.carriers.keys() }
   claim if succeeds {

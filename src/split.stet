@@ -41,6 +41,7 @@ pub fn split(sources: [Source], basket: [Text], ordered: Minute) -> List<Parcel>
 
   var parcels = List<Parcel>()
   while waiting.map(each => each.day).min() is some(day) {
+    decreases waiting.size
     invariant every each in waiting { each.is_right(sources, ordered) }
     invariant every parcel in parcels {
       any due: Day { delays_nothing(sources, parcel, ordered, due) }
@@ -71,13 +72,18 @@ data Waiting { item: Text, day: Day, can_send: List<Bool> }
 spec fn Waiting.is_right(self, sources: [Source], ordered: Minute) -> Bool {
   is_first_day(sources, [@item], ordered, @day)
     and @can_send.size == sources.size
+    and @can_send.has(true)
     and every at, source in sources { @can_send[at] == source.sends_by([@item], ordered, @day) }
 }
 
 // Returns the position of the first source that can send most of a day's items. Choosing that way
 // always finds a single parcel if there is one, but otherwise may not find the very fewest.
 fn fullest_source(waiting: [Waiting], day: Day, source_count: Size) -> Int {
+  proved require every each in waiting { each.can_send.size == source_count }
+  proved require any each in waiting { each.day == day and each.can_send.has(true) }
+  claim never panics
   claim 0 <= result < source_count
+  claim any each in waiting { each.day == day and each.can_send[result] }
 
   due = waiting.filter(each => each.day == day)
   loads = List.filled_by(source_count, sender => due.count(each => each.can_send[sender]))
@@ -86,6 +92,10 @@ fn fullest_source(waiting: [Waiting], day: Day, source_count: Size) -> Int {
 
 // Removes the items that one source can deliver on their first day, and returns their names.
 fn take_parcel(edit waiting: List<Waiting>, day: Day, sender: Int) -> List<Text> {
+  proved require every each in waiting { 0 <= sender < each.can_send.size }
+  proved require any each in waiting { each.day == day and each.can_send[sender] }
+  claim never panics
+  claim result.size > 0 and waiting.size < (old waiting).size
   claim every name: Text {
     result.count_of(name) + waiting.count(each => each.item == name)
       == (old waiting).count(each => each.item == name)
@@ -93,14 +103,18 @@ fn take_parcel(edit waiting: List<Waiting>, day: Day, sender: Int) -> List<Text>
 
   claim every name in result {
     any each in old waiting {
-      each.item == name and each.day == day and each.can_send.get(sender) == true
+      each.item == name and each.day == day and each.can_send[sender]
     }
   }
 
   claim every each in waiting { (old waiting).has(each) }
 
   var parcel = List<Text>(), rest = List<Waiting>()
-  for next in waiting {
+  for at, next in waiting {
+    invariant parcel.size + rest.size == at
+    invariant parcel.size > 0
+      or every each in waiting[..at] { not (each.day == day and each.can_send[sender]) }
+
     if next.day == day and next.can_send[sender] { parcel.push(next.item) } else { rest.push(next) }
   }
 
