@@ -9,7 +9,7 @@ pub const minutes_per_day = 24 * 60
 pub const first_day = -719_162
 pub const last_day = 2_932_531
 pub const first_minute = first_day * minutes_per_day
-pub const last_minute = last_day * minutes_per_day
+pub const last_minute = (last_day + 1) * minutes_per_day - 1
 
 // A date on someone's local calendar, counted from January 1, 1970.
 pub type Day = Int where first_day <= it <= last_day

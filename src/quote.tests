@@ -117,3 +117,14 @@ test "a method names the items that it can't send" {
   expect express.unavailable_items == ["kettle"]
   expect express.one_shipment is none and express.several_shipments is none
 }
+
+test "the last day of 9998 can be quoted like any other" {
+  // It's a Thursday.
+  shop = Shop.from_json(
+    example_json().replace(`"london": 1`, `"london": 0`).replace(`"london": 2`, `"london": 0`)
+  )
+  for placed in ["9998-12-30 23:00", "9998-12-31 10:00"] {
+    order = Order { items: ["mug"], destination: "london", placed: moment(placed) }
+    expect summary(quote(shop, order)[0].one_shipment?.promise) == "9998-12-31 by 9998-12-31 14:30"
+  }
+}
