@@ -15,6 +15,9 @@ test "part of a minute counts as the next one" {
 test "a wall clock shows the local day and time" {
   expect clock_in("Asia/Kathmandu").read(minute("2027-01-06 20:00"))
     == Reading { day: day("2027-01-07"), time: 60 + 45 }
+
+  // Liberia was 44 minutes and 30 seconds behind UTC, so this is 11:15:30.
+  expect clock_in("Africa/Monrovia").read(minute("1970-06-01 12:00")).time == 11 * 60 + 15
 }
 
 test "a clock is steady until midnight, or until it's changed" {

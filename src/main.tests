@@ -104,6 +104,11 @@ test "a bad order exits with 1, and a bad shop or command line with 2" with scen
 
     expect run_command("shop.json --to london")
       == CommandResult { exit_code: 1, stderr: "arrive-by: the basket is empty\n" }
+    expect run_command("shop.json mug --to london --at 9999-01-01T00:00:00Z") == CommandResult {
+      exit_code: 1,
+      stderr: "arrive-by: the order or its arrival is outside the years 1 to 9998\n",
+    }
+
     expect run_command("bad.json mug --to london") == CommandResult {
       exit_code: 2,
       stderr: "arrive-by: there's no time zone called \"Venlo\"\n",

@@ -44,6 +44,13 @@ test "steps stay on the warehouse's clock, and only mention a wait if there is o
   ]
 }
 
+test "a single day in transit is in the singular" {
+  var given = example()
+  given.warehouses["leeds"].shipping["standard"].transit_days["london"] = 1
+  expect standard_lines(given, on_wednesday(["mug"], "london"), shows_steps: true)[5]
+    == "in transit  for 1 working day, until Thu 7 Jan 2027"
+}
+
 test "a split is shown if all that it gains is a later cutoff" {
   // After 14:00, the mug would have to come from Venlo.
   var given = example()

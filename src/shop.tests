@@ -22,12 +22,20 @@ test "names have to refer to something" {
     == `leeds ships by "drone", which isn't a method`
 }
 
+test "every warehouse is checked, and not just the first" {
+  expect error_with(`"orkney": 6`, `"paris": 6`)
+    == `venlo ships to "paris", which isn't a destination`
+}
+
 test "a calendar that could never deliver is refused" {
   expect error_with(`["tue", "fri"]`, `["sun"]`)
     == "standard works on none of the delivery days of orkney"
   expect error_with(`["tue", "fri"]`, "[]").ends_with("must have at least one day")
   expect error_with(`[{ "days": ["mon", "tue", "wed", "thu", "fri"], "at": "20:00" }]`, "[]")
     .ends_with("must have at least one pickup")
+  venlo_shift = `{ "days": ["mon", "tue", "wed", "thu", "fri"], "from": "06:00", "to": "22:00" }`
+  expect error_with(venlo_shift, "").ends_with("must have at least one shift")
+  expect error_with("22:00", "06:00").contains("must end after it starts")
 }
 
 test "times are whole minutes, and a shift ends by midnight" {
@@ -35,6 +43,14 @@ test "times are whole minutes, and a shift ends by midnight" {
   expect error_with("22:00", "02:00").ends_with("split a night shift at 24:00")
   expect error_with("22:00", "24:01").ends_with("must be a time from 00:00 to 24:00")
   expect error_with("22:00", "22:00:30").ends_with("must be a time from 00:00 to 24:00")
+  expect error_with("22:00", "22:00:00.5").ends_with("must be a time from 00:00 to 24:00")
+}
+
+test "every time of day reads back as it's written" {
+  for minutes in 0..=24 * 60 {
+    written = json.encode(settings.HourAndMinute { minutes })
+    expect json.decode<settings.HourAndMinute>(written).minutes == minutes
+  }
 }
 
 test "slips that would change a promise are refused" {
