@@ -159,8 +159,7 @@ fn check_offer(slow: Model, order: Order, offer: Offer) {
   }
 }
 
-test "quotes agree with the model" (season: Season, seed: u32, has_seconds: Bool) {
-  var dice = Dice { rng: random.new(seed), season }
+fn check_a_shop(edit dice: Dice, has_seconds: Bool) {
   given = dice.shop()
   calendars = Shop.new(given)
   order = dice.order(has_seconds)
@@ -179,4 +178,11 @@ test "quotes agree with the model" (season: Season, seed: u32, has_seconds: Bool
     slow = Model { shop: given, method: offer.method, destination: order.destination }
     check_offer(slow, order, offer)
   }
+}
+
+// A run tries several shops, since few have a pickup or a shift at just the minute that matters.
+test "quotes agree with the model" (season: Season, seed: u32, has_seconds: Bool) {
+  set_time_limit(120s)
+  var dice = Dice { rng: random.new(seed), season }
+  for _ in 0..12 { check_a_shop(edit dice, has_seconds) }
 }
