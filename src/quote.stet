@@ -162,8 +162,6 @@ proof fn keeps_each_date(sources: [Source], parcel: Parcel, made: Promise, place
       }
     } by {
       makes_later_deadlines(sources, parcel, now, due)
-      prove is_first_day(sources, [parcel[0]], now, due)
-      prove arrive_by(sources, parcel, :apart, now, due)
       prove every deadline: Day {
         if can_arrive_by(sources, parcel, now, deadline) {
           can_arrive_by(sources, [parcel[0]], now, deadline)

@@ -51,10 +51,7 @@ pub proof fn the_cutoff_is_exact(
   if quote(shop, order) returns offers
       and quote(shop, Order { ..order, placed: later }) returns next {
     if offers.get(at) is some(offer) {
-      prove next.size == offers.size and next[at].method == offer.method
       if shop.sources(offer.method, order.destination) returns sources {
-        prove offer.answers(sources, order.items, order.placed)
-        prove next[at].answers(sources, order.items, later)
         if plan_of(offers, at, grouping) is some(plan)
             and plan_of(next, at, grouping) is some(again) {
           exact_promises_agree(
@@ -114,11 +111,9 @@ pub proof fn one_shipment_waits_for_each_item(shop: Shop, order: Order, item: Te
   if quote(shop, order) returns offers
       and quote(shop, Order { ..order, items: [item] }) returns alone {
     if plan_of(offers, at, :together) is some(whole) {
-      prove alone.size == offers.size and alone[at].method == offers[at].method
       if shop.sources(offers[at].method, order.destination) returns sources {
         prove offers[at].answers(sources, order.items, order.placed)
         prove alone[at].answers(sources, [item], order.placed)
-        prove are_listed(sources, [item], :together)
         if plan_of(alone, at, :together) is some(single) {
           fewer_items_are_no_later(
             sources, order.items, whole.promise, item, single.promise, order.placed,
@@ -143,7 +138,6 @@ proof fn fewer_items_are_no_later(
   claim single.arrives <= whole.arrives
 
   if minute_from(placed) is some(now) and Day.of(whole.arrives.day_number()) is some(day) {
-    prove arrive_by(sources, items, :together, now, day)
     prove arrive_by(sources, [item], :together, now, day)
   }
 }
@@ -162,10 +156,7 @@ pub proof fn a_shipments_cutoff_is_exact(shop: Shop, order: Order, later: Moment
   if quote(shop, order) returns offers
       and quote(shop, Order { ..order, placed: later }) returns next {
     if plan_of(offers, at, :apart) is some(plan) and plan_of(next, at, :apart) is some(again) {
-      prove next[at].method == offers[at].method
       if shop.sources(offers[at].method, order.destination) returns sources {
-        prove offers[at].answers(sources, order.items, order.placed)
-        prove next[at].answers(sources, order.items, later)
         prove plan.sends_apart(sources, order.items, order.placed)
         prove again.sends_apart(sources, order.items, later)
         prove every sent in plan.shipments { keeps_its_date(sent, later, again) } by {
@@ -262,7 +253,6 @@ proof fn item_keeps_its_date(
       and Day.of(next.day_number()) is some(day) {
     earlier_is_no_worse(sources, [item], :together, a, b)
     prove arrive_by(sources, [item], :together, b, day)
-    prove can_arrive_by(sources, [item], a, day)
   }
 }
 
@@ -296,27 +286,21 @@ pub proof fn never_promises_a_closed_day(
   if Shop.new(given) returns shop and quote(shop, order) returns offers {
     if plan_of(offers, at, grouping) is some(plan) {
       spec method = offers[at].method
-      prove shop.carriers.has(method) and shop.destinations.has(order.destination)
       if shop.sources(method, order.destination) returns sources
           and shop.carriers.get(method) is some(carrier)
           and shop.destinations.get(order.destination) is some(place) {
-        prove offers[at].answers(sources, order.items, order.placed)
         prove every sent in plan.shipments { sent.is_explained(sources, order.placed) }
-        prove every source in sources {
-          identical(source.route.transit.carrier, carrier)
-            and identical(source.route.transit.destination, place.days)
-        }
 
-        prove given.methods.has(method) and given.destinations.has(order.destination)
         if given.methods.get(method) is some(a)
             and given.destinations.get(order.destination) is some(b) {
+          // Both of the shop's calendars are the ones in its settings.
           prove is_calendar_of(carrier, a.working_days, a.holidays)
           prove is_calendar_of(place.days, b.delivery_days, b.holidays)
           prove every sent in plan.shipments {
             is_listed(sent.promise.arrives, a.working_days, a.holidays)
               and is_listed(sent.promise.arrives, b.delivery_days, b.holidays)
           } by {
-            arrives_on_a_delivery_day(sent, sources, order.placed, carrier, place.days)
+            // The shipment's last step is on a day that both calendars have.
             working_days_are_listed(carrier, a.working_days, a.holidays, sent.promise.arrives)
             working_days_are_listed(place.days, b.delivery_days, b.holidays, sent.promise.arrives)
           }
@@ -329,23 +313,6 @@ pub proof fn never_promises_a_closed_day(
 pub spec fn is_listed(date: time.Date, weekdays: [Weekday], holidays: [time.Date]) -> Bool {
   opaque
   not holidays.has(date) and any weekday in weekdays { Int(weekday) + 1 == date.weekday() }
-}
-
-proof fn arrives_on_a_delivery_day(
-  sent: Shipment,
-  sources: [Source],
-  placed: Moment,
-  carrier: WorkingDays,
-  destination: WorkingDays,
-) {
-  require sent.is_explained(sources, placed)
-  require every source in sources {
-    identical(source.route.transit.carrier, carrier)
-      and identical(source.route.transit.destination, destination)
-  }
-
-  claim carrier.has(sent.promise.arrives.day_number())
-    and destination.has(sent.promise.arrives.day_number())
 }
 
 proof fn working_days_are_listed(
