@@ -1,4 +1,6 @@
 // The rules in NOTES.md, proved of `quote` as a shop calls it. `at` is a method's position.
+part rule_lemmas
+
 import time
 import ./clock { Day, Minute, minute_from }
 import ./days { Weekday, WorkingDays }
@@ -16,11 +18,6 @@ pub spec fn plan_of(offers: [Offer], at: Int, grouping: Grouping) -> Plan? {
     :together => offer.one_shipment
     :apart => offer.several_shipments
   }
-}
-
-// Whether a promise for a later order keeps the spec's rules, given the one that was made first.
-pub spec fn keeps_to(made: Promise, later: Moment, next: Promise) -> Bool {
-  if later <= made.order_by { next == made } else { made.arrives < next.arrives }
 }
 
 // Up to the cutoff, an order gets the same date and cutoff. After it, the date is later. So
@@ -63,40 +60,6 @@ pub proof fn the_cutoff_is_exact(
   }
 }
 
-proof fn exact_promises_agree(
-  sources: [Source],
-  items: [Text],
-  grouping: Grouping,
-  placed: Moment,
-  made: Promise,
-  later: Moment,
-  next: Promise,
-) {
-  require placed <= later
-  require is_exact(made, sources, items, grouping, placed)
-  require is_exact(next, sources, items, grouping, later)
-  claim keeps_to(made, later, next)
-
-  if minute_from(placed) is some(a) and minute_from(later) is some(b) {
-    earlier_is_no_worse(sources, items, grouping, a, b)
-  }
-}
-
-proof fn earlier_is_no_worse(
-  sources: [Source],
-  items: [Text],
-  grouping: Grouping,
-  now: Minute,
-  later: Minute,
-) {
-  require now <= later
-  claim every deadline: Day {
-    if arrive_by(sources, items, grouping, later, deadline) {
-      arrive_by(sources, items, grouping, now, deadline)
-    }
-  }
-}
-
 // A combined shipment never arrives before one of its items would have, if ordered alone.
 pub proof fn one_shipment_waits_for_each_item(shop: Shop, order: Order, item: Text, at: Int) {
   require order.items.has(item)
@@ -121,24 +84,6 @@ pub proof fn one_shipment_waits_for_each_item(shop: Shop, order: Order, item: Te
         }
       }
     }
-  }
-}
-
-proof fn fewer_items_are_no_later(
-  sources: [Source],
-  items: [Text],
-  whole: Promise,
-  item: Text,
-  single: Promise,
-  placed: Moment,
-) {
-  require items.has(item)
-  require is_exact(whole, sources, items, :together, placed)
-  require is_exact(single, sources, [item], :together, placed)
-  claim single.arrives <= whole.arrives
-
-  if minute_from(placed) is some(now) and Day.of(whole.arrives.day_number()) is some(day) {
-    prove arrive_by(sources, [item], :together, now, day)
   }
 }
 
@@ -174,6 +119,8 @@ pub proof fn a_shipments_cutoff_is_exact(shop: Shop, order: Order, later: Moment
   }
 }
 
+// No item of a shipment is sent sooner in a later plan, and all keep their date just until its
+// cutoff.
 pub spec fn keeps_its_date(sent: Shipment, later: Moment, again: Plan) -> Bool {
   opaque
   (every item in sent.items {
@@ -186,82 +133,6 @@ pub spec fn keeps_its_date(sent: Shipment, later: Moment, again: Plan) -> Bool {
         if resent.items.has(item) { sent.promise.arrives == resent.promise.arrives }
       }
     }
-}
-
-proof fn shipment_keeps_its_date(
-  sources: [Source],
-  sent: Shipment,
-  placed: Moment,
-  later: Moment,
-  again: Plan,
-) {
-  require placed <= later and minute_from(later) is not none
-  require is_exact(sent.promise, sources, sent.items, :apart, placed)
-  require every item in sent.items {
-    is_first_arrival(sent.promise.arrives, sources, [item], placed)
-  }
-
-  require every item in sent.items {
-    any resent in again.shipments { resent.items.has(item) }
-  }
-
-  require every resent in again.shipments {
-    every item in resent.items {
-      is_first_arrival(resent.promise.arrives, sources, [item], later)
-    }
-  }
-
-  claim keeps_its_date(sent, later, again)
-
-  spec date = sent.promise.arrives
-  prove (later <= sent.promise.order_by)
-    == every item in sent.items { still_makes(sources, item, later, date) }
-  prove every item in sent.items {
-    every resent in again.shipments {
-      if resent.items.has(item) {
-        date <= resent.promise.arrives
-          and (date == resent.promise.arrives) == still_makes(sources, item, later, date)
-      }
-    }
-  } by {
-    item_keeps_its_date(sources, item, placed, date, later, resent.promise.arrives)
-  }
-}
-
-spec fn still_makes(sources: [Source], item: Text, later: Moment, date: time.Date) -> Bool {
-  opaque
-  minute_from(later) is some(now)
-    and Day.of(date.day_number()) is some(day)
-    and can_arrive_by(sources, [item], now, day)
-}
-
-proof fn item_keeps_its_date(
-  sources: [Source],
-  item: Text,
-  placed: Moment,
-  date: time.Date,
-  later: Moment,
-  next: time.Date,
-) {
-  require placed <= later
-  require is_first_arrival(date, sources, [item], placed)
-  require is_first_arrival(next, sources, [item], later)
-  claim date <= next and (date == next) == still_makes(sources, item, later, date)
-
-  if minute_from(placed) is some(a)
-      and minute_from(later) is some(b)
-      and Day.of(next.day_number()) is some(day) {
-    earlier_is_no_worse(sources, [item], :together, a, b)
-    prove arrive_by(sources, [item], :together, b, day)
-  }
-}
-
-proof fn is_sent_if_counted(shipments: [Shipment], item: Text) {
-  claim (shipments.sum(each => each.items.count_of(item)) > 0)
-    == any sent in shipments { sent.items.has(item) }
-  claim shipments.sum(each => each.items.count_of(item)) >= 0
-
-  if shipments.size > 0 { is_sent_if_counted(shipments[..shipments.size - 1], item) }
 }
 
 // The harm that must never happen, in terms of the shop's own settings: a shipment is never
@@ -313,14 +184,4 @@ pub proof fn never_promises_a_closed_day(
 pub spec fn is_listed(date: time.Date, weekdays: [Weekday], holidays: [time.Date]) -> Bool {
   opaque
   not holidays.has(date) and any weekday in weekdays { Int(weekday) + 1 == date.weekday() }
-}
-
-proof fn working_days_are_listed(
-  calendar: WorkingDays,
-  weekdays: [Weekday],
-  holidays: [time.Date],
-  date: time.Date,
-) {
-  require is_calendar_of(calendar, weekdays, holidays)
-  claim calendar.has(date.day_number()) == is_listed(date, weekdays, holidays)
 }
