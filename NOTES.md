@@ -1,6 +1,11 @@
 # Notes
 
 ## Open questions
+- **Should a parcel with no transit days be promised for a day that's already over?** It arrives on
+  the pickup's date at the warehouse. So a pickup at 24:00 on Wednesday is promised for Wednesday, and
+  so is one on Wednesday afternoon in Los Angeles for Tokyo, where it's Thursday. That follows the rule
+  on transit days below, but no carrier could keep it. Such a shop could be refused, or the date moved
+  on. For now, a shop has to give such a route at least one transit day.
 - **What is "one shipment" when the items are in different warehouses?** It leaves from a warehouse
   that lists every item, and if there's none, only several shipments are offered. A shop that moves
   stock between warehouses can list the item there too, with a longer preparation time.
@@ -31,6 +36,7 @@
 - Transit days count from the pickup's date at the warehouse, whatever the destination's time zone.
   With none, a parcel can arrive on that date.
 - Only listed holidays are known, so a shop has to list them as far ahead as it promises.
+- If several items are equally slow, the steps name the first in the basket.
 - Stock isn't counted. An item that's in the basket twice is listed twice in its shipment.
 - Each item, or the whole basket as one shipment, leaves from the warehouse that delivers it first.
   On a tie, the steps show the first in the shop's file. A later order may get the same date from

@@ -60,19 +60,38 @@ Transit days are the carrier's working days after that, and then it's delivered 
 suits both the carrier and the destination. [NOTES.md](NOTES.md) has the finer rules.
 
 ## What's proved, and what's only tested
-These are proved of the function that makes every promise, for any calendars and any basket:
-- An order at any time from now until the cutoff gets the same date and the same cutoff.
-- An order after the cutoff never gets that date or an earlier one.
+These are proved of `quote`, for any shop, any order and each method. The first four compare two
+quotes, and hold whenever neither is refused. [src/rules.stet](src/rules.stet) states those, and
+[src/quote_terms.stet](src/quote_terms.stet) says what a right offer is.
+- An order at any time from now until a plan's cutoff gets the same date and the same cutoff, and one
+  after it gets a later date.
+- The items in each shipment of a split keep their date until that shipment's own cutoff. After it,
+  at least one of them is later.
 - Ordering later never gives an earlier arrival.
-- A combined shipment never arrives before one of its items could have alone.
-- The date is the earliest that the packing hours, pickups, transit days and delivery days allow,
-  and there's a promise whenever they allow one by the end of 9998.
+- A combined shipment never arrives before one of its items would have alone.
+- Each date is the earliest that the packing hours, pickups, transit days and delivery days allow.
+  Those are the calendars of the offer's own method, the order's destination, and the warehouses that
+  serve both.
+- No shipment is promised for a holiday or a weekday on which, by the shop's settings, its carrier
+  doesn't work or its destination takes no deliveries.
+- Every method has an offer. It lacks the single shipment only if none of its warehouses lists every
+  item, and the split only if none lists some item. It names exactly those items.
+- A split loses no item and sends none twice, and each item arrives on the first day that it could.
+- A shipment's steps are those of a slowest item, from the first warehouse in the settings that makes
+  the date. Each step is allowed by its calendar and waits no longer than it has to, and the last is
+  on the promised date.
+- An order is refused exactly when its basket is empty, it has an unknown item or destination, or it,
+  its pickup or its arrival by some method would be outside the years 1 to 9998 (in UTC, for a time).
+  `quote` always ends, and never panics.
 
-It's also proved that splitting a basket loses no item and sends none twice.
+It's also proved that a shop which `Shop.new` accepts has just the calendars that its settings list.
 
-The proofs take as given which minutes a warehouse is open, when its pickups are, and which days are
-working days. Working those out from weekdays, holidays and time zones is only tested. So are reading
-the shop's file, choosing the warehouses and items to pass to that function, which items share a
-shipment, the steps that are shown, and the command's output. The main test compares quotes with a
-minute-by-minute model, on random shops around clock changes. That a shipment's steps end on its
-promised date is checked on every call.
+The proofs take as given which minutes a warehouse is open and when its pickups are. Working those
+out from shifts, weekdays, holidays and time zones is only tested. So are:
+- reading the shop's JSON, which shops are refused, and the reason that any refusal gives
+- which of a day's items share a shipment, the order of the shipments, and which item is named when
+  several are equally slow
+- the command: its words, its JSON, its exit codes, when it shows a split, and whose clock it uses
+
+The main test compares whole quotes with a minute-by-minute model, on random shops with two methods
+and two destinations, around clock changes.
