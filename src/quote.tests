@@ -128,3 +128,34 @@ test "the last day of 9998 can be quoted like any other" {
     expect summary(quote(shop, order)[0].one_shipment?.promise) == "9998-12-31 by 9998-12-31 14:30"
   }
 }
+
+// Quotes a teapot from Leeds to London by the standard method, with both moved to other time zones.
+// It's ordered on Wednesday, January 6, in time for that day's pickup.
+fn teapot_between(origin: Str, destination: Str, pickup: Str, transit_days: Size) -> Text {
+  var given = json.decode<ShopSettings>(example_json().replace("15:00", pickup))
+  given.warehouses["leeds"].time_zone = origin
+  given.warehouses["leeds"].shipping["standard"].transit_days["london"] = transit_days
+  given.destinations["london"].time_zone = destination
+  order = Order { items: ["teapot"], destination: "london", placed: moment("2027-01-06 14:00") }
+  summary(quote(Shop.new(given), order)[0].one_shipment?.promise)
+}
+
+test "a parcel isn't promised for a day that's over when it's collected" {
+  // Wednesday's pickup is at 08:00 on Thursday in Tokyo.
+  expect teapot_between("America/Los_Angeles", "Asia/Tokyo", "15:00", 0)
+    == "2027-01-07 by 2027-01-06 22:15"
+
+  // A pickup at 24:00 on Wednesday gets it there no sooner than Thursday, and one at 23:59 can.
+  expect teapot_between("UTC", "UTC", "24:00", 0) == "2027-01-07 by 2027-01-06 16:15"
+  expect teapot_between("UTC", "UTC", "23:59", 0) == "2027-01-06 by 2027-01-06 16:15"
+
+  // Even a day in transit isn't always enough. Wednesday's pickup is at 00:30 on Friday there.
+  expect teapot_between("Pacific/Pago_Pago", "Pacific/Kiritimati", "23:30", 1)
+    == "2027-01-08 by 2027-01-07 03:15"
+}
+
+test "a parcel that goes west still counts its transit days from the warehouse's date" {
+  // Thursday's pickup is at 22:00 on Wednesday in Los Angeles.
+  expect teapot_between("Asia/Tokyo", "America/Los_Angeles", "15:00", 0)
+    == "2027-01-07 by 2027-01-07 05:15"
+}
