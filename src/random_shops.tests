@@ -1,6 +1,7 @@
 // Compares quotes with the model's, for random shops around the days when their clocks change.
 import random
 import time
+import tzdata
 import ./days { Weekday }
 import ./helpers { moment }
 import ./model { Model }
@@ -28,6 +29,9 @@ const all_items: List<Text> = ["c", "a", "b"]
 const all_methods: List<Text> = ["post", "courier"]
 const all_destinations: List<Text> = ["home", "abroad"]
 const all_warehouses: List<Text> = ["north", "west", "east"]
+
+// The last two are 25 hours apart, so their dates can differ by two days.
+const other_zones: List<Text> = ["UTC", "Pacific/Pago_Pago", "Pacific/Kiritimati"]
 
 type Dice { rng: random.Rng, season: Season }
 
@@ -60,7 +64,7 @@ fn Dice.pickup(edit self) -> PickupSettings {
 }
 
 fn Dice.time_zone(edit self) -> Text {
-  if @rng.below(4) > 0 { @season.zone } else { "UTC" }
+  if @rng.below(3) > 0 { @season.zone } else { other_zones[@rng.below(3)] }
 }
 
 // Returns most of the names, and now and then none of them.
@@ -125,7 +129,9 @@ fn check(made: Promise?, placed: Moment, arrival: fn(Moment) -> time.Date?) {
 fn check_shipments(slow: Model, order: Order, plan: Plan) {
   expect plan.shipments.flat_map(each => each.items).sorted() == order.items.sorted()
   expect plan.shipments.map(each => each.promise.arrives).is_sorted()
+  customer = tzdata.load(slow.shop.destinations[slow.destination].time_zone) else panic("no zone")
   for each in plan.shipments {
+    expect customer.to_local(each.steps.picked_up).date <= each.promise.arrives
     expect each.warehouse == slow.sender(each.items, order.placed)
     expect each.steps == slow.steps_from(each.warehouse, each.items, order.placed)
     expect order.placed

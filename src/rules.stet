@@ -2,7 +2,7 @@
 part rule_lemmas
 
 import time
-import ./clock { Day, Minute, minute_from }
+import ./clock { Day, Minute, WallClock, minute_from }
 import ./days { Weekday, WorkingDays }
 import ./promise { Promise }
 import ./quote {
@@ -179,6 +179,21 @@ pub proof fn never_promises_a_closed_day(
       }
     }
   }
+}
+
+// Nor is it promised for a day that's over, on the customer's clock, when the carrier collects it.
+pub proof fn never_promises_a_past_day(shop: Shop, order: Order, at: Int, grouping: Grouping) {
+  claim if quote(shop, order) returns offers and plan_of(offers, at, grouping) is some(plan) {
+    shop.destinations.get(order.destination) is some(place)
+      and every sent in plan.shipments { is_still_possible(sent, order.placed, place.clock) }
+  }
+}
+
+pub spec fn is_still_possible(sent: Shipment, placed: Moment, customer: WallClock) -> Bool {
+  opaque
+  placed <= sent.steps.picked_up
+    and minute_from(sent.steps.picked_up) is some(collected)
+    and customer.read(collected).day <= sent.promise.arrives.day_number()
 }
 
 pub spec fn is_listed(date: time.Date, weekdays: [Weekday], holidays: [time.Date]) -> Bool {
