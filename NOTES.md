@@ -1,11 +1,10 @@
 # Notes
 
 ## Open questions
-- **Should a parcel with no transit days be promised for a day that's already over?** It arrives on
-  the pickup's date at the warehouse. So a pickup at 24:00 on Wednesday is promised for Wednesday, and
-  so is one on Wednesday afternoon in Los Angeles for Tokyo, where it's Thursday. That follows the rule
-  on transit days below, but no carrier could keep it. Such a shop could be refused, or the date moved
-  on. For now, a shop has to give such a route at least one transit day.
+- **How late in the day can a parcel still be delivered?** Destinations have delivery days but no
+  hours, and routes have no time in the air. So with no transit days, a parcel that's collected at
+  23:59 on the customer's clock is promised for that day. A last delivery time for each destination
+  would stop that. For now, a shop has to give such a route another transit day.
 - **What is "one shipment" when the items are in different warehouses?** It leaves from a warehouse
   that lists every item, and if there's none, only several shipments are offered. A shop that moves
   stock between warehouses can list the item there too, with a longer preparation time.
@@ -20,7 +19,8 @@
 3. Ordering later never gets me an earlier arrival.
 4. A combined shipment waits for its slowest item.
 5. I'm never promised a date that the calendars can't keep: nothing is packed while the warehouse
-   is closed, collected before it's packed, or delivered on a day with no deliveries.
+   is closed, collected before it's packed, or delivered on a day with no deliveries or one that was
+   over before it was collected.
 6. I'm promised the earliest date that they can keep.
 7. Everything in my basket is in exactly one shipment.
 
@@ -33,8 +33,9 @@
   holiday of the warehouse or the carrier.
 - Packing hours follow the wall clock, so a night shift is longer or shorter when the clocks change.
   A pickup at a time that's skipped or shown twice is taken at the earlier instant that it could mean.
-- Transit days count from the pickup's date at the warehouse, whatever the destination's time zone.
-  With none, a parcel can arrive on that date.
+- Transit days count from the pickup's date at the warehouse. With none, a parcel can arrive on that
+  date. But if transit could then end on a date that's already over at the destination, they count
+  from just late enough that it can't.
 - Only listed holidays are known, so a shop has to list them as far ahead as it promises.
 - If several items are equally slow, the steps name the first in the basket.
 - Stock isn't counted. An item that's in the basket twice is listed twice in its shipment.

@@ -74,6 +74,8 @@ quotes, and hold whenever neither is refused. [src/rules.stet](src/rules.stet) s
   serve both.
 - No shipment is promised for a holiday or a weekday on which, by the shop's settings, its carrier
   doesn't work or its destination takes no deliveries.
+- No shipment is promised for a day that's already over, on the destination's clock, when it's
+  collected.
 - Every method has an offer. It lacks the single shipment only if none of its warehouses lists every
   item, and the split only if none lists some item. It names exactly those items.
 - A split loses no item and sends none twice, and each item arrives on the first day that it could.
@@ -86,8 +88,9 @@ quotes, and hold whenever neither is refused. [src/rules.stet](src/rules.stet) s
 
 It's also proved that a shop which `Shop.new` accepts has just the calendars that its settings list.
 
-The proofs take as given which minutes a warehouse is open and when its pickups are. Working those
-out from shifts, weekdays, holidays and time zones is only tested. So are:
+The proofs take as given which minutes a warehouse is open and when its pickups are. They also take
+as given what a clock shows. Working those out from shifts, weekdays, holidays and time zones is only
+tested. So are:
 - reading the shop's JSON, which shops are refused, and the reason that any refusal gives
 - which of a day's items share a shipment, the order of the shipments, and which item is named when
   several are equally slow

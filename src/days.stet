@@ -27,7 +27,7 @@ pub spec fn WorkingDays.total_by(self, day: Int) -> Int {
 
 // Returns the day that's `count` working days after `start`, or none if the calendar ends first.
 pub fn WorkingDays.count_forward(self, start: Day, count: Size) -> Day? {
-  claim if result is some(end) { start <= end }
+  claim if result is some(end) { start + count <= end }
   claim every day in start..=last_day {
     (@total_by(day) - @total_by(start) >= count) == (result is some(end) and end <= day)
   }
@@ -35,6 +35,7 @@ pub fn WorkingDays.count_forward(self, start: Day, count: Size) -> Day? {
   var day: Day = start, left: Size = count
   while left > 0 {
     invariant start <= day and left == count - (@total_by(day) - @total_by(start))
+    invariant count - left <= day - start
 
     day = try Day.of(day + 1)
     if @has(day) { left -= 1 }

@@ -13,9 +13,7 @@ fn is_listed(weekdays: [Weekday], holidays: [time.Date], date: time.Date) -> Boo
 
 fn next_day(date: time.Date) -> time.Date { date.plus_days(1) else panic("tests stay near today") }
 
-fn zone_of(warehouse: WarehouseSettings) -> zone.Zone {
-  tzdata.load(warehouse.time_zone) else panic("not a time zone")
-}
+fn zone_of(name: Str) -> zone.Zone { tzdata.load(name) else panic("not a time zone") }
 
 // The item that's ready last, the minutes that were spent on it, and when those began and ended.
 data Packing { item: Text, minutes: Int, started: Moment, packed: Moment }
@@ -24,7 +22,7 @@ data Packing { item: Text, minutes: Int, started: Moment, packed: Moment }
 fn pack(warehouse: WarehouseSettings, items: [Text], placed: Moment) -> Packing? {
   var left = List<Int>()
   for item in items { left.push(try warehouse.preparation_minutes.get(item)) }
-  local = zone_of(warehouse)
+  local = zone_of(warehouse.time_zone)
   var now = placed.round_up(1m), started = now, item = items[0], minutes = 0
   while left.find_where(needed => needed > 0) is some(unfinished) {
     wall = local.to_local(now)
@@ -66,18 +64,31 @@ pub fn Model.steps_from(self, name: Str, items: [Text], placed: Moment) -> Steps
   transit_days: Int = try shipping.transit_days.get(@destination)
   packing = try pack(warehouse, items, placed)
 
-  local = zone_of(warehouse)
+  local = zone_of(warehouse.time_zone)
   holidays = warehouse.holidays + carrier.holidays
-  var date = time.date(placed - 72h), caught = List<Moment>()
-  while caught.is_empty() {
-    date = next_day(date)
-    caught = shipping.pickups
-      .filter(pickup => is_listed(pickup.days, holidays, date))
-      .map(pickup => pickup_time(local, date, pickup.at.minutes))
-      .filter(at => packing.packed <= at)
+  home_zone = zone_of(home.time_zone)
+
+  // Each pickup that the parcel could catch, after the date that its transit would count from. A
+  // clock change can put pickups out of order, so this goes on to the following day's.
+  var listed = time.date(placed - 72h), caught = List<(time.Date, Moment)>()
+  while caught.all(((counts_from, _)) => listed <= counts_from) {
+    listed = next_day(listed)
+    for pickup in shipping.pickups {
+      at = pickup_time(local, listed, pickup.at.minutes)
+      if at < packing.packed or not is_listed(pickup.days, holidays, listed) { continue }
+
+      // Transit mustn't be able to end on a date that's over at the destination.
+      var counts_from = listed
+      while counts_from.day_number() + transit_days < home_zone.to_local(at).date.day_number() {
+        counts_from = next_day(counts_from)
+      }
+
+      caught.push((counts_from, at))
+    }
   }
 
-  var days_left = transit_days
+  (start, picked_up) = caught.sorted()[0]
+  var date = start, days_left = transit_days
   while days_left > 0 {
     date = next_day(date)
     if is_listed(carrier.working_days, carrier.holidays, date) { days_left -= 1 }
@@ -94,7 +105,7 @@ pub fn Model.steps_from(self, name: Str, items: [Text], placed: Moment) -> Steps
     preparation_minutes: packing.minutes,
     preparation_starts: packing.started,
     packed: packing.packed,
-    picked_up: caught.sorted()[0],
+    picked_up,
     transit_days,
     transit_ends: date,
     delivered,

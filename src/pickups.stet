@@ -3,6 +3,7 @@ import ./clock {
   ClockTime, Day, Minute, WallClock, first_day, last_day, max_offset_days, minutes_per_day,
 }
 import ./days { Weekday, weekday_of }
+import ./transit { Transit }
 
 pub data WeeklyPickup { weekdays: List<Weekday>, at: ClockTime }
 
@@ -13,8 +14,15 @@ pub data Pickups {
   carrier_holidays: read Set<Int>,
 }
 
-// One visit by the carrier. Its day is the warehouse's, and transit days are counted from it.
+// One visit by the carrier. Its day is the warehouse's.
 pub data Pickup { day: Day, at: Minute }
+
+// Whether this pickup starts the transit on an earlier day than another, or else comes no later.
+pub fn Pickup.is_as_early_as(self, day: Day, at: Minute, transit: Transit) -> Bool {
+  own = transit.collection_day(@day, @at)
+  other = transit.collection_day(day, at)
+  own < other or own == other and @at <= at
+}
 
 fn Pickups.is_holiday(self, day: Day) -> Bool {
   @warehouse_holidays.has(day) or @carrier_holidays.has(day)
@@ -40,37 +48,51 @@ fn Pickups.times_on(self, day: Day) -> List<Minute> {
 }
 
 // Returns the first pickup that a parcel can catch. One that's ready on the very minute does.
-pub fn Pickups.first_from(self, ready: Minute) -> Pickup? {
+pub fn Pickups.first_from(self, ready: Minute, transit: Transit) -> Pickup? {
   claim if result is some(first) { @has(first.day, first.at) and ready <= first.at }
   claim every day: Day {
     every at: Minute {
       if @has(day, at) and ready <= at {
-        result is some(first) and (first.day < day or first.day == day and first.at <= at)
+        result is some(first) and first.is_as_early_as(day, at, transit)
       }
     }
   }
 
   // Starting early enough for any offset from UTC means that this holds however the clocks change.
   start = max(ready.floor_div(minutes_per_day) - max_offset_days, first_day)
+  var first: Pickup? = none
   for day in start..last_day + 1 {
+    invariant if first is some(found) { @has(found.day, found.at) and ready <= found.at }
     invariant every earlier: Day {
       every at: Minute {
-        if earlier < day and @has(earlier, at) { at < ready }
+        if earlier < day and @has(earlier, at) and ready <= at {
+          first is some(found) and found.is_as_early_as(earlier, at, transit)
+        }
       }
     }
 
-    if @times_on(day).filter(time => ready <= time).min() is some(at) { return Pickup { day, at } }
+    if first is some(found) and transit.collection_day(found.day, found.at) < day { break }
+    catchable = @times_on(day).filter(time => ready <= time)
+    at = catchable.min_by(time => (transit.collection_day(day, time), time)) else continue
+    if first is not some(found) or not found.is_as_early_as(day, at, transit) {
+      first = Pickup { day, at }
+    }
   }
 
-  none
+  first
 }
 
-// Returns the last pickup on or before a day.
-pub fn Pickups.last_by(self, end: Day) -> Pickup? {
-  claim if result is some(last) { @has(last.day, last.at) and last.day <= end }
+// Returns the last pickup whose parcels count as collected on or before a day.
+pub fn Pickups.last_by(self, end: Day, transit: Transit) -> Pickup? {
+  claim if result is some(last) {
+    @has(last.day, last.at) and transit.collection_day(last.day, last.at) <= end
+  }
+
   claim every day: Day {
     every at: Minute {
-      if @has(day, at) and day <= end { result is some(last) and at <= last.at }
+      if @has(day, at) and transit.collection_day(day, at) <= end {
+        result is some(last) and at <= last.at
+      }
     }
   }
 
@@ -78,7 +100,7 @@ pub fn Pickups.last_by(self, end: Day) -> Pickup? {
   for day in reverse first_day..end + 1 {
     // A clock change can put pickups out of order, so go on until no offset from UTC could.
     if last is some(found) and (day + 1 + max_offset_days) * minutes_per_day <= found.at { break }
-    at = @times_on(day).max() else continue
+    at = @times_on(day).filter(time => transit.collection_day(day, time) <= end).max() else continue
     if last is not some(found) or found.at < at { last = Pickup { day, at } }
   }
 

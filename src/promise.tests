@@ -16,7 +16,14 @@ fn route_from(hours: PackingHours, weekdays: WorkingDays, days: Size) -> Route {
     carrier_holidays: weekdays.holidays,
   }
 
-  Route { hours, pickups, transit: Transit { carrier: weekdays, days, destination: weekdays } }
+  transit = Transit {
+    carrier: weekdays,
+    days,
+    destination: weekdays,
+    destination_clock: hours.clock,
+  }
+
+  Route { hours, pickups, transit }
 }
 
 // "near" is a day away, and closes for the week of January 11. "far" is three days away.

@@ -14,7 +14,7 @@ pub spec fn Route.arrives_by(self, ordered: Minute, work: Int, deadline: Day) ->
     any at: Minute {
       @pickups.has(day, at)
         and @hours.packs_by(ordered, work, at)
-        and @transit.delivers_by(day, deadline)
+        and @transit.delivers_by(@transit.collection_day(day, at), deadline)
     }
   }
 }
@@ -26,8 +26,10 @@ pub spec fn Route.allows(self, ordered: Minute, work: Int, journey: Journey) -> 
   ordered <= journey.started <= journey.packed <= journey.pickup.at
     and @hours.packs_by(journey.started, work, journey.packed)
     and @pickups.has(journey.pickup.day, journey.pickup.at)
-    and journey.pickup.day <= journey.trip.reached <= journey.trip.delivered
-    and @transit.connects(journey.pickup.day, journey.trip.delivered)
+    and Day.of(@transit.collection_day(journey.pickup.day, journey.pickup.at)) is some(collected)
+    and collected <= journey.trip.reached <= journey.trip.delivered
+    and @transit.connects(collected, journey.trip.delivered)
+    and @transit.destination_clock.read(journey.pickup.at).day <= journey.trip.delivered
 }
 
 // Whether no step of a journey waits longer than it has to. Preparation starts with the first
@@ -45,11 +47,12 @@ pub spec fn Route.is_prompt(self, ordered: Minute, work: Int, journey: Journey) 
     and (every day: Day {
       every at: Minute {
         if @pickups.has(day, at) and journey.packed <= at {
-          journey.pickup.day < day or journey.pickup.day == day and journey.pickup.at <= at
+          journey.pickup.is_as_early_as(day, at, @transit)
         }
       }
     })
-    and @transit.is_quickest(journey.pickup.day, journey.trip)
+    and Day.of(@transit.collection_day(journey.pickup.day, journey.pickup.at)) is some(collected)
+    and @transit.is_quickest(collected, journey.trip)
 }
 
 // Returns the journey that arrives first, or none if the calendar ends before any does.
@@ -65,8 +68,9 @@ pub fn Route.journey(self, ordered: Minute, work: Size) -> Journey? {
 
   packed = try @hours.finish(ordered, work)
   started = @hours.last_start(ordered, work, packed) else panic("it's packed by then")
-  pickup = try @pickups.first_from(packed)
-  Journey { started, packed, pickup, trip: try @transit.trip(pickup.day) }
+  pickup = try @pickups.first_from(packed, @transit)
+  collected = try Day.of(@transit.collection_day(pickup.day, pickup.at))
+  Journey { started, packed, pickup, trip: try @transit.trip(collected) }
 }
 
 // Returns the last minute, from `now` on, at which an order still arrives by `deadline`. Returns
@@ -79,6 +83,6 @@ pub fn Route.last_order(self, now: Minute, work: Size, deadline: Day) -> Minute?
     }
   }
 
-  pickup = try @pickups.last_by(try @transit.last_collection(deadline))
+  pickup = try @pickups.last_by(try @transit.last_collection(deadline), @transit)
   @hours.last_start(now, work, pickup.at)
 }

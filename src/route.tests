@@ -17,7 +17,8 @@ fn with_route(destination_holidays: [Str], check: fn(Route)) {
     carrier_holidays: carrier.holidays,
   }
 
-  check(Route { hours, pickups, transit: Transit { carrier, days: 1, destination } })
+  transit = Transit { carrier, days: 1, destination, destination_clock: hours.clock }
+  check(Route { hours, pickups, transit })
 }
 
 test "an order at night waits for the warehouse to open" {

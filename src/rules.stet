@@ -187,6 +187,16 @@ pub proof fn never_promises_a_past_day(shop: Shop, order: Order, at: Int, groupi
     shop.destinations.get(order.destination) is some(place)
       and every sent in plan.shipments { is_still_possible(sent, order.placed, place.clock) }
   }
+
+  if quote(shop, order) returns offers and plan_of(offers, at, grouping) is some(plan) {
+    if shop.sources(offers[at].method, order.destination) returns sources
+        and shop.destinations.get(order.destination) is some(place) {
+      prove every sent in plan.shipments { sent.is_explained(sources, order.placed) }
+      prove every sent in plan.shipments { is_still_possible(sent, order.placed, place.clock) } by {
+        steps_are_still_possible(sources, sent, order.placed, place.clock)
+      }
+    }
+  }
 }
 
 pub spec fn is_still_possible(sent: Shipment, placed: Moment, customer: WallClock) -> Bool {

@@ -200,6 +200,7 @@ pub spec fn Shop.is_source(self, source: Source, method: Str, destination: Str) 
     and identical(source.route.transit.carrier, carrier)
     and service.transit_days.get(destination) == source.route.transit.days
     and identical(source.route.transit.destination, place.days)
+    and identical(source.route.transit.destination_clock, place.clock)
 }
 
 // Returns the warehouses that ship to a destination by a method, in the order of the settings.
@@ -222,7 +223,7 @@ pub fn Shop.sources(self, method: Str, destination: Str) -> List<Source> {
       carrier_holidays: carrier.holidays,
     }
 
-    transit = Transit { carrier, days, destination: place.days }
+    transit = Transit { carrier, days, destination: place.days, destination_clock: place.clock }
     route = Route { hours: warehouse.hours, pickups, transit }
     found.push(Source { warehouse: name, preparation: warehouse.preparation, route })
   }

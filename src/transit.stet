@@ -1,9 +1,22 @@
 // Follows a parcel from the day that it's collected to the day that it's delivered.
-import ./clock { Day, first_day, last_day }
+import ./clock { Day, Minute, WallClock, first_day, last_day }
 import ./days { WorkingDays }
 
 // `days` counts the carrier's working days, starting with the first one after the pickup.
-pub data Transit { carrier: read WorkingDays, days: Size, destination: read WorkingDays }
+pub data Transit {
+  carrier: read WorkingDays,
+  days: Size,
+  destination: read WorkingDays,
+  destination_clock: read WallClock,
+}
+
+// Returns the day that a parcel counts as collected on. That's the pickup's `day` at the warehouse,
+// unless transit could then end on a date that's already over at the destination.
+pub fn Transit.collection_day(self, day: Day, at: Minute) -> Int {
+  claim result >= day
+
+  max(day, @destination_clock.read(at).day - @days)
+}
 
 // A delivery needs both a carrier that's working and a destination that takes deliveries.
 pub fn Transit.delivers_on(self, day: Int) -> Bool { @carrier.has(day) and @destination.has(day) }
@@ -36,6 +49,7 @@ pub fn Transit.trip(self, collected: Day) -> Trip? {
   }
 
   claim if result is some(trip) { @is_quickest(collected, trip) }
+  claim if result is some(trip) { collected + @days <= trip.reached }
   claim every deadline: Day {
     @delivers_by(collected, deadline) == (result is some(trip) and trip.delivered <= deadline)
   }

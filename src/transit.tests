@@ -1,10 +1,11 @@
 import ./days { Weekday }
-import ./helpers { day, monday_to_friday, working_days }
+import ./helpers { clock_in, day, monday_to_friday, working_days }
 
 test "a parcel waits for a day that suits both the carrier and the destination" {
   carrier = working_days(monday_to_friday)
   destination = working_days(Weekday.all, ["2027-01-08"])
-  transit = Transit { carrier, days: 2, destination }
+  destination_clock = clock_in("UTC")
+  transit = Transit { carrier, days: 2, destination, destination_clock }
 
   expect transit.trip(day("2027-01-06"))
     == Trip { reached: day("2027-01-08"), delivered: day("2027-01-11") }
@@ -14,7 +15,8 @@ test "a parcel waits for a day that suits both the carrier and the destination" 
 
 test "with no transit days, a parcel can arrive on the day that it's collected" {
   weekdays = working_days(monday_to_friday)
-  transit = Transit { carrier: weekdays, days: 0, destination: weekdays }
+  destination_clock = clock_in("UTC")
+  transit = Transit { carrier: weekdays, days: 0, destination: weekdays, destination_clock }
   expect transit.trip(day("2027-01-06"))?.delivered == day("2027-01-06")
   expect transit.trip(day("2027-01-09"))?.delivered == day("2027-01-11")
 }
