@@ -1,0 +1,72 @@
+#!/bin/sh
+# Another project adds the library and uses it: it loads one shop, builds one in code, reads every
+# kind of answer and catches every kind of refusal.
+set -eu
+
+project=$(cd "$(dirname "$0")/.." && pwd)
+stet new storefront tool empty > /dev/null
+cd storefront
+cp "$project/examples/shop.json" src/
+cat > src/main.stet <<'END'
+import shop/arrive_by {
+  DestinationSettings, HourAndMinute, MethodSettings, Offer, Order, OrderError, PickupSettings, Plan,
+  Promise, ShiftSettings, Shipment, ShippingSettings, Shop, ShopError, ShopSettings, Steps,
+  WarehouseSettings, Weekday, quote,
+}
+
+const example: [u8] = embed "shop.json"
+
+fn one_warehouse(time_zone: Str) -> ShopSettings {
+  days = Weekday.all
+  noon = HourAndMinute { minutes: 12 * 60 }
+  shipping = ShippingSettings {
+    pickups: [PickupSettings { days, at: noon }],
+    transit_days: Map<Text, Size>.of_pairs([("london", 1)]),
+  }
+
+  warehouse = WarehouseSettings {
+    time_zone,
+    packing_hours: [ShiftSettings { days, from: HourAndMinute { minutes: 0 }, to: noon }],
+    preparation_minutes: Map<Text, Size>.of_pairs([("mug", 5)]),
+    shipping: Map<Text, ShippingSettings>.of_pairs([("post", shipping)]),
+  }
+
+  london = DestinationSettings { time_zone, delivery_days: days }
+  ShopSettings {
+    methods: Map<Text, MethodSettings>.of_pairs([("post", MethodSettings { working_days: days })]),
+    destinations: Map<Text, DestinationSettings>.of_pairs([("london", london)]),
+    warehouses: Map<Text, WarehouseSettings>.of_pairs([("shed", warehouse)]),
+  }
+}
+
+fn describe(offer: Offer) -> Text {
+  plan: Plan = offer.one_shipment else return "none"
+  shipment: Shipment = plan.shipments[0]
+  steps: Steps = shipment.steps
+  made: Promise = plan.promise
+  "{offer.method} {made.arrives} {steps.slowest_item} {shipment.warehouse}"
+}
+
+fn main() {
+  // This is 14:00 on January 6, 2027.
+  order = Order { items: ["mug"], destination: "london", placed: Moment.from_seconds(1_799_244_000) }
+  for calendars in [Shop.from_json(example), Shop.new(one_warehouse("UTC"))] {
+    for offer in quote(calendars, order) { Console.print(describe(offer)) }
+  }
+
+  _ = Shop.new(one_warehouse("Mars")) catch ShopError(e) { Console.print("{e}") }
+  _ = quote(Shop.from_json(example), Order { ..order, items: [] }) catch OrderError(e) {
+    Console.print("{e}")
+  }
+}
+END
+
+stet add "$project" shop/arrive_by
+stet run src/main.stet > ../out
+diff ../out - <<'END'
+standard 2027-01-08 mug leeds
+express 2027-01-07 mug leeds
+post 2027-01-08 mug shed
+there's no time zone called "Mars"
+the basket is empty
+END
