@@ -24,12 +24,11 @@ prints the library's whole answer. It exits with 1 for an order that can't be qu
 shop file or command line, and with 3 if output was lost.
 
 ## The library
-Load a `Shop` once, and call `quote` for each basket. It reads no clock or file. From a module
-in src/:
+Load a `Shop` once, and call `quote` for each basket. It reads no clock or file. In your own
+project, run `stet add DIR shop/arrive_by`, where DIR is this folder, and then:
 
 ```stet
-import ./quote { Order, quote }
-import ./shop { Shop }
+import shop/arrive_by { Order, Shop, quote }
 
 pub fn print_countdowns(shop_json: [u8], now: Moment) {
   calendars = Shop.from_json(shop_json)
@@ -42,8 +41,12 @@ pub fn print_countdowns(shop_json: [u8], now: Moment) {
 }
 ```
 
-[src/quote.stet](src/quote.stet) has the types of the answer. To build a shop in code, pass `Shop.new`
-the records in [src/settings.stet](src/settings.stet).
+[arrive_by.stet](arrive_by.stet) lists what you can import, and [src/quote.stet](src/quote.stet) has the
+types of the answer. To build a shop in code, pass `Shop.new` the records in
+[src/settings.stet](src/settings.stet).
+
+Quote again when the order is placed, and ship by that quote. The date holds until the cutoff, but the
+warehouse, the steps and the number of parcels may change before then.
 
 ## A shop's calendars
 [examples/shop.json](examples/shop.json) is a whole shop. Only `holidays` may be left out.

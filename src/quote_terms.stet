@@ -95,7 +95,7 @@ pub spec fn is_first_arrival(
 }
 
 // The steps are those of the slowest item, and each is as soon as its calendar allows.
-pub spec fn Steps.follow(self, source: Source, items: [Text], now: Minute) -> Bool {
+internal spec fn Steps.follow(self, source: Source, items: [Text], now: Minute) -> Bool {
   opaque
   items.has(@slowest_item)
     and source.preparation.get(@slowest_item) == @preparation_minutes
@@ -115,7 +115,7 @@ pub spec fn Steps.follow(self, source: Source, items: [Text], now: Minute) -> Bo
 }
 
 // A shipment's steps end on its promised date, and are those of the first warehouse that makes it.
-pub spec fn Shipment.is_explained(self, sources: [Source], placed: Moment) -> Bool {
+internal spec fn Shipment.is_explained(self, sources: [Source], placed: Moment) -> Bool {
   opaque
   minute_from(placed) is some(now)
     and Day.of(@promise.arrives.day_number()) is some(day)
@@ -127,7 +127,12 @@ pub spec fn Shipment.is_explained(self, sources: [Source], placed: Moment) -> Bo
     }
 }
 
-pub spec fn Plan.sends_together(self, sources: [Source], basket: [Text], placed: Moment) -> Bool {
+internal spec fn Plan.sends_together(
+  self,
+  sources: [Source],
+  basket: [Text],
+  placed: Moment,
+) -> Bool {
   opaque
   is_exact(@promise, sources, basket, :together, placed)
     and @shipments.size == 1
@@ -136,7 +141,7 @@ pub spec fn Plan.sends_together(self, sources: [Source], basket: [Text], placed:
     and @shipments[0].is_explained(sources, placed)
 }
 
-pub spec fn Plan.sends_apart(self, sources: [Source], basket: [Text], placed: Moment) -> Bool {
+internal spec fn Plan.sends_apart(self, sources: [Source], basket: [Text], placed: Moment) -> Bool {
   opaque
   is_exact(@promise, sources, basket, :apart, placed)
     and (every each in @shipments {
@@ -152,7 +157,7 @@ pub spec fn Plan.sends_apart(self, sources: [Source], basket: [Text], placed: Mo
 }
 
 // An offer has each plan unless the warehouses don't list the items that it needs.
-pub spec fn Offer.answers(self, sources: [Source], basket: [Text], placed: Moment) -> Bool {
+internal spec fn Offer.answers(self, sources: [Source], basket: [Text], placed: Moment) -> Bool {
   opaque
   @unavailable_items
       == basket.filter(item => not any source in sources { source.preparation.has(item) })

@@ -16,9 +16,9 @@ import ./sources { Source }
 import ./transit { Transit }
 
 pub type Shop {
-  pub readonly carriers: Map<Text, WorkingDays>,  // by method
-  pub readonly destinations: Map<Text, Destination>,
-  pub readonly warehouses: Map<Text, Warehouse>,
+  internal readonly carriers: Map<Text, WorkingDays>,  // by method
+  internal readonly destinations: Map<Text, Destination>,
+  internal readonly warehouses: Map<Text, Warehouse>,
 }
 
 pub data Destination { clock: WallClock, days: WorkingDays }
@@ -52,9 +52,11 @@ pub ShopError is Shown {
 }
 
 // Unknown fields are refused, since a misspelled "holidays" would otherwise promise too much.
-pub fn Shop.from_json(source: [u8]) -> Shop { Shop.new(json.decode_strict<ShopSettings>(source)) }
+pub fn Shop.from_json(source: [u8]) -> Shop fails ShopError | json.Error {
+  Shop.new(json.decode_strict<ShopSettings>(source))
+}
 
-pub fn Shop.new(given: ShopSettings) -> Shop {
+pub fn Shop.new(given: ShopSettings) -> Shop fails ShopError {
   claim if succeeds { result.follows(given) }
 
   shop = Shop {
@@ -172,12 +174,12 @@ fn clock_in(name: Str) -> WallClock {
   WallClock { zone: tzdata.load(name) else fail ShopError.unknown_time_zone(name) }
 }
 
-pub fn Shop.sells(self, item: Str) -> Bool {
+internal fn Shop.sells(self, item: Str) -> Bool {
   @warehouses.any((_, warehouse) => warehouse.preparation.has(item))
 }
 
 // Whether a warehouse ships to a destination by a method.
-pub spec fn Shop.ships(self, warehouse: Str, method: Str, destination: Str) -> Bool {
+internal spec fn Shop.ships(self, warehouse: Str, method: Str, destination: Str) -> Bool {
   @carriers.has(method)
     and @destinations.has(destination)
     and @warehouses.get(warehouse) is some(sender)
@@ -186,7 +188,7 @@ pub spec fn Shop.ships(self, warehouse: Str, method: Str, destination: Str) -> B
 }
 
 // Whether a source goes by the calendars of its own warehouse, this method and this destination.
-pub spec fn Shop.is_source(self, source: Source, method: Str, destination: Str) -> Bool {
+internal spec fn Shop.is_source(self, source: Source, method: Str, destination: Str) -> Bool {
   @carriers.get(method) is some(carrier)
     and @destinations.get(destination) is some(place)
     and @warehouses.get(source.warehouse) is some(sender)
@@ -204,7 +206,7 @@ pub spec fn Shop.is_source(self, source: Source, method: Str, destination: Str) 
 }
 
 // Returns the warehouses that ship to a destination by a method, in the order of the settings.
-pub fn Shop.sources(self, method: Str, destination: Str) -> List<Source> {
+internal fn Shop.sources(self, method: Str, destination: Str) -> List<Source> {
   from self
   claim every source in result { @is_source(source, method, destination) }
   claim result.map(source => source.warehouse)

@@ -2,7 +2,7 @@
 part of shop
 
 // The shop has just what the settings list, in their order, and each with its own calendar.
-pub spec fn Shop.follows(self, given: ShopSettings) -> Bool {
+internal spec fn Shop.follows(self, given: ShopSettings) -> Bool {
   @carriers.keys() == given.methods.keys()
     and @destinations.keys() == given.destinations.keys()
     and @warehouses.keys() == given.warehouses.keys()

@@ -1,0 +1,43 @@
+// Turns a shop's calendars into delivery promises, each with the last moment that it still holds.
+// Load a `Shop` once, and call `quote` for each basket. This is all that other projects can import.
+pub module
+
+import ./src/clock
+import ./src/days
+import ./src/promise
+import ./src/quote as quotes
+import ./src/settings
+import ./src/shop as shops
+
+pub type Shop = shops.Shop
+pub type ShopError = shops.ShopError
+
+// What `Shop.new` takes, to build a shop in code.
+pub type ShopSettings = settings.ShopSettings
+pub type MethodSettings = settings.MethodSettings
+pub type DestinationSettings = settings.DestinationSettings
+pub type WarehouseSettings = settings.WarehouseSettings
+pub type ShippingSettings = settings.ShippingSettings
+pub type ShiftSettings = settings.ShiftSettings
+pub type PickupSettings = settings.PickupSettings
+pub type Shifts = settings.Shifts
+pub type PickupTimes = settings.PickupTimes
+pub type HourAndMinute = settings.HourAndMinute
+pub type ClockTime = clock.ClockTime
+pub type Weekdays = settings.Weekdays
+pub type Weekday = days.Weekday
+
+pub type Order = quotes.Order
+pub type OrderError = quotes.OrderError
+pub type Offer = quotes.Offer
+pub type Plan = quotes.Plan
+pub type Shipment = quotes.Shipment
+pub type Steps = quotes.Steps
+pub type Promise = promise.Promise
+
+// Returns an offer for each of the shop's methods, in the order of its settings.
+pub fn quote(shop: Shop, order: Order) -> List<Offer> fails OrderError {
+  claim same as quotes.quote
+
+  quotes.quote(shop, order)
+}
