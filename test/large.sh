@@ -42,3 +42,8 @@ for waits in '2000000000 0' '2 2000000000'; do
   [ "$code" -eq 1 ]
   grep -q 'outside the years 1 to 9998' err
 done
+
+# Venlo would take centuries over a mug, which mustn't hold up the answer from Leeds.
+sed 's/"mug": 15/"mug": 999999999/' "$(dirname "$0")/../examples/shop.json" > shop.json
+timeout 30 "$PROGRAM" shop.json $(yes mug | head -20) --to london --at 2027-01-06T14:00:00Z > out
+grep -qF '(by Wed 6 Jan 14:30 GMT) for Fri 8 Jan 2027' out
