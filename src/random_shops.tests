@@ -192,3 +192,22 @@ test "quotes agree with the model" (season: Season, seed: u32, has_seconds: Bool
   var dice = Dice { rng: random.new(seed), season }
   for _ in 0..12 { check_a_shop(edit dice, has_seconds) }
 }
+
+// This fails by running out of time, if any part of a quote follows the slow warehouse to the end.
+test "a warehouse that's centuries too slow changes nothing" (season: Season, seed: u32) {
+  var dice = Dice { rng: random.new(seed), season }
+  var given = dice.shop()
+  order = dice.order(false)
+  usual = quote(Shop.new(given), order) catch quote.OrderError(_) { return }
+
+  // It has the same items and routes as another, and may come anywhere in the file.
+  var slow = copy given.warehouses["north"]
+  for item in slow.preparation_minutes.keys() {
+    slow.preparation_minutes[item] = 999_999_999 * (1 + dice.rng.below(9))
+  }
+
+  var warehouses = given.warehouses.into_list()
+  warehouses.insert(dice.rng.below(warehouses.size + 1), ("slow", slow))
+  given.warehouses = Map.of_pairs(warehouses)
+  expect quote(Shop.new(given), order) == usual
+}
