@@ -5,6 +5,11 @@
   hours, and routes have no time in the air. So with no transit days, a parcel that's collected at
   23:59 on the customer's clock is promised for that day. A last delivery time for each destination
   would stop that. For now, a shop has to give such a route another transit day.
+- **Should there be a longest preparation or transit time?** Any is accepted. If a plan can only come
+  from a warehouse that lists 999999999 minutes, it's promised for thousands of years from now, which
+  takes many seconds to work out. If that's past 9998, the whole quote is refused, even where a split
+  or another method would do. Such a shop could be refused instead, or just that plan left out. For
+  now, a shop has to leave out an item that a warehouse doesn't have.
 - **What is "one shipment" when the items are in different warehouses?** It leaves from a warehouse
   that lists every item, and if there's none, only several shipments are offered. A shop that moves
   stock between warehouses can list the item there too, with a longer preparation time.

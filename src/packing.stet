@@ -21,7 +21,7 @@ pub fn PackingHours.is_open(self, minute: Minute) -> Bool {
 pub spec fn PackingHours.total_before(self, minute: Minute) -> Int {
   decreases minute - first_minute
   claim every earlier: Minute {
-    if earlier < minute { @total_before(earlier) <= result }
+    if earlier < minute { 0 <= result - @total_before(earlier) <= minute - earlier }
   }
 
   if minute == first_minute { return 0 }

@@ -182,6 +182,7 @@ fn shipment(sources: [Source], parcel: Parcel, made: Promise, placed: Moment) ->
       not earlier.sends_by(parcel, now, made.arrives.day_number())
     }
 
+    if source.is_hopeless(parcel, now, made.arrives.day_number()) { continue }
     steps = steps_from(source, parcel, now) else continue
     prove can_arrive_by(sources, parcel, now, steps.delivered.day_number())
     if steps.delivered == made.arrives {

@@ -1,6 +1,6 @@
 // Follows one parcel from one warehouse, by one shipping method, to one destination: forward to the
 // day that it arrives, and back from a day to the last minute at which it can be ordered.
-import ./clock { Day, Minute }
+import ./clock { Day, Minute, max_offset_days, minutes_per_day }
 import ./packing { PackingHours }
 import ./pickups { Pickup, Pickups }
 import ./transit { Transit, Trip }
@@ -17,6 +17,13 @@ pub spec fn Route.arrives_by(self, ordered: Minute, work: Int, deadline: Day) ->
         and @transit.delivers_by(@transit.collection_day(day, at), deadline)
     }
   }
+}
+
+// Whether there's so much work that it would miss the deadline even if packing never stopped.
+pub fn Route.is_hopeless(self, ordered: Minute, work: Size, deadline: Day) -> Bool {
+  claim if result { not @arrives_by(ordered, work, deadline) }
+
+  ordered + work >= (deadline + 1 + max_offset_days) * minutes_per_day
 }
 
 pub data Journey { started: Minute, packed: Minute, pickup: Pickup, trip: Trip }

@@ -1,5 +1,5 @@
 // Chooses among the warehouses that could send a parcel.
-import ./clock { Day, Minute }
+import ./clock { Day, Minute, last_day }
 import ./route { Journey, Route }
 
 // The names of some items that travel together.
@@ -82,6 +82,22 @@ pub fn Source.journey(self, parcel: Parcel, ordered: Minute) -> Journey? {
   @route.journey(ordered, (try @slowest(parcel)).work)
 }
 
+// Whether the parcel plainly can't arrive from here by `deadline`. Following a journey takes time
+// for each day of it, so ask this first.
+pub fn Source.is_hopeless(self, parcel: Parcel, ordered: Minute, deadline: Day) -> Bool {
+  claim if result { not @sends_by(parcel, ordered, deadline) }
+
+  slowest = @slowest(parcel) else return true
+  @route.is_hopeless(ordered, slowest.work, deadline)
+}
+
+pub fn Source.can_send(self, parcel: Parcel, ordered: Minute, deadline: Day) -> Bool {
+  claim result == @sends_by(parcel, ordered, deadline)
+
+  if @is_hopeless(parcel, ordered, deadline) { return false }
+  @journey(parcel, ordered) is some(journey) and journey.trip.delivered <= deadline
+}
+
 fn Source.last_order(self, parcel: Parcel, now: Minute, deadline: Day) -> Minute? {
   claim every ordered: Minute {
     if now <= ordered {
@@ -98,7 +114,23 @@ pub fn first_arrival(sources: [Source], parcel: Parcel, ordered: Minute) -> Day?
     can_arrive_by(sources, parcel, ordered, deadline) == (result is some(day) and day <= deadline)
   }
 
-  sources.filter_map(source => source.journey(parcel, ordered)?.trip.delivered).min()
+  // The warehouse with the least work to do sets a date for the others to beat.
+  quickest = try sources.min_by(source => source.slowest(parcel)?.work else Int.max_value())
+  var first = quickest.journey(parcel, ordered)?.trip.delivered
+  for at, source in sources {
+    invariant every deadline: Day {
+      (quickest.sends_by(parcel, ordered, deadline)
+          or can_arrive_by(sources[..at], parcel, ordered, deadline))
+        == (first is some(day) and day <= deadline)
+    }
+
+    to_beat = first else last_day
+    if source.is_hopeless(parcel, ordered, to_beat) { continue }
+    journey = source.journey(parcel, ordered) else continue
+    first = min(to_beat, journey.trip.delivered)
+  }
+
+  first
 }
 
 // Returns the last minute, from `now` on, at which any warehouse can still make the deadline.

@@ -35,7 +35,7 @@ pub fn split(sources: [Source], basket: [Text], ordered: Minute) -> List<Parcel>
     }
 
     day = try first_arrival(sources, [item], ordered)
-    can_send = sources.map(source => source.journey([item], ordered)?.trip.delivered == day)
+    can_send = sources.map(source => source.can_send([item], ordered, day))
     waiting.push(Waiting { item, day, can_send })
   }
 
