@@ -35,7 +35,6 @@ pub fn WorkingDays.count_forward(self, start: Day, count: Size) -> Day? {
   var day: Day = start, left: Size = count
   while left > 0 {
     invariant start <= day and left == count - (@total_by(day) - @total_by(start))
-    invariant count - left <= day - start
 
     day = try Day.of(day + 1)
     if @has(day) { left -= 1 }

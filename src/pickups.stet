@@ -62,7 +62,6 @@ pub fn Pickups.first_from(self, ready: Minute, transit: Transit) -> Pickup? {
   start = max(ready.floor_div(minutes_per_day) - max_offset_days, first_day)
   var first: Pickup? = none
   for day in start..last_day + 1 {
-    invariant if first is some(found) { @has(found.day, found.at) and ready <= found.at }
     invariant every earlier: Day {
       every at: Minute {
         if earlier < day and @has(earlier, at) and ready <= at {

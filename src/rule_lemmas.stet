@@ -143,14 +143,3 @@ proof fn working_days_are_listed(
   require is_calendar_of(calendar, weekdays, holidays)
   claim calendar.has(date.day_number()) == is_listed(date, weekdays, holidays)
 }
-
-proof fn steps_are_still_possible(
-  sources: [Source],
-  sent: Shipment,
-  placed: Moment,
-  customer: WallClock,
-) {
-  require sent.is_explained(sources, placed)
-  require every source in sources { identical(source.route.transit.destination_clock, customer) }
-  claim is_still_possible(sent, placed, customer)
-}

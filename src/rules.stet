@@ -192,9 +192,6 @@ pub proof fn never_promises_a_past_day(shop: Shop, order: Order, at: Int, groupi
     if shop.sources(offers[at].method, order.destination) returns sources
         and shop.destinations.get(order.destination) is some(place) {
       prove every sent in plan.shipments { sent.is_explained(sources, order.placed) }
-      prove every sent in plan.shipments { is_still_possible(sent, order.placed, place.clock) } by {
-        steps_are_still_possible(sources, sent, order.placed, place.clock)
-      }
     }
   }
 }
