@@ -200,10 +200,15 @@ test "a warehouse that's centuries too slow changes nothing" (season: Season, se
   order = dice.order(false)
   usual = quote(Shop.new(given), order) catch quote.OrderError(_) { return }
 
-  // It has the same items and routes as another, and may come anywhere in the file.
+  // It has the same items and routes as another, but only packs for a minute a week. It may come
+  // anywhere in the file.
   var slow = copy given.warehouses["north"]
+  noon = HourAndMinute { minutes: 12 * 60 }
+  slow.packing_hours = [
+    ShiftSettings { days: [:wed], from: noon, to: HourAndMinute { minutes: noon.minutes + 1 } },
+  ]
   for item in slow.preparation_minutes.keys() {
-    slow.preparation_minutes[item] = 999_999_999 * (1 + dice.rng.below(9))
+    slow.preparation_minutes[item] = 525_600 - 50_000 * dice.rng.below(9)
   }
 
   var warehouses = given.warehouses.into_list()

@@ -3,9 +3,9 @@
 set -eu
 
 # Prints a shop with $1 warehouses, each of which has most of 2,000 items, and $2 days in transit.
-# Preparation takes up to three days, plus $3 minutes.
+# Preparation takes up to three days.
 make_shop() {
-  awk -v warehouses="$1" -v transit="$2" -v extra="$3" 'BEGIN {
+  awk -v warehouses="$1" -v transit="$2" 'BEGIN {
     days = "[\"mon\",\"tue\",\"wed\",\"thu\",\"fri\"]"
     zone = "\"time_zone\":\"Europe/Berlin\""
     printf "{\"methods\":{\"post\":{\"working_days\":%s}},", days
@@ -14,8 +14,8 @@ make_shop() {
       printf "%s\"w%d\":{%s,", (w ? "," : ""), w, zone
       printf "\"packing_hours\":[{\"days\":%s,\"from\":\"08:00\",\"to\":\"16:00\"}],", days
       printf "\"shipping\":{\"post\":{\"pickups\":[{\"days\":%s,\"at\":\"16:00\"}],", days
-      printf "\"transit_days\":{\"home\":%d}}},\"preparation_minutes\":{\"i0\":%d", transit, 60 + extra
-      for (i = 1; i < 2000; i++) if (i != w + 1) printf ",\"i%d\":%d", i, (i * 7 + w) % 1440 + extra
+      printf "\"transit_days\":{\"home\":%d}}},\"preparation_minutes\":{\"i0\":60", transit
+      for (i = 1; i < 2000; i++) if (i != w + 1) printf ",\"i%d\":%d", i, (i * 7 + w) % 1440
       printf "}}"
     }
     print "}}"
@@ -24,26 +24,37 @@ make_shop() {
 
 ask() { "$PROGRAM" shop.json "$@" --to home --at 2027-01-06T09:00:00Z; }
 
-make_shop 50 2 0 > shop.json
+make_shop 50 2 > shop.json
 ask $(seq -f 'i%g' 0 1999) > out
 grep -q 'No warehouse can send it all' out
 grep -qF '(by Thu 7 Jan 08:50 CET) to have it all by Wed 13 Jan 2027' out
 [ "$(grep -oE '\bi[0-9]+' out | wc -l)" -eq 2000 ]
 [ "$(grep -oE '\bi[0-9]+' out | sort -u | wc -l)" -eq 2000 ]
 
-# 20,871 weeks are exactly 400 years.
-make_shop 1 $((20871 * 5)) 0 > shop.json
-ask i0 | grep -qF '(by Wed 6 Jan 15:00 CET) for Wed 6 Jan 2427'
+# Prints a shop that packs for one minute each weekday, and needs $1 of them for i0.
+make_slow_shop() {
+  make_shop 1 2 | sed -e 's/"to":"16:00"/"to":"08:01"/' -e "s/\"i0\":60/\"i0\":$1/"
+}
 
-for waits in '2000000000 0' '2 2000000000'; do
-  make_shop 1 $waits > shop.json
+# 20,871 weeks are exactly 400 years.
+make_slow_shop $((20871 * 5)) > shop.json
+ask i0 | grep -qF '(by Thu 7 Jan 08:00 CET) for Fri 8 Jan 2427'
+
+expect_out_of_range() {
   code=0
-  ask i0 2> err || code=$?
+  "$PROGRAM" shop.json i0 --to home --at "$1" 2> err || code=$?
   [ "$code" -eq 1 ]
   grep -q 'outside the years 1 to 9998' err
-done
+}
 
-# Venlo would take centuries over a mug, which mustn't hold up the answer from Leeds.
-sed 's/"mug": 15/"mug": 999999999/' "$(dirname "$0")/../examples/shop.json" > shop.json
+make_shop 1 365 > shop.json
+expect_out_of_range 9998-01-06T09:00:00Z
+make_slow_shop 525600 > shop.json
+expect_out_of_range 8000-01-06T09:00:00Z
+
+# Packing for a minute each weekday, Venlo would take centuries over a mug. That mustn't hold up the
+# answer from Leeds.
+sed -e 's/"mug": 15/"mug": 525600/' -e 's/"to": "22:00"/"to": "06:01"/' \
+  "$(dirname "$0")/../examples/shop.json" > shop.json
 timeout 30 "$PROGRAM" shop.json $(yes mug | head -20) --to london --at 2027-01-06T14:00:00Z > out
 grep -qF '(by Wed 6 Jan 14:30 GMT) for Fri 8 Jan 2027' out
