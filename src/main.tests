@@ -104,9 +104,11 @@ test "a bad order exits with 1, and a bad shop or command line with 2" with scen
 
     expect run_command("shop.json --to london")
       == CommandResult { exit_code: 1, stderr: "arrive-by: the basket is empty\n" }
-    expect run_command("shop.json mug --to london --at 9999-01-01T00:00:00Z") == CommandResult {
-      exit_code: 1,
-      stderr: "arrive-by: the order or its arrival is outside the years 1 to 9998\n",
+    for placed in ["9998-12-31T12:00:00Z", "9999-01-01T00:00:00Z"] {
+      expect run_command("shop.json mug --to london --at {placed}") == CommandResult {
+        exit_code: 1,
+        stderr: "arrive-by: the order or its arrival is outside the years 1 to 9998\n",
+      }
     }
 
     expect run_command("bad.json mug --to london") == CommandResult {
@@ -116,5 +118,43 @@ test "a bad order exits with 1, and a bad shop or command line with 2" with scen
 
     expect run_command("missing.json mug --to london").exit_code == 2
     expect run_command("shop.json mug --to london --at noon").exit_code == 2
+  })
+}
+
+// Quotes the example shop with one piece of its text replaced.
+fn run_with(usual: Str, changed: Str, basket: Str = "mug --to london") -> CommandResult {
+  write_file("changed.json", example_json().replace(usual, changed))
+  run_command("changed.json {basket} --at 2027-01-06T14:00:00Z")
+}
+
+test "a shop with too long a preparation time is refused, whatever is ordered" with scenarios {
+  with_tool(() => {
+    for minutes in [525_601, 999_999_999] {
+      expect run_with(`"mug": 30`, `"mug": 30, "kettle": ` + "{minutes}") == CommandResult {
+        exit_code: 2,
+        stderr: "arrive-by: leeds takes more than the limit of 525600 minutes to prepare \"kettle\"\n",
+      }
+    }
+  })
+}
+
+test "a shop with too long a transit time is refused, whatever is ordered" with scenarios {
+  with_tool(() => {
+    expect run_with(`"orkney": 4`, `"orkney": 366`) == CommandResult {
+      exit_code: 2,
+      stderr: "arrive-by: leeds takes more than the limit of 365 transit days by standard to orkney\n",
+    }
+  })
+}
+
+test "the longest preparation and transit times are quoted" with scenarios {
+  with_tool(() => {
+    kettle = run_with(`"mug": 30`, `"mug": 30, "kettle": 525600`, "teapot kettle --to london")
+    [_, together, contents, apart, ..] = kettle.stdout.lines() else panic("too few lines")
+    expect together.ends_with("(by Thu 7 Jan 12:00 GMT) for Fri 12 Jul 2030")
+    expect contents == "    teapot, kettle from leeds"
+    expect apart.ends_with("to have it all by Tue 12 Jan 2027")
+    expect run_with(`"orkney": 4`, `"orkney": 365`, "teapot --to orkney").stdout.lines()[1]
+      == "  In one shipment: order within 15 min (by Wed 6 Jan 14:15 GMT) for Fri 2 Jun 2028"
   })
 }
