@@ -58,6 +58,7 @@ pub fn Shop.from_json(source: [u8]) -> Shop fails ShopError | json.Error {
 
 pub fn Shop.new(given: ShopSettings) -> Shop fails ShopError {
   claim if succeeds { result.follows(given) }
+  claim succeeds == is_acceptable(given)
 
   shop = Shop {
     carriers: carriers_of(given.methods),
@@ -65,17 +66,19 @@ pub fn Shop.new(given: ShopSettings) -> Shop fails ShopError {
     warehouses: warehouses_of(given.warehouses),
   }
 
-  for name, warehouse in given.warehouses { shop.check_shipping(name, warehouse) }
+  for name, warehouse in given.warehouses { check_shipping(name, warehouse, given) }
   shop
 }
 
-fn Shop.check_shipping(self, name: Str, warehouse: WarehouseSettings) {
+fn check_shipping(name: Str, warehouse: WarehouseSettings, given: ShopSettings) {
+  claim succeeds == has_usable_routes(warehouse, given)
+
   for method, shipping in warehouse.shipping {
-    carrier = @carriers.get(method) else fail ShopError.unknown_method(name, method)
+    carrier = given.methods.get(method) else fail ShopError.unknown_method(name, method)
     for destination, _ in shipping.transit_days {
-      place =
-        @destinations.get(destination) else fail ShopError.unknown_destination(name, destination)
-      if not carrier.weekdays.any(weekday => place.days.weekdays.has(weekday)) {
+      place = given.destinations.get(destination)
+        else fail ShopError.unknown_destination(name, destination)
+      if not carrier.working_days.any(weekday => place.delivery_days.has(weekday)) {
         fail ShopError.no_delivery_day(method, destination)
       }
     }
@@ -98,6 +101,7 @@ fn carriers_of(given: Map<Text, MethodSettings>) -> Map<Text, WorkingDays> {
 }
 
 fn destinations_of(given: Map<Text, DestinationSettings>) -> Map<Text, Destination> {
+  claim succeeds == every _, listed in given { is_time_zone(listed.time_zone) }
   claim if succeeds { result.keys() == given.keys() }
   claim if succeeds {
     every name, listed in given { result.get(name) is some(place) and place.follows(listed) }
@@ -109,6 +113,7 @@ fn destinations_of(given: Map<Text, DestinationSettings>) -> Map<Text, Destinati
 }
 
 fn warehouses_of(given: Map<Text, WarehouseSettings>) -> Map<Text, Warehouse> {
+  claim succeeds == every _, listed in given { is_time_zone(listed.time_zone) }
   claim if succeeds { result.keys() == given.keys() }
   claim if succeeds {
     every name, listed in given {
@@ -122,6 +127,7 @@ fn warehouses_of(given: Map<Text, WarehouseSettings>) -> Map<Text, Warehouse> {
 }
 
 fn Destination.new(given: DestinationSettings) -> Destination {
+  claim succeeds == is_time_zone(given.time_zone)
   claim if succeeds { result.follows(given) }
 
   Destination {
@@ -131,6 +137,7 @@ fn Destination.new(given: DestinationSettings) -> Destination {
 }
 
 fn Warehouse.new(given: WarehouseSettings) -> Warehouse {
+  claim succeeds == is_time_zone(given.time_zone)
   claim if succeeds { result.follows(given) }
 
   shifts = given.packing_hours.map(shift => {

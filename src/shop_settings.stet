@@ -1,5 +1,34 @@
-// What it means for a shop to follow its settings. Only claims use these.
+// Which settings make a shop, and what it means for a shop to follow them. Only claims use these.
 part of shop
+
+spec fn is_acceptable(given: ShopSettings) -> Bool {
+  (every _, place in given.destinations { is_time_zone(place.time_zone) })
+    and every _, warehouse in given.warehouses {
+      is_time_zone(warehouse.time_zone)
+        and is_within_limits(warehouse)
+        and has_usable_routes(warehouse, given)
+    }
+}
+
+spec fn is_time_zone(name: Str) -> Bool { tzdata.load(name) is not none }
+
+// The owner's numbers are written out here, so that a slip in the code's can't change the claims.
+spec fn is_within_limits(warehouse: WarehouseSettings) -> Bool {
+  (every _, minutes in warehouse.preparation_minutes { minutes <= 525_600 })
+    and every _, shipping in warehouse.shipping {
+      every _, days in shipping.transit_days { days <= 365 }
+    }
+}
+
+// Each of its methods and destinations exists, and they have a weekday in common.
+spec fn has_usable_routes(warehouse: WarehouseSettings, given: ShopSettings) -> Bool {
+  every method, shipping in warehouse.shipping {
+    given.methods.get(method) is some(carrier) and every destination, _ in shipping.transit_days {
+      given.destinations.get(destination) is some(place)
+        and any weekday in carrier.working_days { place.delivery_days.has(weekday) }
+    }
+  }
+}
 
 // The shop has just what the settings list, in their order, and each with its own calendar.
 internal spec fn Shop.follows(self, given: ShopSettings) -> Bool {
