@@ -5,11 +5,10 @@
   hours, and routes have no time in the air. So with no transit days, a parcel that's collected at
   23:59 on the customer's clock is promised for that day. A last delivery time for each destination
   would stop that. For now, a shop has to give such a route another transit day.
-- **Should there be a longest preparation or transit time?** Any is accepted. If a plan can only come
-  from a warehouse that lists 999999999 minutes, it's promised for thousands of years from now, which
-  takes many seconds to work out. If that's past 9998, the whole quote is refused, even where a split
-  or another method would do. Such a shop could be refused instead, or just that plan left out. For
-  now, a shop has to leave out an item that a warehouse doesn't have.
+- **Should a warehouse that's hardly ever open be refused too?** The limit on preparation is in packing
+  minutes, so one that packs for a few minutes a week can still need centuries. If a plan can only
+  come from there, it takes many seconds to work out, and if it's past 9998 the whole quote is
+  refused. For now such a shop is accepted, since it's within the limits.
 - **What is "one shipment" when the items are in different warehouses?** It leaves from a warehouse
   that lists every item, and if there's none, only several shipments are offered. A shop that moves
   stock between warehouses can list the item there too, with a longer preparation time.
@@ -28,6 +27,8 @@
    over before it was collected.
 6. I'm promised the earliest date that they can keep.
 7. Everything in my basket is in exactly one shipment.
+8. No shop that's accepted has a preparation time over 525,600 minutes, or a transit time over 365
+   days.
 
 ## Other rules
 - Time goes in whole minutes. An order at 14:00:01 counts as 14:01, so the cutoff is exact.
@@ -53,4 +54,6 @@
   item or destination, and an order or arrival outside the years 1 to 9998 fail the whole quote.
 - A shop is refused for an unknown or repeated field, an unknown name or time zone, an empty list of
   days, shifts or pickups, or a carrier that works on none of the delivery days of a place it serves.
+- A shop with a time over its limit is refused as it's loaded, whatever would be ordered. If there are
+  several, the refusal names one.
 - The command's countdown is rounded down, and it leaves out a split that gains nothing.

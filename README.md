@@ -58,6 +58,11 @@ warehouse, the steps and the number of parcels may change before then.
 | `warehouses` | a `time_zone`, `packing_hours`, `holidays`, `preparation_minutes` for each item that it has, and `shipping` |
 | `shipping`, by method | `pickups`, and `transit_days` for each destination that it reaches |
 
+A preparation time may be at most 525,600 minutes, and a transit time at most 365 days. If a warehouse
+doesn't have an item, leave the item out. A shop with a larger time is refused, whether it's read from
+JSON or built in code. The `ShopError` is `preparation_too_long(warehouse, item)` or
+`transit_too_long(warehouse, method, destination)`.
+
 Preparation only goes on during packing hours. The parcel takes the first pickup once it's ready.
 Transit days are the carrier's working days after that, and then it's delivered on the first day that
 suits both the carrier and the destination. [NOTES.md](NOTES.md) has the finer rules.
@@ -89,12 +94,17 @@ quotes, and hold whenever neither is refused. [src/rules.stet](src/rules.stet) s
   its pickup or its arrival by some method would be outside the years 1 to 9998 (in UTC, for a time).
   `quote` always ends, and never panics.
 
-It's also proved that a shop which `Shop.new` accepts has just the calendars that its settings list.
+These are proved of `Shop.new`:
+- It accepts a shop exactly when every preparation and transit time is within its limit, every time
+  zone is known, and each warehouse ships only by listed methods to listed destinations, with a
+  weekday that suits both.
+- A shop that it accepts has just the calendars and times that its settings list.
 
 The proofs take as given which minutes a warehouse is open and when its pickups are. They also take
 as given what a clock shows. Working those out from shifts, weekdays, holidays and time zones is only
 tested. So are:
-- reading the shop's JSON, which shops are refused, and the reason that any refusal gives
+- reading the shop's JSON, which files are refused as they're read, and the reason that any refusal
+  gives
 - which of a day's items share a shipment, the order of the shipments, and which item is named when
   several are equally slow
 - the command: its words, its JSON, its exit codes, when it shows a split, and whose clock it uses

@@ -15,6 +15,10 @@ import ./settings {
 import ./sources { Source }
 import ./transit { Transit }
 
+// A year each. More is likely to be a placeholder, and a quote would follow it a day at a time.
+const max_preparation_minutes = 525_600
+const max_transit_days = 365
+
 pub type Shop {
   internal readonly carriers: Map<Text, WorkingDays>,  // by method
   internal readonly destinations: Map<Text, Destination>,
@@ -36,6 +40,8 @@ pub type ShopError =
   | unknown_method(warehouse: Text, method: Text)
   | unknown_destination(warehouse: Text, destination: Text)
   | no_delivery_day(method: Text, destination: Text)
+  | preparation_too_long(warehouse: Text, item: Text)
+  | transit_too_long(warehouse: Text, method: Text, destination: Text)
 
 pub ShopError is Shown {
   fn text(self) -> Text {
@@ -47,6 +53,12 @@ pub ShopError is Shown {
         "{warehouse} ships to \"{destination}\", which isn't a destination"
       :no_delivery_day(method, destination) =>
         "{method} works on none of the delivery days of {destination}"
+      :preparation_too_long(warehouse, item) =>
+        "{warehouse} takes more than the limit of {max_preparation_minutes} minutes "
+          + "to prepare \"{item}\""
+      :transit_too_long(warehouse, method, destination) =>
+        "{warehouse} takes more than the limit of {max_transit_days} transit days "
+          + "by {method} to {destination}"
     }
   }
 }
@@ -66,8 +78,26 @@ pub fn Shop.new(given: ShopSettings) -> Shop fails ShopError {
     warehouses: warehouses_of(given.warehouses),
   }
 
-  for name, warehouse in given.warehouses { check_shipping(name, warehouse, given) }
+  for name, warehouse in given.warehouses {
+    check_limits(name, warehouse)
+    check_shipping(name, warehouse, given)
+  }
+
   shop
+}
+
+fn check_limits(name: Str, warehouse: WarehouseSettings) {
+  claim succeeds == is_within_limits(warehouse)
+
+  for item, minutes in warehouse.preparation_minutes {
+    if minutes > max_preparation_minutes { fail ShopError.preparation_too_long(name, item) }
+  }
+
+  for method, shipping in warehouse.shipping {
+    for destination, days in shipping.transit_days {
+      if days > max_transit_days { fail ShopError.transit_too_long(name, method, destination) }
+    }
+  }
 }
 
 fn check_shipping(name: Str, warehouse: WarehouseSettings, given: ShopSettings) {

@@ -60,3 +60,23 @@ test "slips that would change a promise are refused" {
     .ends_with("must be at least 0, and not too large")
   expect error_with("2027-04-27", "2027-04-31").ends_with("must be a date, such as 2026-01-02")
 }
+
+test "a time that's over its limit is refused by name, wherever it's listed" {
+  example = json.decode<ShopSettings>(example_json())
+  excess = each(1, 999_999_999, Size.largest() - 525_600)
+  for name, warehouse in example.warehouses {
+    for item, _ in warehouse.preparation_minutes {
+      var given = copy example
+      given.warehouses[name].preparation_minutes[item] = 525_600 + excess
+      expect Shop.new(given) fails ShopError.preparation_too_long(name, item)
+    }
+
+    for method, shipping in warehouse.shipping {
+      for destination, _ in shipping.transit_days {
+        var given = copy example
+        given.warehouses[name].shipping[method].transit_days[destination] = 365 + excess
+        expect Shop.new(given) fails ShopError.transit_too_long(name, method, destination)
+      }
+    }
+  }
+}

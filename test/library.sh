@@ -55,6 +55,18 @@ fn main() {
   }
 
   _ = Shop.new(one_warehouse("Mars")) catch ShopError(e) { Console.print("{e}") }
+  var slow = one_warehouse("UTC")
+  slow.warehouses["shed"].shipping["post"].transit_days["london"] = 366
+  _ = Shop.new(slow) catch ShopError.transit_too_long(warehouse, method, destination) {
+    Console.print("too slow: {warehouse} {method} {destination}")
+  }
+
+  slow = one_warehouse("UTC")
+  slow.warehouses["shed"].preparation_minutes["mug"] = 525_601
+  _ = Shop.new(slow) catch ShopError.preparation_too_long(warehouse, item) {
+    Console.print("too slow: {warehouse} {item}")
+  }
+
   _ = quote(Shop.from_json(example), Order { ..order, items: [] }) catch OrderError(e) {
     Console.print("{e}")
   }
@@ -68,5 +80,7 @@ standard 2027-01-08 mug leeds
 express 2027-01-07 mug leeds
 post 2027-01-08 mug shed
 there's no time zone called "Mars"
+too slow: shed post london
+too slow: shed mug
 the basket is empty
 END
