@@ -2,6 +2,7 @@
 import server/scenarios { CommandResult, run_command, write_file }
 import ./helpers { example_json }
 import ./quote { Offer }
+import ./settings { ShopSettings }
 
 fn with_tool(scene: fn()) {
   scenarios.run(main, autostart: false, () => {
@@ -156,5 +157,22 @@ test "the longest preparation and transit times are quoted" with scenarios {
     expect apart.ends_with("to have it all by Tue 12 Jan 2027")
     expect run_with(`"orkney": 4`, `"orkney": 365`, "teapot --to orkney").stdout.lines()[1]
       == "  In one shipment: order within 15 min (by Wed 6 Jan 14:15 GMT) for Fri 2 Jun 2028"
+  })
+}
+
+test "a shop needs a shipping method, but no warehouse has to use it" with scenarios {
+  with_tool(() => {
+    var given = json.decode<ShopSettings>(example_json())
+    for name in given.warehouses.keys() { given.warehouses[name].shipping.clear() }
+    write_file("shop.json", json.encode(given))
+    mug = "shop.json mug --to london --at 2027-01-06T14:00:00Z"
+    expect run_command(mug) == CommandResult {
+      stdout: "standard\n  Can't send mug to london.\nexpress\n  Can't send mug to london.\n",
+    }
+
+    given.methods.clear()
+    write_file("shop.json", json.encode(given))
+    expect run_command(mug)
+      == CommandResult { exit_code: 2, stderr: "arrive-by: the shop has no shipping method\n" }
   })
 }
