@@ -20,6 +20,11 @@ pub spec fn plan_of(offers: [Offer], at: Int, grouping: Grouping) -> Plan? {
   }
 }
 
+// An order gets a refusal or an offer, and never an empty answer that looks like a success.
+pub proof fn a_quote_is_never_empty(given: ShopSettings, order: Order) {
+  claim if Shop.new(given) returns shop and quote(shop, order) returns offers { offers.size > 0 }
+}
+
 // Up to the cutoff, an order gets the same date and cutoff. After it, the date is later. So
 // ordering later is never sooner, and no plan comes or goes with the time.
 pub proof fn the_cutoff_is_exact(
