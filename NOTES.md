@@ -29,6 +29,7 @@
 7. Everything in my basket is in exactly one shipment.
 8. No shop that's accepted has a preparation time over 525,600 minutes, or a transit time over 365
    days.
+9. I get an offer or a refusal, and never an empty answer.
 
 ## Other rules
 - Time goes in whole minutes. An order at 14:00:01 counts as 14:01, so the cutoff is exact.
@@ -54,6 +55,8 @@
   item or destination, and an order or arrival outside the years 1 to 9998 fail the whole quote.
 - A shop is refused for an unknown or repeated field, an unknown name or time zone, an empty list of
   days, shifts or pickups, or a carrier that works on none of the delivery days of a place it serves.
+- A shop with no shipping method is refused. A warehouse may have no shipping of its own, and a method
+  may have no warehouse that uses it.
 - A shop with a time over its limit is refused as it's loaded, whatever would be ordered. If there are
   several, the refusal names one.
 - The command's countdown is rounded down, and it leaves out a split that gains nothing.

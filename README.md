@@ -49,7 +49,8 @@ Quote again when the order is placed, and ship by that quote. The date holds unt
 warehouse, the steps and the number of parcels may change before then.
 
 ## A shop's calendars
-[examples/shop.json](examples/shop.json) is a whole shop. Only `holidays` may be left out.
+[examples/shop.json](examples/shop.json) is a whole shop. Only `holidays` may be left out, and there
+has to be at least one method.
 
 | Under | Each has |
 |-|-|
@@ -95,10 +96,11 @@ quotes, and hold whenever neither is refused. [src/rules.stet](src/rules.stet) s
   `quote` always ends, and never panics.
 
 These are proved of `Shop.new`:
-- It accepts a shop exactly when every preparation and transit time is within its limit, every time
-  zone is known, and each warehouse ships only by listed methods to listed destinations, with a
-  weekday that suits both.
-- A shop that it accepts has just the calendars and times that its settings list.
+- It accepts a shop exactly when it has a method, every preparation and transit time is within its
+  limit, every time zone is known, and each warehouse ships only by listed methods to listed
+  destinations, with a weekday that suits both.
+- A shop that it accepts has just the calendars and times that its settings list, and no quote for
+  it is empty.
 
 The proofs take as given which minutes a warehouse is open and when its pickups are. They also take
 as given what a clock shows. Working those out from shifts, weekdays, holidays and time zones is only

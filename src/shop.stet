@@ -36,6 +36,7 @@ pub data Warehouse {
 pub data Service { pickups: List<WeeklyPickup>, transit_days: Map<Text, Size> }
 
 pub type ShopError =
+  | no_shipping_method
   | unknown_time_zone(name: Text)
   | unknown_method(warehouse: Text, method: Text)
   | unknown_destination(warehouse: Text, destination: Text)
@@ -46,6 +47,7 @@ pub type ShopError =
 pub ShopError is Shown {
   fn text(self) -> Text {
     match self {
+      :no_shipping_method => "the shop has no shipping method"
       :unknown_time_zone(name) => "there's no time zone called \"{name}\""
       :unknown_method(warehouse, method) =>
         "{warehouse} ships by \"{method}\", which isn't a method"
@@ -72,6 +74,7 @@ pub fn Shop.new(given: ShopSettings) -> Shop fails ShopError {
   claim if succeeds { result.follows(given) }
   claim succeeds == is_acceptable(given)
 
+  if given.methods.is_empty() { fail ShopError.no_shipping_method }
   shop = Shop {
     carriers: carriers_of(given.methods),
     destinations: destinations_of(given.destinations),

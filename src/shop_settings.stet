@@ -2,7 +2,8 @@
 part of shop
 
 spec fn is_acceptable(given: ShopSettings) -> Bool {
-  (every _, place in given.destinations { is_time_zone(place.time_zone) })
+  given.methods.size > 0
+    and (every _, place in given.destinations { is_time_zone(place.time_zone) })
     and every _, warehouse in given.warehouses {
       is_time_zone(warehouse.time_zone)
         and is_within_limits(warehouse)
