@@ -176,3 +176,13 @@ test "a shop needs a shipping method, but no warehouse has to use it" with scena
       == CommandResult { exit_code: 2, stderr: "arrive-by: the shop has no shipping method\n" }
   })
 }
+
+test "a name's control characters are escaped in the report, and kept in the JSON" with scenarios {
+  with_tool(() => {
+    odd = `"le\neds\u001b[2J"`
+    lines = run_with(`"leeds"`, odd).stdout.lines().map(line => "{line}")
+    expect lines.size == 6 and lines[2] == `    mug from le\x0aeds\x1b[2J`
+    offers = json.decode<List<Offer>>(run_with(`"leeds"`, odd, "mug --to london --json").stdout)
+    expect (try offers[0].one_shipment).shipments[0].warehouse == "le\neds\u{1b}[2J"
+  })
+}
