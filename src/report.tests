@@ -70,3 +70,44 @@ test "only the items that can't be sent are named" {
   expect standard_lines(given, on_wednesday(["mug", "kettle"], "london"))
     == ["Can't send kettle to london."]
 }
+
+// Returns reports that have every kind of line, for the example with `prefix` before every name.
+fn reports_with(prefix: Str, shows_steps: Bool) -> Text {
+  var source = example_json(), text = ""
+  for name in "standard express london orkney leeds venlo mug teapot engraved-tray kettle".words() {
+    source = source.replace(json.encode("{name}"), json.encode("{prefix}{name}"))
+  }
+
+  calendars = Shop.from_json(source)
+  baskets: List<List<Text>> = [["mug", "engraved-tray"], ["teapot", "kettle"]]
+  for basket in baskets {
+    order = on_wednesday(basket.map(item => "{prefix}{item}"), "{prefix}orkney")
+    text.add(report(calendars, order, quote(calendars, order), shows_steps))
+  }
+
+  text
+}
+
+table NamePart    | written: Str | shown: Str {
+  line_feed       | "\n"         | `\x0a`
+  carriage_return | "\r"         | `\x0d`
+  escape          | "\u{1b}[2J"  | `\x1b[2J`
+  short_escape    | "\u{9b}2J"   | `\xc2\x9b2J`
+  right_to_left   | "\u{202e}"   | `\xe2\x80\xae`
+  accent          | "Zürich"     | "Zürich"
+  inches          | `12" pan`    | `12" pan`
+  backslash       | `a\b`        | `a\b`
+  like_json       | `{"`         | `{"`
+}
+
+test "every name is shown with just its unsafe parts escaped" (parts: List<NamePart>, steps: Bool) {
+  written = parts.map(each => each.written).join("")
+  shown = parts.map(each => each.shown).join("")
+  expect reports_with(written, steps) == reports_with("@", steps).replace("@", shown)
+}
+
+test "no name can add a line to the report, or control the terminal" (prefix: Text, steps: Bool) {
+  text = reports_with(prefix, steps)
+  expect text.count("\n") == reports_with("", steps).count("\n")
+  expect text.char_list().all(c => c is '\n' | '\t' or not c.is_unsafe_to_print())
+}
