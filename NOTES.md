@@ -30,6 +30,7 @@
 8. No shop that's accepted has a preparation time over 525,600 minutes, or a transit time over 365
    days.
 9. I get an offer or a refusal, and never an empty answer.
+10. No name can break a line of the report, or control my terminal.
 
 ## Other rules
 - Time goes in whole minutes. An order at 14:00:01 counts as 14:01, so the cutoff is exact.
@@ -59,4 +60,6 @@
   may have no warehouse that uses it.
 - A shop with a time over its limit is refused as it's loaded, whatever would be ordered. If there are
   several, the refusal names one.
+- The report escapes a name as error messages do: line breaks, other control characters and marks that
+  change the direction of text are shown as bytes, such as `\x0a`. Tabs and backslashes are left alone.
 - The command's countdown is rounded down, and it leaves out a split that gains nothing.

@@ -23,6 +23,9 @@ Without `--at`, the order is placed now. `--steps` shows the steps behind each d
 prints the library's whole answer. It exits with 1 for an order that can't be quoted, with 2 for a bad
 shop file or command line, and with 3 if output was lost.
 
+In the report and in error messages, a name's control characters are shown as `\x0a`, `\x1b` and so on.
+The library's answer and `--json` have the exact names.
+
 ## The library
 Load a `Shop` once, and call `quote` for each basket. It reads no clock or file. In your own
 project, run `stet add DIR shop/arrive_by`, where DIR is this folder, and then:
@@ -109,7 +112,8 @@ tested. So are:
   gives
 - which of a day's items share a shipment, the order of the shipments, and which item is named when
   several are equally slow
-- the command: its words, its JSON, its exit codes, when it shows a split, and whose clock it uses
+- the command: its words, how it escapes names, its JSON, its exit codes, when it shows a split, and
+  whose clock it uses
 
 The main test compares whole quotes with a minute-by-minute model, on random shops with two methods
 and two destinations, around clock changes.

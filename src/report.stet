@@ -1,5 +1,6 @@
 // Words a quote for people. Cutoffs are shown on the customer's clock, and steps on the
 // warehouse's.
+import system
 import time
 import zone
 import ./promise { Promise }
@@ -15,7 +16,14 @@ pub fn report(shop: Shop, order: Order, offers: [Offer], shows_steps: Bool) -> T
 
 type Page { shop: read Shop, order: read Order, shows_steps: Bool, text: Text = "" }
 
-fn Page.add_line(edit self, depth: Size, line: Str) { @text.add("{"  ".repeat(depth)}{line}\n") }
+// Every line comes through here, so no name can break its line or control the terminal.
+fn Page.add_line(edit self, depth: Size, line: Str) {
+  @text.add("{"  ".repeat(depth)}{escaped(line)}\n")
+}
+
+// Escapes text as error messages do. The space stops a harmless `{"` at its start from being
+// escaped too, which only a log needs.
+fn escaped(text: Str) -> Text { "{system.unquoted_line(" {text}")}"[1..] }
 
 fn Page.add_offer(edit self, offer: Offer) {
   @add_line(0, offer.method)
