@@ -1,21 +1,10 @@
 # Notes
 
 ## Open questions
-- **How late in the day can a parcel still be delivered?** Destinations have delivery days but no
-  hours, and routes have no time in the air. So with no transit days, a parcel that's collected at
-  23:59 on the customer's clock is promised for that day. A last delivery time for each destination
-  would stop that. For now, a shop has to give such a route another transit day.
 - **Should a warehouse that's hardly ever open be refused too?** The limit on preparation is in packing
   minutes, so one that packs for a few minutes a week can still need centuries. If a plan can only
   come from there, it takes many seconds to work out, and if it's past 9998 the whole quote is
   refused. For now such a shop is accepted, since it's within the limits.
-- **What is "one shipment" when the items are in different warehouses?** It leaves from a warehouse
-  that lists every item, and if there's none, only several shipments are offered. A shop that moves
-  stock between warehouses can list the item there too, with a longer preparation time.
-- **Which cutoff does a split order have?** Each shipment has its own, and the order has one for the
-  day that everything has arrived. That one can be later than a quick shipment's.
-- **Is preparation counted on the clock, or in packing hours?** In packing hours. Items are prepared
-  side by side, so their times don't add up, and quantities don't matter.
 
 ## Rules that must always hold
 1. If I order at any time up to the stated cutoff, I get the promised date.
@@ -35,6 +24,8 @@
 ## Other rules
 - Time goes in whole minutes. An order at 14:00:01 counts as 14:01, so the cutoff is exact.
 - A parcel that's ready on the very minute of a pickup catches it.
+- Preparation counts in packing hours. Items are prepared side by side, so their times don't add up,
+  and quantities don't matter.
 - An item with no preparation time is ready at once, even while the warehouse is closed.
 - A holiday lasts from midnight to midnight. So a night shift is written as two, split at 24:00.
 - A listed pickup happens even outside packing hours or the carrier's working days, but never on a
@@ -44,9 +35,14 @@
 - Transit days count from the pickup's date at the warehouse. With none, a parcel can arrive on that
   date. But if transit could then end on a date that's already over at the destination, they count
   from just late enough that it can't.
+- There's no last delivery time. With no transit days, the carrier delivers on the day from every
+  pickup that's listed, however late.
 - Only listed holidays are known, so a shop has to list them as far ahead as it promises.
 - If several items are equally slow, the steps name the first in the basket.
 - Stock isn't counted. An item that's in the basket twice is listed twice in its shipment.
+- One shipment needs one warehouse that has everything. If there's none, only several are offered.
+- A split has a cutoff for each shipment, and one for the day that the whole order has arrived. That
+  one can be later than a quick shipment's.
 - Each item, or the whole basket as one shipment, leaves from the warehouse that delivers it first.
   On a tie, the steps show the first in the shop's file. A later order may get the same date from
   another warehouse or a later pickup, and the cutoff allows for that.

@@ -71,6 +71,9 @@ Preparation only goes on during packing hours. The parcel takes the first pickup
 Transit days are the carrier's working days after that, and then it's delivered on the first day that
 suits both the carrier and the destination. [NOTES.md](NOTES.md) has the finer rules.
 
+There's no last delivery time: no transit days means that the carrier delivers on the day from every
+pickup that's listed. So for a same-day method, list only the pickups that it really delivers that day.
+
 ## What's proved, and what's only tested
 These are proved of `quote`, for any shop, any order and each method. The first four compare two
 quotes, and hold whenever neither is refused. [src/rules.stet](src/rules.stet) states those, and
