@@ -1,10 +1,11 @@
 # Notes
 
 ## Open questions
-- **Should a warehouse that's hardly ever open be refused too?** The limit on preparation is in packing
-  minutes, so one that packs for a few minutes a week can still need centuries. If a plan can only
-  come from there, it takes many seconds to work out, and if it's past 9998 the whole quote is
-  refused. For now such a shop is accepted, since it's within the limits.
+- **Should a shop that's within the limits, but still very slow, be refused too?** Preparation counts in
+  packing minutes, so a warehouse that packs for two minutes a week can still need thousands of years.
+  If a plan can only come from there, its quote takes over a minute, and if it's past 9998 the whole
+  quote is refused. With ordinary hours, 20 items that are all near the limit in 50 warehouses take
+  about 20 seconds. For now such shops are accepted.
 
 ## Rules that must always hold
 1. If I order at any time up to the stated cutoff, I get the promised date.
