@@ -1,13 +1,10 @@
 # Notes
 
 ## Open questions
-- **Should a shop that's within the limits, but still very slow, be refused too?** Preparation counts in
-  packing minutes, so a warehouse that packs for two minutes a week can still need thousands of years.
-  If a plan can only come from there, its quote takes over a minute, and if it's past 9998 the whole
-  quote is refused. With ordinary hours, 20 items that are all near the limit in 50 warehouses take
-  about 20 seconds. For now such shops are accepted.
+None.
 
 ## Rules that must always hold
+Those that compare two orders are for the same stock.
 1. If I order at any time up to the stated cutoff, I get the promised date.
 2. If I order a minute after the cutoff, I get a later date.
 3. Ordering later never gets me an earlier arrival.
@@ -16,17 +13,22 @@
    is closed, collected before it's packed, or delivered on a day with no deliveries or one that was
    over before it was collected.
 6. I'm promised the earliest date that they can keep.
-7. Everything in my basket is in exactly one shipment.
+7. Every unit in my basket is in exactly one shipment.
 8. No shop that's accepted has a preparation time over 525,600 minutes, or a transit time over 365
    days.
 9. I get an offer or a refusal, and never an empty answer.
 10. No name can break a line of the report, or control my terminal.
+11. No plan takes more of an item from a warehouse than it has, counts on a unit twice, or prepares
+    one before it's there.
 
 ## Other rules
-- Time goes in whole minutes. An order at 14:00:01 counts as 14:01, so the cutoff is exact.
+- Time goes in whole minutes. An order at 14:00:01 counts as 14:01, so the cutoff is exact. So does
+  stock that's due then.
 - A parcel that's ready on the very minute of a pickup catches it.
 - Preparation counts in packing hours. Items are prepared side by side, so their times don't add up,
-  and quantities don't matter.
+  and more units take no longer.
+- An item's preparation can start once the order is placed and the warehouse has the units for this
+  shipment and for the plan's earlier ones from there. What was due in the past has arrived.
 - An item with no preparation time is ready at once, even while the warehouse is closed.
 - A holiday lasts from midnight to midnight. So a night shift is written as two, split at 24:00.
 - A listed pickup happens even outside packing hours or the carrier's working days, but never on a
@@ -39,16 +41,26 @@
 - There's no last delivery time. With no transit days, the carrier delivers on the day from every
   pickup that's listed, however late.
 - Only listed holidays are known, so a shop has to list them as far ahead as it promises.
-- If several items are equally slow, the steps name the first in the basket.
-- Stock isn't counted. An item that's in the basket twice is listed twice in its shipment.
-- One shipment needs one warehouse that has everything. If there's none, only several are offered.
+- The slowest item is the one that's packed last, and on a tie the one whose units in that shipment
+  come first in the basket. The steps say when it's in stock only if that's after the order's minute.
+- Each mention of an item in the basket is one unit, and the answer lists every unit. The report's
+  lists show a repeated item once, where it first comes, as `3 x mug`.
+- One shipment needs one warehouse with enough of everything, counting what's due. If there's none,
+  only several are offered.
+- A split may divide an item's units among warehouses and dates. By every date, as many have arrived
+  as possibly could. Units that come first in the basket go first.
 - A split has a cutoff for each shipment, and one for the day that the whole order has arrived. That
   one can be later than a quick shipment's.
-- Each item, or the whole basket as one shipment, leaves from the warehouse that delivers it first.
+- A split's shipment has as its cutoff the last minute at which an order still gets as many units of
+  each of its items by its date, counting the whole plan.
+- Each unit, or the whole basket as one shipment, leaves from the warehouse that delivers it first.
   On a tie, the steps show the first in the shop's file. A later order may get the same date from
   another warehouse or a later pickup, and the cutoff allows for that.
-- Items that arrive on the same day share a shipment if one warehouse can send them all. Otherwise
-  the warehouse that can send most of them goes first, which may not give the very fewest shipments.
+- Units that arrive on the same day share a shipment if one warehouse can send them all. Otherwise
+  the warehouse that can send most of them goes first, and on a tie the first listed. That may not
+  give the very fewest shipments.
+- If a method's warehouses list an item and send it to the destination, but have too few between them,
+  the offer has no plan and names the item as short. No item is both short and unavailable.
 - A method that can't send some item is still listed, with those items. An empty basket, an unknown
   item or destination, and an order or arrival outside the years 1 to 9998 fail the whole quote.
 - A shop is refused for an unknown or repeated field, an unknown name or time zone, an empty list of
@@ -56,7 +68,10 @@
 - A shop with no shipping method is refused. A warehouse may have no shipping of its own, and a method
   may have no warehouse that uses it.
 - A shop with a time over its limit is refused as it's loaded, whatever would be ordered. If there are
-  several, the refusal names one.
+  several, the refusal names one. A shop that's within the limits is accepted, however slow it is.
+- Stock is refused, whatever would be ordered, for an unknown or repeated field or name, a missing
+  `on_hand`, a count that's negative or not whole, an item that its warehouse doesn't list, or a time
+  that's outside the years 1 to 9998 once it's rounded up.
 - The report escapes a name as error messages do: line breaks, other control characters and marks that
   change the direction of text are shown as bytes, such as `\x0a`. Tabs and backslashes are left alone.
 - The command's countdown is rounded down, and it leaves out a split that gains nothing.
