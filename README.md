@@ -67,6 +67,11 @@ doesn't have an item, leave the item out. A shop with a larger time is refused, 
 JSON or built in code. The `ShopError` is `preparation_too_long(warehouse, item)` or
 `transit_too_long(warehouse, method, destination)`.
 
+**A shop that's within the limits can still be very slow to quote.** Preparation counts in packing
+minutes, so a warehouse that packs for two minutes a week can need thousands of years. If a plan can
+only come from there, its quote can take a minute, and if it's past 9998 the whole quote is refused.
+Even with ordinary hours, many items near the limit in many warehouses take seconds.
+
 Preparation only goes on during packing hours. The parcel takes the first pickup once it's ready.
 Transit days are the carrier's working days after that, and then it's delivered on the first day that
 suits both the carrier and the destination. [NOTES.md](NOTES.md) has the finer rules.
