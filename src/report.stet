@@ -3,6 +3,7 @@
 import system
 import time
 import zone
+import ./basket { counts_of }
 import ./promise { Promise }
 import ./quote { Offer, Order, Plan, Shipment }
 import ./shop { Shop }
@@ -29,7 +30,7 @@ fn Page.add_offer(edit self, offer: Offer) {
   @add_line(0, offer.method)
   several = offer.several_shipments else return @add_line(
     1,
-    "Can't send {offer.unavailable_items.join(", ")} to {@order.destination}.",
+    "Can't send {listed(offer.unavailable_items)} to {@order.destination}.",
   )
 
   if offer.one_shipment is some(one) {
@@ -48,7 +49,7 @@ fn Page.add_plan(edit self, plan: Plan, title: Str) {
   goal = if plan.shipments.size == 1 { "for" } else { "to have it all by" }
   @add_line(1, "{title}: {@countdown(plan.promise)} {goal} {day(plan.promise.arrives)}")
   for shipment in plan.shipments {
-    contents = "{shipment.items.join(", ")} from {shipment.warehouse}"
+    contents = "{listed(shipment.items)} from {shipment.warehouse}"
     if plan.shipments.size == 1 {
       @add_line(2, contents)
     } else {
@@ -81,6 +82,13 @@ fn Page.add_steps(edit self, shipment: Shipment) {
 }
 
 fn Page.add_step(edit self, name: Str, detail: Str) { @add_line(3, "{name.pad_end(12)}{detail}") }
+
+// Shows a repeated item once, where it first comes.
+fn listed(items: [Text]) -> Text {
+  counts_of(items)
+    .map((item, count) => if count == 1 { item } else { "{count} x {item}" })
+    .join(", ")
+}
 
 const time_format = "%a %-d %b %H:%M %Z"
 

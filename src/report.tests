@@ -71,6 +71,15 @@ test "only the items that can't be sent are named" {
     == ["Can't send kettle to london."]
 }
 
+test "a repeated item is shown once, where it first comes" {
+  var given = example()
+  order = on_wednesday(["teapot", "mug", "kettle", "mug", "teapot", "mug", "kettle"], "london")
+  expect standard_lines(given, order)[2..].map(line => "{line.cut(':').0}")
+    == ["2 x teapot, 3 x mug from leeds", "2 x kettle from venlo"]
+  given.warehouses["leeds"].shipping.clear()
+  expect standard_lines(given, order) == ["Can't send 2 x teapot to london."]
+}
+
 // Returns reports that have every kind of line, for the example with `prefix` before every name.
 fn reports_with(prefix: Str, shows_steps: Bool) -> Text {
   var source = example_json(), text = ""
