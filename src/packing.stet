@@ -1,5 +1,5 @@
 // A warehouse's packing hours, and how long preparation takes when it only goes on during them.
-import ./clock { ClockTime, Minute, Reading, WallClock, first_minute, last_minute }
+import ./clock { ClockTime, Minute, Reading, WallClock, first_minute, last_minute, minutes_per_day }
 import ./days { Weekday, weekday_of }
 
 // Shifts may overlap. A minute that's in two of them still counts once.
@@ -129,10 +129,21 @@ pub fn PackingHours.last_start(self, now: Minute, work: Size, deadline: Minute) 
 
   if deadline < now { return none }
   if work == 0 { return deadline }
-  spare = @open_minutes(now, deadline) - work
-  if spare < 0 { return none }
+
+  // This goes back a week at a time, since the deadline may be years from now.
+  var from: Minute = deadline, spare: Int = -work
+  while spare < 0 {
+    decreases from - now
+    invariant now <= from <= deadline and spare < deadline - from
+    invariant spare == @total_before(deadline) - @total_before(from) - work
+
+    if from == now { return none }
+    earlier: Minute = max(now, from - 7 * minutes_per_day)
+    spare += @open_minutes(earlier, from)
+    from = earlier
+  }
 
   // The order is too late once one minute more than the spare time has gone by.
-  too_late = @finish(now, spare + 1) else panic("that many minutes are open before the deadline")
+  too_late = @finish(from, spare + 1) else panic("that many minutes are open before the deadline")
   too_late - 1
 }

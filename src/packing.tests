@@ -18,6 +18,14 @@ test "the last start leaves just enough packing time" {
   expect hours.last_start(now, 61, minute("2027-01-06 11:00")) is none
 }
 
+test "the last start may be weeks before a deadline that's thousands of years away" {
+  // There are 35 packing hours in a week, and January 6 is a Monday in 9000.
+  now = minute("2027-01-06 10:00")
+  deadline = minute("9000-01-27 09:00")
+  expect office_hours().last_start(now, 3 * 35 * 60, deadline) == minute("9000-01-06 09:00")
+  expect office_hours().last_start(now, 3 * 35 * 60 + 1, deadline) == minute("9000-01-03 16:59")
+}
+
 test "an item that needs no preparation is ready at once, even at night" {
   night = minute("2027-01-06 03:00")
   expect office_hours().finish(night, 0) == night
