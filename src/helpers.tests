@@ -41,3 +41,8 @@ pub fn office_hours(holidays: [Str] = []) -> PackingHours {
 const example_bytes: [u8] = embed "../examples/shop.json"
 
 pub fn example_json() -> Text { example_bytes.utf8_lossy() }
+
+const example_stock_bytes: [u8] = embed "../examples/stock.json"
+
+// Leeds has 2 mugs, and 10 more on Monday, January 11. Venlo has 1.
+pub fn example_stock_json() -> Text { example_stock_bytes.utf8_lossy() }
