@@ -4,6 +4,7 @@ import tzdata
 import ./clock { Day, Minute, WallClock }
 import ./days { Weekday, WorkingDays }
 import ./packing { PackingHours, Shift }
+import ./stock { Stock }
 
 pub fn day(text: Str) -> Day {
   (time.Date.parse(text) else panic("not a date")).day_number()
@@ -46,3 +47,5 @@ const example_stock_bytes: [u8] = embed "../examples/stock.json"
 
 // Leeds has 2 mugs, and 10 more on Monday, January 11. Venlo has 1.
 pub fn example_stock_json() -> Text { example_stock_bytes.utf8_lossy() }
+
+pub const no_stock = Stock.unlimited()

@@ -7,6 +7,7 @@ import time
 import ./quote { Order, quote }
 import ./report { report }
 import ./shop { Shop }
+import ./stock { Stock }
 
 // Says when a basket will arrive by each shipping method, and how long there is to order it.
 data Options {
@@ -14,24 +15,35 @@ data Options {
   items: List<Text>,    // what's in the basket
   to: Text,             // where it's going
   at: time.Timestamp?,  // when it's ordered, such as 2027-01-06T14:00:00Z, if not now
+  stock: cli.File?,     // what each warehouse has on hand and due in, in JSON
   steps: Bool,          // show the steps behind each date
   json: Bool,           // print everything as JSON
 }
 
 Options is cli.Cli {
-  shop as "SHOP", items as "ITEM", to as "--to DESTINATION", at as "--at TIME"
+  shop as "SHOP",
+  items as "ITEM",
+  to as "--to DESTINATION",
+  at as "--at TIME",
+  stock as "--stock FILE"
 }
 
 fn complain(exit_code: u8, message: Str) -> u8 {
   io.report(exit_code, "arrive-by: {system.unquoted_line(message)}")
 }
 
+fn read_stock(calendars: Shop, file: cli.File?) -> Stock {
+  given = file else return Stock.unlimited()
+  Stock.from_json(calendars, io.read(given.path()))
+}
+
 fn main() -> u8 {
   options = cli.read<Options>("arrive-by") catch e { return cli.report(e) }
   calendars = Shop.from_json(io.read(options.shop.path())) catch e { return complain(2, "{e}") }
+  stock = read_stock(calendars, options.stock) catch e { return complain(2, "bad stock: {e}") }
   placed = options.at?.moment() else Clock.now()
   order = Order { items: options.items, destination: options.to, placed }
-  offers = quote(calendars, order) catch e { return complain(1, "{e}") }
+  offers = quote(calendars, order, stock) catch e { return complain(1, "{e}") }
 
   output = if options.json {
     "{json.pretty(json.encode(offers))}\n"

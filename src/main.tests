@@ -1,6 +1,6 @@
 // These tests run the real main on a simulated machine.
 import server/scenarios { CommandResult, run_command, write_file }
-import ./helpers { example_json }
+import ./helpers { example_json, example_stock_json, no_stock }
 import ./quote { Offer }
 import ./settings { ShopSettings }
 
@@ -89,7 +89,8 @@ test "the JSON has the library's whole answer, for the present time by default" 
     }
 
     printed = run_command("shop.json mug engraved-tray --to london --json").stdout
-    expect json.decode<List<Offer>>(printed) == quote(Shop.from_json(example_json()), order)
+    expect json.decode<List<Offer>>(printed)
+      == quote(Shop.from_json(example_json()), order, no_stock)
   })
 }
 
@@ -184,5 +185,45 @@ test "a name's control characters are escaped in the report, and kept in the JSO
     expect lines.size == 6 and lines[2] == `    mug from le\x0aeds\x1b[2J`
     offers = json.decode<List<Offer>>(run_with(`"leeds"`, odd, "mug --to london --json").stdout)
     expect (try offers[0].one_shipment).shipments[0].warehouse == "le\neds\u{1b}[2J"
+  })
+}
+
+// Quotes the example shop with some stock. It goes to London, at 14:00 on Wednesday, January 6.
+fn run_with_stock(stock_json: Str, basket: Str) -> CommandResult {
+  write_file("stock.json", stock_json)
+  run_command("shop.json {basket} --to london --at 2027-01-06T14:00:00Z --stock stock.json")
+}
+
+fn mugs(count: Size) -> Text { "{"mug ".repeat(count).trim()}" }
+
+test "a method with too few of an item says how many it has" with scenarios {
+  with_tool(() => {
+    expect run_with_stock(example_stock_json(), mugs(14)) == CommandResult {
+      stdout: "standard\n  Not enough mug: 13 of 14.\nexpress\n  Not enough mug: 12 of 14.\n",
+    }
+
+    printed = run_with_stock(example_stock_json(), "{mugs(14)} --json").stdout
+    expect json.parse(printed).root().item(0).at("short_items").tree()
+      == json.parse(`[{"item": "mug", "wanted": 14, "available": 13}]`).root().tree()
+    expect run_command("shop.json mug --to london --json").stdout.count(`"short_items": []`) == 2
+  })
+}
+
+test "bad stock exits with 2, whatever is ordered" with scenarios {
+  with_tool(() => {
+    for (good, bad, reason) in [
+      ("venlo", "york", `there's no warehouse called "york"`),
+      ("mug", "kettle", `leeds doesn't list "kettle"`),
+      (`"on_hand": 2`, `"on_hand": -1`, "can't be negative"),
+      (`"on_hand": 2`, `"onhand": 2`, "Did you mean on_hand?"),
+      ("2027-01-11T10", "9999-12-31T00", "outside the years 1 to 9998"),
+    ] {
+      refused = run_with_stock(example_stock_json().replace(good, bad), "teapot")
+      expect refused.exit_code == 2 and refused.stdout == ""
+      expect refused.stderr.starts_with("arrive-by: bad stock: ")
+      expect refused.stderr.ends_with("{reason}\n")
+    }
+
+    expect run_command("shop.json mug --to london --stock missing.json").exit_code == 2
   })
 }

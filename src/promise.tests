@@ -4,6 +4,7 @@ import ./helpers { moment, monday_to_friday, office_hours, working_days }
 import ./packing { PackingHours }
 import ./pickups { Pickups, WeeklyPickup }
 import ./route { Route }
+import ./supply { Supply }
 import ./transit { Transit }
 
 const at_four: List<WeeklyPickup> = [WeeklyPickup { weekdays: monday_to_friday, at: 16 * 60 }]
@@ -33,13 +34,20 @@ fn promised(parcels: Parcels, ordered: Str) -> Text {
   far_hours = office_hours()
   near_items = Map<Text, Size>.of_pairs([("mug", 30), ("lamp", 120), ("pen", 10)])
   far_items = Map<Text, Size>.of_pairs([("mug", 10), ("desk", 600)])
+  stock = Map<Text, Supply>()
   both = [
     Source {
       warehouse: "near",
       preparation: near_items,
+      stock,
       route: route_from(near_hours, weekdays, 1),
     },
-    Source { warehouse: "far", preparation: far_items, route: route_from(far_hours, weekdays, 3) },
+    Source {
+      warehouse: "far",
+      preparation: far_items,
+      stock,
+      route: route_from(far_hours, weekdays, 3),
+    },
   ]
 
   made = promise(both, parcels, moment(ordered)) else return "nothing"

@@ -3,21 +3,27 @@ part quote_terms
 
 import json { Json }
 import time
+import ./basket { counts_of }
 import ./clock { Day, Minute, date_of, last_day, minute_from, moment_of }
 import ./promise { Promise, promise }
 import ./route { Journey }
 import ./shop { Shop }
-import ./sources { Parcel, Source, can_arrive_by, is_first_day, makes_later_deadlines }
+import ./sources { Parcel, Source, available, can_arrive_by, is_first_day, makes_later_deadlines }
 import ./split { delays_nothing, split }
+import ./stock { Stock }
 
 pub data Order { items: List<Text>, destination: Text, placed: Moment }
 
 pub data Offer is Json {
   method: Text,
-  one_shipment: Plan?,            // This is none unless one warehouse can send everything.
-  several_shipments: Plan?,       // This is none if any item is unavailable.
-  unavailable_items: List<Text>,  // No warehouse sends these to the destination by this method.
+  one_shipment: Plan?,                // This is none unless one warehouse can send everything.
+  several_shipments: Plan?,           // This is none if any item is unavailable or short.
+  unavailable_items: List<Text>,      // No warehouse sends these to the destination by this method.
+  short_items: List<ShortItem> = [],  // These are in the basket's order.
 }
+
+// A method's warehouses send this item to the destination, but have too few, counting what's due.
+pub data ShortItem { item: Text, wanted: Int, available: Int }
 
 // The plan's promise is for the day on which everything has arrived. A shipment that arrives sooner
 // may have an earlier cutoff, so show each shipment's date with its own.
@@ -50,8 +56,9 @@ pub OrderError is Shown {
   }
 }
 
-// Returns an offer for each of the shop's methods, in the order of its settings.
-pub fn quote(shop: Shop, order: Order) -> List<Offer> {
+// Returns an offer for each of the shop's methods, in the order of its settings. It reserves
+// nothing.
+pub fn quote(shop: Shop, order: Order, stock: Stock) -> List<Offer> {
   claim never panics
   claim terminates
 
@@ -59,14 +66,14 @@ pub fn quote(shop: Shop, order: Order) -> List<Offer> {
   claim if succeeds { result.map(each => each.method) == shop.carriers.keys() }
   claim if succeeds {
     every each in result {
-      each.answers(shop.sources(each.method, order.destination), order.items, order.placed)
+      each.answers(shop.sources(each.method, order.destination, stock), order.items, order.placed)
     }
   }
 
   // An order is only refused if it's invalid, or would arrive after the calendar ends.
   claim fails
     == (not is_valid(shop, order) or any method, _ in shop.carriers {
-      is_out_of_range(shop.sources(method, order.destination), order.items, order.placed)
+      is_out_of_range(shop.sources(method, order.destination, stock), order.items, order.placed)
     })
 
   basket = Parcel.of(copy order.items) else fail OrderError.empty_basket
@@ -81,7 +88,7 @@ pub fn quote(shop: Shop, order: Order) -> List<Offer> {
   if minute_from(order.placed) is none { fail OrderError.out_of_range }
   var offers = List<Offer>()
   for method, _ in shop.carriers {
-    offers.push(offer(method, shop.sources(method, order.destination), basket, order.placed))
+    offers.push(offer(method, shop.sources(method, order.destination, stock), basket, order.placed))
   }
 
   offers
@@ -95,16 +102,38 @@ fn offer(method: Str, sources: [Source], basket: Parcel, placed: Moment) -> Offe
   claim fails == is_out_of_range(sources, basket, placed)
 
   unavailable_items = basket.filter(item => not sources.any(each => each.preparation.has(item)))
+  short_items = shortages(sources, basket)
+  if not (unavailable_items.is_empty() and short_items.is_empty()) {
+    return Offer {
+      method,
+      one_shipment: none,
+      several_shipments: none,
+      unavailable_items,
+      short_items,
+    }
+  }
+
   Offer {
     method,
     one_shipment: one_shipment(sources, basket, placed),
-    several_shipments: if unavailable_items.is_empty() {
-      several_shipments(sources, basket, placed)
-    } else {
-      none
-    },
+    several_shipments: several_shipments(sources, basket, placed),
     unavailable_items,
+    short_items,
   }
+}
+
+fn shortages(sources: [Source], basket: [Text]) -> List<ShortItem> {
+  claim are_shortages(result, sources, basket)
+
+  var short = List<ShortItem>()
+  for item, wanted in counts_of(basket) {
+    found = available(sources, item, wanted)
+    if found < wanted and sources.any(each => each.preparation.has(item)) {
+      short.push(ShortItem { item, wanted, available: found })
+    }
+  }
+
+  short
 }
 
 fn one_shipment(sources: [Source], basket: Parcel, placed: Moment) -> Plan? {

@@ -1,9 +1,13 @@
 import zone
-import ./helpers { day, example_json, moment }
+import ./helpers { day, example_json, moment, no_stock }
 import ./settings { ShopSettings }
 
 fn offers(items: List<Text>, destination: Str, placed: Str) -> List<Offer> {
-  quote(Shop.from_json(example_json()), Order { items, destination, placed: moment(placed) })
+  quote(
+    Shop.from_json(example_json()),
+    Order { items, destination, placed: moment(placed) },
+    no_stock,
+  )
 }
 
 fn summary(made: Promise?) -> Text {
@@ -44,7 +48,8 @@ test "the steps follow the slowest item, over a weekend and to an island" {
 test "a second after the cutoff is too late" {
   shop = Shop.from_json(example_json())
   order = Order { items: ["mug"], destination: "london", placed: moment("2027-01-06 16:00") + 1s }
-  expect summary(quote(shop, order)[1].one_shipment?.promise) == "2027-01-08 by 2027-01-07 16:00"
+  expect summary(quote(shop, order, no_stock)[1].one_shipment?.promise)
+    == "2027-01-08 by 2027-01-07 16:00"
 }
 
 test "there's no single shipment unless one warehouse can send everything" {
@@ -91,7 +96,7 @@ test "items that can arrive together from one warehouse aren't split" {
     placed: moment("2027-01-06 10:00"),
   }
 
-  plan = try quote(shop, order)[0].several_shipments
+  plan = try quote(shop, order, no_stock)[0].several_shipments
   expect plan.shipments.map(each => each.warehouse) == ["venlo"]
 }
 
@@ -100,7 +105,7 @@ test "on a tie, the steps show the first warehouse in the shop's file" {
   var given = json.decode<ShopSettings>(example_json().replace(`"london": 4`, `"london": 2`))
   order = Order { items: ["mug"], destination: "london", placed: moment("2027-01-06 10:00") }
   for first in ["leeds", "venlo"] {
-    offer = quote(Shop.new(given), order)[0]
+    offer = quote(Shop.new(given), order, no_stock)[0]
     for plan in [try offer.one_shipment, try offer.several_shipments] {
       expect plan.shipments.map(each => each.warehouse) == [first]
 
@@ -125,7 +130,8 @@ test "the last day of 9998 can be quoted like any other" {
   )
   for placed in ["9998-12-30 23:00", "9998-12-31 10:00"] {
     order = Order { items: ["mug"], destination: "london", placed: moment(placed) }
-    expect summary(quote(shop, order)[0].one_shipment?.promise) == "9998-12-31 by 9998-12-31 14:30"
+    expect summary(quote(shop, order, no_stock)[0].one_shipment?.promise)
+      == "9998-12-31 by 9998-12-31 14:30"
   }
 }
 
@@ -137,7 +143,7 @@ fn teapot_between(origin: Str, destination: Str, pickup: Str, transit_days: Size
   given.warehouses["leeds"].shipping["standard"].transit_days["london"] = transit_days
   given.destinations["london"].time_zone = destination
   order = Order { items: ["teapot"], destination: "london", placed: moment("2027-01-06 14:00") }
-  summary(quote(Shop.new(given), order)[0].one_shipment?.promise)
+  summary(quote(Shop.new(given), order, no_stock)[0].one_shipment?.promise)
 }
 
 test "a parcel isn't promised for a day that's over when it's collected" {

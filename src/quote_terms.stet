@@ -156,11 +156,30 @@ internal spec fn Plan.sends_apart(self, sources: [Source], basket: [Text], place
     }
 }
 
+// The list has just the items that some warehouse lists, but that they have too few of between
+// them.
+pub spec fn are_shortages(short: [ShortItem], sources: [Source], basket: [Text]) -> Bool {
+  opaque
+  (every each in short {
+    (any source in sources { source.preparation.has(each.item) })
+      and each.wanted == basket.count_of(each.item)
+      and each.available == sources.sum(source => source.total(each.item))
+      and each.available < each.wanted
+  })
+    and every item in basket {
+      if (any source in sources { source.preparation.has(item) })
+          and sources.sum(source => source.total(item)) < basket.count_of(item) {
+        any each in short { each.item == item }
+      }
+    }
+}
+
 // An offer has each plan unless the warehouses don't list the items that it needs.
 internal spec fn Offer.answers(self, sources: [Source], basket: [Text], placed: Moment) -> Bool {
   opaque
   @unavailable_items
       == basket.filter(item => not any source in sources { source.preparation.has(item) })
+    and are_shortages(@short_items, sources, basket)
     and (@one_shipment is not none) == are_listed(sources, basket, :together)
     and (@several_shipments is not none) == are_listed(sources, basket, :apart)
     and (if @one_shipment is some(plan) { plan.sends_together(sources, basket, placed) })

@@ -3,7 +3,7 @@ import random
 import time
 import tzdata
 import ./days { Weekday }
-import ./helpers { moment }
+import ./helpers { moment, no_stock }
 import ./model { Model }
 import ./promise { Promise }
 import ./quote { Offer, Order, Plan, quote }
@@ -174,11 +174,11 @@ fn check_a_shop(edit dice: Dice, has_seconds: Bool) {
   })
 
   if unknown is some(item) {
-    expect quote(calendars, order) fails quote.OrderError.unknown_item(item)
+    expect quote(calendars, order, no_stock) fails quote.OrderError.unknown_item(item)
     return
   }
 
-  offers = quote(calendars, order)
+  offers = quote(calendars, order, no_stock)
   expect offers.map(offer => offer.method) == all_methods
   for offer in offers {
     slow = Model { shop: given, method: offer.method, destination: order.destination }
@@ -198,7 +198,7 @@ test "a warehouse that's centuries too slow changes nothing" (season: Season, se
   var dice = Dice { rng: random.new(seed), season }
   var given = dice.shop()
   order = dice.order(false)
-  usual = quote(Shop.new(given), order) catch quote.OrderError(_) { return }
+  usual = quote(Shop.new(given), order, no_stock) catch quote.OrderError(_) { return }
 
   // It has the same items and routes as another, but only packs for a minute a week. It may come
   // anywhere in the file.
@@ -214,5 +214,5 @@ test "a warehouse that's centuries too slow changes nothing" (season: Season, se
   var warehouses = given.warehouses.into_list()
   warehouses.insert(dice.rng.below(warehouses.size + 1), ("slow", slow))
   given.warehouses = Map.of_pairs(warehouses)
-  expect quote(Shop.new(given), order) == usual
+  expect quote(Shop.new(given), order, no_stock) == usual
 }

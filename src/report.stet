@@ -28,11 +28,15 @@ fn escaped(text: Str) -> Text { "{system.unquoted_line(" {text}")}"[1..] }
 
 fn Page.add_offer(edit self, offer: Offer) {
   @add_line(0, offer.method)
-  several = offer.several_shipments else return @add_line(
-    1,
-    "Can't send {listed(offer.unavailable_items)} to {@order.destination}.",
-  )
+  if not offer.unavailable_items.is_empty() {
+    @add_line(1, "Can't send {listed(offer.unavailable_items)} to {@order.destination}.")
+  }
 
+  for short in offer.short_items {
+    @add_line(1, "Not enough {short.item}: {short.available} of {short.wanted}.")
+  }
+
+  several = offer.several_shipments else return
   if offer.one_shipment is some(one) {
     @add_plan(one, "In one shipment")
 

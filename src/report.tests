@@ -1,5 +1,5 @@
 import json
-import ./helpers { example_json, moment }
+import ./helpers { example_json, moment, no_stock }
 import ./quote { quote }
 import ./settings { ShopSettings }
 
@@ -8,7 +8,7 @@ fn example() -> ShopSettings { json.decode<ShopSettings>(example_json()) }
 // Returns the lines about the standard method, without their indents.
 fn standard_lines(given: ShopSettings, order: Order, shows_steps: Bool = false) -> List<Text> {
   calendars = Shop.new(given)
-  text = report(calendars, order, quote(calendars, order)[..1], shows_steps)
+  text = report(calendars, order, quote(calendars, order, no_stock)[..1], shows_steps)
   text.lines()[1..].map(line => "{line.trim()}")
 }
 
@@ -91,7 +91,7 @@ fn reports_with(prefix: Str, shows_steps: Bool) -> Text {
   baskets: List<List<Text>> = [["mug", "engraved-tray"], ["teapot", "kettle"]]
   for basket in baskets {
     order = on_wednesday(basket.map(item => "{prefix}{item}"), "{prefix}orkney")
-    text.add(report(calendars, order, quote(calendars, order), shows_steps))
+    text.add(report(calendars, order, quote(calendars, order, no_stock), shows_steps))
   }
 
   text

@@ -11,6 +11,7 @@ import ./quote {
 import ./settings { ShopSettings }
 import ./shop { Shop, is_calendar_of }
 import ./sources { Source, can_arrive_by }
+import ./stock { Stock }
 
 pub spec fn plan_of(offers: [Offer], at: Int, grouping: Grouping) -> Plan? {
   offer = try offers.get(at)
@@ -21,8 +22,10 @@ pub spec fn plan_of(offers: [Offer], at: Int, grouping: Grouping) -> Plan? {
 }
 
 // An order gets a refusal or an offer, and never an empty answer that looks like a success.
-pub proof fn a_quote_is_never_empty(given: ShopSettings, order: Order) {
-  claim if Shop.new(given) returns shop and quote(shop, order) returns offers { offers.size > 0 }
+pub proof fn a_quote_is_never_empty(given: ShopSettings, order: Order, stock: Stock) {
+  claim if Shop.new(given) returns shop and quote(shop, order, stock) returns offers {
+    offers.size > 0
+  }
 }
 
 // Up to the cutoff, an order gets the same date and cutoff. After it, the date is later. So
@@ -30,13 +33,14 @@ pub proof fn a_quote_is_never_empty(given: ShopSettings, order: Order) {
 pub proof fn the_cutoff_is_exact(
   shop: Shop,
   order: Order,
+  stock: Stock,
   later: Moment,
   at: Int,
   grouping: Grouping,
 ) {
   require order.placed <= later
-  claim if quote(shop, order) returns offers
-      and quote(shop, Order { ..order, placed: later }) returns next {
+  claim if quote(shop, order, stock) returns offers
+      and quote(shop, Order { ..order, placed: later }, stock) returns next {
     if plan_of(offers, at, grouping) is some(plan) {
       plan_of(next, at, grouping) is some(again)
         and plan.promise.arrives <= again.promise.arrives
@@ -50,10 +54,10 @@ pub proof fn the_cutoff_is_exact(
     }
   }
 
-  if quote(shop, order) returns offers
-      and quote(shop, Order { ..order, placed: later }) returns next {
+  if quote(shop, order, stock) returns offers
+      and quote(shop, Order { ..order, placed: later }, stock) returns next {
     if offers.get(at) is some(offer) {
-      if shop.sources(offer.method, order.destination) returns sources {
+      if shop.sources(offer.method, order.destination, stock) returns sources {
         if plan_of(offers, at, grouping) is some(plan)
             and plan_of(next, at, grouping) is some(again) {
           exact_promises_agree(
@@ -66,20 +70,26 @@ pub proof fn the_cutoff_is_exact(
 }
 
 // A combined shipment never arrives before one of its items would have, if ordered alone.
-pub proof fn one_shipment_waits_for_each_item(shop: Shop, order: Order, item: Text, at: Int) {
+pub proof fn one_shipment_waits_for_each_item(
+  shop: Shop,
+  order: Order,
+  stock: Stock,
+  item: Text,
+  at: Int,
+) {
   require order.items.has(item)
-  claim if quote(shop, order) returns offers
-      and quote(shop, Order { ..order, items: [item] }) returns alone {
+  claim if quote(shop, order, stock) returns offers
+      and quote(shop, Order { ..order, items: [item] }, stock) returns alone {
     if plan_of(offers, at, :together) is some(whole) {
       plan_of(alone, at, :together) is some(single)
         and single.promise.arrives <= whole.promise.arrives
     }
   }
 
-  if quote(shop, order) returns offers
-      and quote(shop, Order { ..order, items: [item] }) returns alone {
+  if quote(shop, order, stock) returns offers
+      and quote(shop, Order { ..order, items: [item] }, stock) returns alone {
     if plan_of(offers, at, :together) is some(whole) {
-      if shop.sources(offers[at].method, order.destination) returns sources {
+      if shop.sources(offers[at].method, order.destination, stock) returns sources {
         prove offers[at].answers(sources, order.items, order.placed)
         prove alone[at].answers(sources, [item], order.placed)
         if plan_of(alone, at, :together) is some(single) {
@@ -94,19 +104,25 @@ pub proof fn one_shipment_waits_for_each_item(shop: Shop, order: Order, item: Te
 
 // Each shipment of a split has a cutoff of its own. Up to that, its items keep their date, however
 // the later order is split. After it, the shipment that has one of them is later.
-pub proof fn a_shipments_cutoff_is_exact(shop: Shop, order: Order, later: Moment, at: Int) {
+pub proof fn a_shipments_cutoff_is_exact(
+  shop: Shop,
+  order: Order,
+  stock: Stock,
+  later: Moment,
+  at: Int,
+) {
   require order.placed <= later
-  claim if quote(shop, order) returns offers
-      and quote(shop, Order { ..order, placed: later }) returns next {
+  claim if quote(shop, order, stock) returns offers
+      and quote(shop, Order { ..order, placed: later }, stock) returns next {
     if plan_of(offers, at, :apart) is some(plan) and plan_of(next, at, :apart) is some(again) {
       every sent in plan.shipments { keeps_its_date(sent, later, again) }
     }
   }
 
-  if quote(shop, order) returns offers
-      and quote(shop, Order { ..order, placed: later }) returns next {
+  if quote(shop, order, stock) returns offers
+      and quote(shop, Order { ..order, placed: later }, stock) returns next {
     if plan_of(offers, at, :apart) is some(plan) and plan_of(next, at, :apart) is some(again) {
-      if shop.sources(offers[at].method, order.destination) returns sources {
+      if shop.sources(offers[at].method, order.destination, stock) returns sources {
         prove plan.sends_apart(sources, order.items, order.placed)
         prove again.sends_apart(sources, order.items, later)
         prove every sent in plan.shipments { keeps_its_date(sent, later, again) } by {
@@ -145,10 +161,11 @@ pub spec fn keeps_its_date(sent: Shipment, later: Moment, again: Plan) -> Bool {
 pub proof fn never_promises_a_closed_day(
   given: ShopSettings,
   order: Order,
+  stock: Stock,
   at: Int,
   grouping: Grouping,
 ) {
-  claim if Shop.new(given) returns shop and quote(shop, order) returns offers {
+  claim if Shop.new(given) returns shop and quote(shop, order, stock) returns offers {
     if plan_of(offers, at, grouping) is some(plan) {
       given.methods.get(offers[at].method) is some(carrier)
         and given.destinations.get(order.destination) is some(place)
@@ -159,10 +176,10 @@ pub proof fn never_promises_a_closed_day(
     }
   }
 
-  if Shop.new(given) returns shop and quote(shop, order) returns offers {
+  if Shop.new(given) returns shop and quote(shop, order, stock) returns offers {
     if plan_of(offers, at, grouping) is some(plan) {
       spec method = offers[at].method
-      if shop.sources(method, order.destination) returns sources
+      if shop.sources(method, order.destination, stock) returns sources
           and shop.carriers.get(method) is some(carrier)
           and shop.destinations.get(order.destination) is some(place) {
         prove every sent in plan.shipments { sent.is_explained(sources, order.placed) }
@@ -187,14 +204,21 @@ pub proof fn never_promises_a_closed_day(
 }
 
 // Nor is it promised for a day that's over, on the customer's clock, when the carrier collects it.
-pub proof fn never_promises_a_past_day(shop: Shop, order: Order, at: Int, grouping: Grouping) {
-  claim if quote(shop, order) returns offers and plan_of(offers, at, grouping) is some(plan) {
+pub proof fn never_promises_a_past_day(
+  shop: Shop,
+  order: Order,
+  stock: Stock,
+  at: Int,
+  grouping: Grouping,
+) {
+  claim if quote(shop, order, stock) returns offers
+      and plan_of(offers, at, grouping) is some(plan) {
     shop.destinations.get(order.destination) is some(place)
       and every sent in plan.shipments { is_still_possible(sent, order.placed, place.clock) }
   }
 
-  if quote(shop, order) returns offers and plan_of(offers, at, grouping) is some(plan) {
-    if shop.sources(offers[at].method, order.destination) returns sources
+  if quote(shop, order, stock) returns offers and plan_of(offers, at, grouping) is some(plan) {
+    if shop.sources(offers[at].method, order.destination, stock) returns sources
         and shop.destinations.get(order.destination) is some(place) {
       prove every sent in plan.shipments { sent.is_explained(sources, order.placed) }
     }

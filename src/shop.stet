@@ -13,6 +13,7 @@ import ./settings {
   DestinationSettings, MethodSettings, ShippingSettings, ShopSettings, WarehouseSettings,
 }
 import ./sources { Source }
+import ./stock { Stock }
 import ./transit { Transit }
 
 // A year each. More is likely to be a placeholder, and a quote would follow it a day at a time.
@@ -246,9 +247,10 @@ internal spec fn Shop.is_source(self, source: Source, method: Str, destination: 
 }
 
 // Returns the warehouses that ship to a destination by a method, in the order of the settings.
-internal fn Shop.sources(self, method: Str, destination: Str) -> List<Source> {
-  from self
+internal fn Shop.sources(self, method: Str, destination: Str, stock: Stock) -> List<Source> {
+  from self, stock
   claim every source in result { @is_source(source, method, destination) }
+  claim every source in result { identical(source.stock, stock.at(source.warehouse)) }
   claim result.map(source => source.warehouse)
     == @warehouses.keys().filter(name => @ships(name, method, destination))
 
@@ -267,7 +269,12 @@ internal fn Shop.sources(self, method: Str, destination: Str) -> List<Source> {
 
     transit = Transit { carrier, days, destination: place.days, destination_clock: place.clock }
     route = Route { hours: warehouse.hours, pickups, transit }
-    found.push(Source { warehouse: name, preparation: warehouse.preparation, route })
+    found.push(Source {
+      warehouse: name,
+      preparation: warehouse.preparation,
+      stock: stock.at(name),
+      route,
+    })
   }
 
   found

@@ -1,12 +1,45 @@
 // Chooses among the warehouses that could send a parcel.
+import ./basket { Count }
 import ./clock { Day, Minute, last_day }
 import ./route { Journey, Route }
+import ./supply { Supply, unlimited }
 
 // The names of some items that travel together.
 pub type Parcel = List<Text> where it.size > 0
 
-// A warehouse that can reach the destination. It has the items that it has a preparation time for.
-pub data Source { warehouse: Str, preparation: read Map<Text, Size>, route: Route }
+// A warehouse that can reach the destination. It lists the items that it has a preparation time
+// for.
+pub data Source {
+  warehouse: Str,
+  preparation: read Map<Text, Size>,
+  stock: read Map<Text, Supply>,
+  route: Route,
+}
+
+// An item with no entry in the stock is never short.
+pub fn Source.supply(self, item: Str) -> read Supply { @stock.get(item) else unlimited }
+
+// The units of an item that this warehouse will ever have to send.
+pub spec fn Source.total(self, item: Str) -> Int {
+  claim result >= 0
+
+  if @preparation.has(item) { @supply(item).units_at(clock.last_minute) } else { 0 }
+}
+
+// Returns how many of the units that are wanted the warehouses have between them, counting what's
+// due.
+pub fn available(sources: [Source], item: Str, wanted: Count) -> Size {
+  claim result == min(wanted, sources.sum(source => source.total(item)))
+
+  var found: Size = 0
+  for source in sources {
+    if found < wanted and source.preparation.has(item) {
+      found += source.supply(item).available(wanted - found, clock.last_minute)
+    }
+  }
+
+  found
+}
 
 // Whether this warehouse has every item in the parcel, and each of them can arrive by `deadline`.
 pub spec fn Source.sends_by(self, parcel: [Text], ordered: Minute, deadline: Day) -> Bool {

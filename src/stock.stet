@@ -55,6 +55,12 @@ pub fn Stock.new(shop: Shop, given: StockSettings) -> Stock fails StockError {
   Stock { warehouses }
 }
 
+const no_supplies = Map<Text, Supply>()
+
+internal fn Stock.at(self, warehouse: Str) -> read Map<Text, Supply> {
+  @warehouses.get(warehouse) else no_supplies
+}
+
 fn supplies_of(
   warehouse: Str,
   given: Map<Text, ItemStock>,

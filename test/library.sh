@@ -1,6 +1,6 @@
 #!/bin/sh
-# Another project adds the library and uses it: it loads one shop, builds one in code, reads every
-# kind of answer and catches every kind of refusal.
+# Another project adds the library and uses it: it loads one shop, builds one in code, gives stock
+# both ways, reads every kind of answer and catches every kind of refusal.
 set -eu
 
 project=$(cd "$(dirname "$0")/.." && pwd)
@@ -12,6 +12,7 @@ import shop/arrive_by {
   DestinationSettings, HourAndMinute, MethodSettings, Offer, Order, OrderError, PickupSettings, Plan,
   Promise, ShiftSettings, Shipment, ShippingSettings, Shop, ShopError, ShopSettings, Steps,
   WarehouseSettings, Weekday, quote,
+  DueStock, ItemStock, ShortItem, Stock, StockError, StockSettings,
 }
 
 const example: [u8] = embed "shop.json"
@@ -47,6 +48,22 @@ fn describe(offer: Offer) -> Text {
   "{offer.method} {made.arrives} {steps.slowest_item} {shipment.warehouse}"
 }
 
+fn print_with_stock(calendars: Shop, order: Order) {
+  var given = StockSettings()
+  due = DueStock { quantity: 1, at: order.placed + 24h }
+  given["leeds"] = Map<Text, ItemStock>.of_pairs([("mug", ItemStock { on_hand: 1, due: [due] })])
+  sold_out = Stock.from_json(calendars, `{"leeds": {"mug": {"on_hand": 0}}}`)
+  for stock in [Stock.new(calendars, given), sold_out] {
+    express = quote(calendars, Order { ..order, items: ["mug", "mug", "mug"] }, stock)[1]
+    short: ShortItem = express.short_items[0]
+    Console.print("short: {short.item} {short.available} {short.wanted}")
+  }
+
+  _ = Stock.from_json(calendars, `{"york": {}}`) catch StockError.unknown_warehouse(name) {
+    Console.print("no warehouse: {name}")
+  }
+}
+
 fn main() {
   // This is 14:00 on January 6, 2027.
   order = Order { items: ["mug"], destination: "london", placed: Moment.from_seconds(1_799_244_000) }
@@ -70,6 +87,8 @@ fn main() {
   _ = quote(Shop.from_json(example), Order { ..order, items: [] }) catch OrderError(e) {
     Console.print("{e}")
   }
+
+  print_with_stock(Shop.from_json(example), order)
 }
 END
 
@@ -83,4 +102,7 @@ there's no time zone called "Mars"
 too slow: shed post london
 too slow: shed mug
 the basket is empty
+short: mug 2 3
+short: mug 0 3
+no warehouse: york
 END
