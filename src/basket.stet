@@ -2,6 +2,9 @@
 
 pub type Count = Size where it > 0
 
+// Some units of one item.
+pub data Need { item: Text, count: Count }
+
 // Returns how often each item comes, in the order that they first do.
 pub fn counts_of(items: [Text]) -> Map<Text, Count> {
   claim every item: Text {

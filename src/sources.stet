@@ -1,5 +1,5 @@
 // Chooses among the warehouses that could send a parcel.
-import ./basket { Count }
+import ./basket { Count, Need }
 import ./clock { Day, Minute, last_day }
 import ./route { Journey, Route }
 import ./supply { Supply, unlimited }
@@ -39,6 +39,94 @@ pub fn available(sources: [Source], item: Str, wanted: Count) -> Size {
   }
 
   found
+}
+
+// How many units of an item the calendars allow this warehouse to deliver by `deadline`. A unit's
+// preparation has to wait both for the order and for the unit. Every promise is measured by this.
+pub spec fn Source.units_by(self, item: Str, ordered: Minute, deadline: Day) -> Int {
+  opaque
+
+  claim 0 <= result <= @total(item)
+
+  work = @preparation.get(item) else return 0
+  if not @route.arrives_by(ordered, work, deadline) { return 0 }
+  @supply(item).on_hand + @supply(item).due.sum(each => {
+    if @route.arrives_by(each.at, work, deadline) { each.quantity } else { 0 }
+  })
+}
+
+// The preparation of one item: when it can start, and how many packing minutes it takes.
+pub data Task { start: Minute, work: Size }
+
+// When it would be done if packing never stopped.
+pub fn Task.least_end(self) -> Int { @start + @work }
+
+// Returns none if the warehouse doesn't list the item, or never has enough of it.
+pub fn Source.task(self, item: Str, count: Count, now: Minute) -> Task? {
+  claim if result is some(task) { @is_task(task, item, count, now) }
+  claim every deadline: Day {
+    (@units_by(item, now, deadline) >= count)
+      == (result is some(task) and @route.arrives_by(task.start, task.work, deadline))
+  }
+
+  work = try @preparation.get(item)
+  Task { start: try @supply(item).enough_from(count, now), work }
+}
+
+// A task can start as soon as the order is placed and the units are there.
+pub spec fn Source.is_task(self, task: Task, item: Str, count: Int, now: Minute) -> Bool {
+  opaque
+  @preparation.get(item) == task.work and now <= task.start and every minute: Minute {
+    if now <= minute {
+      (@supply(item).units_at(minute) >= count) == (task.start <= minute)
+    }
+  }
+}
+
+// Returns the day on which a task's units would arrive, or none if that's after `limit`.
+pub fn Source.arrival(self, task: Task, limit: Day) -> Day? {
+  claim if result is some(day) { day <= limit }
+  claim every deadline: Day {
+    if deadline <= limit or result is not none {
+      @route.arrives_by(task.start, task.work, deadline)
+        == (result is some(day) and day <= deadline)
+    }
+  }
+
+  if @route.is_hopeless(task.start, task.work, limit) { return none }
+  day = (try @route.journey(task.start, task.work)).trip.delivered
+  if day <= limit { day } else { none }
+}
+
+// The units that a warehouse can deliver by some day, and the last minute at which to order them.
+pub data Window { units: Size, last_order: Minute }
+
+pub fn Window.units_for(self, ordered: Minute) -> Size {
+  if ordered <= @last_order { @units } else { 0 }
+}
+
+pub spec fn Source.has_window(
+  self,
+  window: Window,
+  need: Need,
+  now: Minute,
+  deadline: Day,
+) -> Bool {
+  now <= window.last_order and every ordered: Minute {
+    if now <= ordered {
+      min(need.count, @units_by(need.item, ordered, deadline)) == window.units_for(ordered)
+    }
+  }
+}
+
+// A unit makes the deadline if it comes in by the time that an order would have to.
+pub fn Source.window(self, need: Need, now: Minute, deadline: Day) -> Window {
+  claim @has_window(result, need, now, deadline)
+
+  closed = Window { units: 0, last_order: now }
+  work = @preparation.get(need.item) else return closed
+  last = @route.last_order(now, work, deadline) else return closed
+  Window { units: @supply(need.item).available(need.count, last), last_order: last }
 }
 
 // Whether this warehouse has every item in the parcel, and each of them can arrive by `deadline`.
