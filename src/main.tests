@@ -1,6 +1,6 @@
 // These tests run the real main on a simulated machine.
 import server/scenarios { CommandResult, run_command, write_file }
-import ./helpers { example_json, example_stock_json, no_stock }
+import ./helpers { example_json, example_stock_json, moment, no_stock }
 import ./quote { Offer }
 import ./settings { ShopSettings }
 
@@ -188,10 +188,15 @@ test "a name's control characters are escaped in the report, and kept in the JSO
   })
 }
 
-// Quotes the example shop with some stock. It goes to London, at 14:00 on Wednesday, January 6.
-fn run_with_stock(stock_json: Str, basket: Str) -> CommandResult {
+// Quotes the example shop with some stock. January 6, 2027 is a Wednesday.
+fn run_with_stock(
+  stock_json: Str,
+  basket: Str,
+  to: Str = "london",
+  at: Str = "01-06T14",
+) -> CommandResult {
   write_file("stock.json", stock_json)
-  run_command("shop.json {basket} --to london --at 2027-01-06T14:00:00Z --stock stock.json")
+  run_command("shop.json {basket} --to {to} --at 2027-{at}:00:00Z --stock stock.json")
 }
 
 fn mugs(count: Size) -> Text { "{"mug ".repeat(count).trim()}" }
@@ -225,5 +230,146 @@ test "bad stock exits with 2, whatever is ordered" with scenarios {
     }
 
     expect run_command("shop.json mug --to london --stock missing.json").exit_code == 2
+  })
+}
+
+test "four mugs wait for the restock, or come as they're ready" with scenarios {
+  expected = """
+    standard
+      In one shipment: order within 120 h 30 min (by Mon 11 Jan 14:30 GMT) for Wed 13 Jan 2027
+        4 x mug from leeds
+      As items are ready: order within 120 h 30 min (by Mon 11 Jan 14:30 GMT) to have it all by Wed 13 Jan 2027
+        2 x mug from leeds: order within 30 min (by Wed 6 Jan 14:30 GMT) for Fri 8 Jan 2027
+        mug from venlo: order within 4 h 45 min (by Wed 6 Jan 18:45 GMT) for Tue 12 Jan 2027
+        mug from leeds: order within 120 h 30 min (by Mon 11 Jan 14:30 GMT) for Wed 13 Jan 2027
+    express
+
+    """
+  with_tool(() => {
+    expect run_with_stock(example_stock_json(), mugs(4)).stdout.starts_with(expected)
+    steps = run_with_stock(example_stock_json(), "{mugs(4)} --steps").stdout.cut_text("express").0
+    waits = """
+      in stock    Mon 11 Jan 10:00 GMT
+            started     Mon 11 Jan 10:00 GMT, needing 30 min of packing hours for mug
+            packed      Mon 11 Jan 10:30 GMT
+      """
+    expect steps.count("in stock") == 2
+    expect steps.contains("4 x mug from leeds\n      {waits}")
+    expect steps.contains("for Wed 13 Jan 2027\n      {waits}")
+
+    printed = run_with_stock(example_stock_json(), "{mugs(4)} --json").stdout
+    split = json.decode<List<Offer>>(printed)[0].several_shipments else panic("no split")
+    expect split.shipments.map(each => each.steps.in_stock)
+      == [none, none, moment("2027-01-11 10:00")]
+    expect not printed.contains("null")
+  })
+}
+
+test "thirteen mugs need every warehouse, so the first cutoff ends the countdown" with scenarios {
+  expected = """
+    standard
+      No warehouse can send it all in one shipment.
+      As items are ready: order within 28 h 45 min (by Thu 7 Jan 18:45 GMT) to have it all by Wed 13 Jan 2027
+        2 x mug from leeds: order within 30 min (by Wed 6 Jan 14:30 GMT) for Fri 8 Jan 2027
+        mug from venlo: order within 4 h 45 min (by Wed 6 Jan 18:45 GMT) for Tue 12 Jan 2027
+        10 x mug from leeds: order within 28 h 45 min (by Thu 7 Jan 18:45 GMT) for Wed 13 Jan 2027
+    express
+      Not enough mug: 12 of 13.
+
+    """
+  with_tool(() => {
+    expect run_with_stock(example_stock_json(), mugs(13)) == CommandResult { stdout: expected }
+  })
+}
+
+test "what was due in the past has arrived" with scenarios {
+  with_tool(() => {
+    printed = run_with_stock(example_stock_json(), "{mugs(12)} --steps", at: "01-12T09").stdout
+    expect printed.lines()[1..3] == [
+      "  In one shipment: order within 5 h 30 min (by Tue 12 Jan 14:30 GMT) for Thu 14 Jan 2027",
+      "    12 x mug from leeds",
+    ]
+    expect not printed.contains("in stock")
+  })
+}
+
+// Returns the single shipment's lines, for a teapot that's due on Friday and a tray that's there.
+fn with_teapot_due(at: Str) -> List<Text> {
+  stock = `{"leeds": {"teapot": {"on_hand": 0, "due": [{"quantity": 1, "at": "2027-01-08T@Z"}]}}}`
+  printed = run_with_stock(stock.replace("@", at), "teapot engraved-tray --steps").stdout
+  printed.lines()[1..6].map(line => "{line.trim()}")
+}
+
+test "the slowest item is the one that's packed last" with scenarios {
+  with_tool(() => {
+    tuesday = "In one shipment: order within 18 h (by Thu 7 Jan 08:00 GMT) for Tue 12 Jan 2027"
+    expect with_teapot_due("14:15:00") == [
+      tuesday,
+      "teapot, engraved-tray from leeds",
+      "in stock    Fri 8 Jan 14:15 GMT",
+      "started     Fri 8 Jan 14:15 GMT, needing 45 min of packing hours for teapot",
+      "packed      Fri 8 Jan 15:00 GMT",
+    ]
+    expect with_teapot_due("11:00:00")[..3] == [
+      tuesday,
+      "teapot, engraved-tray from leeds",
+      "started     Wed 6 Jan 14:00 GMT, needing 16 h of packing hours for engraved-tray",
+    ]
+    expect with_teapot_due("14:15:01")[0]
+      == "In one shipment: order within 45 h (by Fri 8 Jan 11:00 GMT) for Wed 13 Jan 2027"
+  })
+}
+
+test "two shipments of an item on one day share a cutoff" with scenarios {
+  expected = """
+    standard
+      No warehouse can send it all in one shipment.
+      As items are ready: order within 27 h 45 min (by Thu 7 Jan 18:45 GMT) to have it all by Fri 15 Jan 2027
+        mug from leeds: order within 27 h 45 min (by Thu 7 Jan 18:45 GMT) for Fri 15 Jan 2027
+        mug from venlo: order within 27 h 45 min (by Thu 7 Jan 18:45 GMT) for Fri 15 Jan 2027
+    express
+      Can't send 2 x mug to orkney.
+
+    """
+  with_tool(() => {
+    stock = `{"leeds": {"mug": {"on_hand": 1}}, "venlo": {"mug": {"on_hand": 1}}}`
+    expect run_with_stock(stock, "mug mug", "orkney", "01-06T15")
+      == CommandResult { stdout: expected }
+    printed = run_with_stock(stock, "mug mug --json", "orkney", "01-06T15").stdout
+    express = json.decode<List<Offer>>(printed)[1]
+    expect express.short_items == [] and express.unavailable_items == ["mug", "mug"]
+  })
+}
+
+test "a warehouse that's sold out leaves the item to another" with scenarios {
+  expected = """
+    standard
+      In one shipment: order within 4 h 45 min (by Wed 6 Jan 18:45 GMT) for Tue 12 Jan 2027
+        mug from venlo
+    express
+      Not enough mug: 0 of 1.
+
+    """
+  with_tool(() => {
+    stock = `{"leeds": {"mug": {"on_hand": 0}}}`
+    expect run_with_stock(stock, "mug") == CommandResult { stdout: expected }
+    both = run_with_stock(stock, "mug kettle")
+    expect both.exit_code == 0
+    expect both.stdout.ends_with(
+      "express\n  Can't send kettle to london.\n  Not enough mug: 0 of 1.\n"
+    )
+  })
+}
+
+test "a thousand mugs that are on hand are quoted as they are with no stock" with scenarios {
+  with_tool(() => {
+    stock = `{"leeds": {"mug": {"on_hand": 1000}}, "venlo": {"mug": {"on_hand": 0}}}`
+    counted = run_with_stock(stock, mugs(1000))
+    expect counted.stdout.lines()[1..4] == [
+      "  In one shipment: order within 30 min (by Wed 6 Jan 14:30 GMT) for Fri 8 Jan 2027",
+      "    1000 x mug from leeds",
+      "express",
+    ]
+    expect counted == run_command("shop.json {mugs(1000)} --to london --at 2027-01-06T14:00:00Z")
   })
 }

@@ -28,7 +28,7 @@ fn route_from(hours: PackingHours, weekdays: WorkingDays, days: Size) -> Route {
 }
 
 // "near" is a day away, and closes for the week of January 11. "far" is three days away.
-fn promised(parcels: Parcels, ordered: Str) -> Text {
+fn promised(items: Parcel, ordered: Str, grouping: Grouping = :together) -> Text {
   weekdays = working_days(monday_to_friday)
   near_hours = office_hours(["2027-01-11", "2027-01-12", "2027-01-13", "2027-01-14", "2027-01-15"])
   far_hours = office_hours()
@@ -50,26 +50,26 @@ fn promised(parcels: Parcels, ordered: Str) -> Text {
     },
   ]
 
-  made = promise(both, parcels, moment(ordered)) else return "nothing"
+  made = promise(both, items, grouping, moment(ordered)) else return "nothing"
   "{made.arrives} by {zone.format("%F %R", made.order_by)}"
 }
 
 test "a parcel waits for its slowest item" {
-  expect promised([["mug"]], "2027-01-06 14:30") == "2027-01-07 by 2027-01-06 15:30"
-  expect promised([["mug", "lamp"]], "2027-01-06 14:00") == "2027-01-07 by 2027-01-06 14:00"
-  expect promised([["mug", "lamp"]], "2027-01-06 14:01") == "2027-01-08 by 2027-01-07 14:00"
+  expect promised(["mug"], "2027-01-06 14:30") == "2027-01-07 by 2027-01-06 15:30"
+  expect promised(["mug", "lamp"], "2027-01-06 14:00") == "2027-01-07 by 2027-01-06 14:00"
+  expect promised(["mug", "lamp"], "2027-01-06 14:01") == "2027-01-08 by 2027-01-07 14:00"
 }
 
 test "another warehouse takes over when it's quicker" {
-  expect promised([["mug"]], "2027-01-08 15:30") == "2027-01-11 by 2027-01-08 15:30"
-  expect promised([["mug"]], "2027-01-08 15:31") == "2027-01-13 by 2027-01-08 15:50"
+  expect promised(["mug"], "2027-01-08 15:30") == "2027-01-11 by 2027-01-08 15:30"
+  expect promised(["mug"], "2027-01-08 15:31") == "2027-01-13 by 2027-01-08 15:50"
 }
 
 test "a parcel has to come from one warehouse" {
-  expect promised([["pen", "desk"]], "2027-01-06 10:00") == "nothing"
+  expect promised(["pen", "desk"], "2027-01-06 10:00") == "nothing"
 }
 
 test "a quick parcel can end the countdown before the slow one does" {
-  expect promised([["desk"]], "2027-01-08 14:00") == "2027-01-15 by 2027-01-11 13:00"
-  expect promised([["pen"], ["desk"]], "2027-01-08 14:00") == "2027-01-15 by 2027-01-08 15:50"
+  expect promised(["desk"], "2027-01-08 14:00") == "2027-01-15 by 2027-01-11 13:00"
+  expect promised(["pen", "desk"], "2027-01-08 14:00", :apart) == "2027-01-15 by 2027-01-08 15:50"
 }

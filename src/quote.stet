@@ -3,20 +3,21 @@ part quote_terms
 
 import json { Json }
 import time
-import ./basket { counts_of }
+import ./basket { Need, Needs, Parcel, counts_of, needs_of }
 import ./clock { Day, Minute, date_of, last_day, minute_from, moment_of }
-import ./promise { Promise, promise }
+import ./promise { Grouping, Promise, arrive_by, promise }
 import ./route { Journey }
 import ./shop { Shop }
-import ./sources { Parcel, Source, available, can_arrive_by, is_first_day, makes_later_deadlines }
-import ./split { delays_nothing, split }
+import ./sources { Source, Task, available }
+import ./split { Split }
 import ./stock { Stock }
+import ./waves { most_by }
 
 pub data Order { items: List<Text>, destination: Text, placed: Moment }
 
 pub data Offer is Json {
   method: Text,
-  one_shipment: Plan?,                // This is none unless one warehouse can send everything.
+  one_shipment: Plan?,                // This is none unless one warehouse has enough of everything.
   several_shipments: Plan?,           // This is none if any item is unavailable or short.
   unavailable_items: List<Text>,      // No warehouse sends these to the destination by this method.
   short_items: List<ShortItem> = [],  // These are in the basket's order.
@@ -35,6 +36,7 @@ pub data Shipment { warehouse: Text, items: List<Text>, promise: Promise, steps:
 pub data Steps {
   slowest_item: Text,
   preparation_minutes: Int,
+  in_stock: Moment? = none,  // When its units come in, if that's after the order's minute.
   preparation_starts: Moment,
   packed: Moment,
   picked_up: Moment,
@@ -95,6 +97,7 @@ pub fn quote(shop: Shop, order: Order, stock: Stock) -> List<Offer> {
 }
 
 fn offer(method: Str, sources: [Source], basket: Parcel, placed: Moment) -> Offer {
+  proved require minute_from(placed) is not none
   claim if succeeds {
     result.method == method and result.answers(sources, basket, placed)
   }
@@ -137,103 +140,58 @@ fn shortages(sources: [Source], basket: [Text]) -> List<ShortItem> {
 }
 
 fn one_shipment(sources: [Source], basket: Parcel, placed: Moment) -> Plan? {
+  proved require minute_from(placed) is not none
   claim if succeeds {
-    (result is not none) == are_listed(sources, basket, :together)
+    (result is not none) == have_enough(sources, basket, :together)
   }
 
   claim if succeeds and result is some(plan) { plan.sends_together(sources, basket, placed) }
   claim fails == outlast_calendar(sources, basket, :together, placed)
 
-  if sources.all(source => source.slowest(basket) is none) { return none }
-  made = promise(sources, [basket], placed) else fail OrderError.out_of_range
-  Plan { promise: made, shipments: [shipment(sources, basket, made, placed)] }
+  now = minute_from(placed) else panic("the order's time was checked")
+  needs = needs_of(basket)
+  if sources.all(source => source.least_end(needs, now) is none) { return none }
+  made = promise(sources, basket, :together, placed) else fail OrderError.out_of_range
+  day: Day = made.arrives.day_number()
+  sender = sources.find_where(source => source.arrival_together(needs, now, day) is not none)
+    else panic("some warehouse delivers the basket on the promised date")
+  Plan { promise: made, shipments: [shipment(sources[sender], basket, needs, made, now)] }
 }
 
 fn several_shipments(sources: [Source], basket: Parcel, placed: Moment) -> Plan {
   claim if succeeds { result.sends_apart(sources, basket, placed) }
-  claim if are_listed(sources, basket, :apart) {
+  claim if have_enough(sources, basket, :apart) {
     fails == outlast_calendar(sources, basket, :apart, placed)
   }
 
-  whole = promise_apart(sources, basket, placed) else fail OrderError.out_of_range
+  whole = promise(sources, basket, :apart, placed) else fail OrderError.out_of_range
   now = minute_from(placed) else panic("a promise was made for that time")
-  parcels = split(sources, basket, now) else panic("every item can arrive")
-  shipments = parcels.map(parcel => {
-    // A later order would be split afresh, so the countdown lets each item find its own way.
-    made = promise_apart(sources, parcel, placed) else panic("every item can arrive")
-    proof keeps_each_date(sources, parcel, made, placed)
-    shipment(sources, parcel, made, placed)
-  })
+  var rest = Split.new(sources, basket, now), shipments = List<Shipment>()
+  while not rest.waiting.is_empty() {
+    next = rest.next(sources, now)
+    made = Promise { arrives: date_of(next.day), order_by: moment_of(next.last_order) }
+    shipments.push(shipment(sources[next.sender], next.items, next.needs, made, now))
+  }
 
   Plan { promise: whole, shipments }
 }
 
-fn promise_apart(sources: [Source], items: Parcel, placed: Moment) -> Promise? {
-  claim if result is some(made) { is_exact(made, sources, items, :apart, placed) }
-  claim (result is not none)
-    == (minute_from(placed) is some(now) and arrive_by(sources, items, :apart, now, last_day))
+// Explains a promise by the steps of the slowest item. `needs` counts these items, and any of the
+// same that the plan has already taken from this warehouse.
+fn shipment(source: Source, items: Parcel, needs: Needs, made: Promise, now: Minute) -> Shipment {
+  proved require Day.of(made.arrives.day_number()) is some(day)
+    and every deadline: Day { source.sends_by(needs, now, deadline) == (day <= deadline) }
 
-  promise(sources, items.map(item => Parcel([item])), placed)
-}
+  claim result.warehouse == source.warehouse and result.items == items and result.promise == made
+  claim result.steps.follow(source, needs, now) and result.steps.delivered == made.arrives
 
-// A parcel that delays none of its items is promised for the day that each could first arrive.
-proof fn keeps_each_date(sources: [Source], parcel: Parcel, made: Promise, placed: Moment) {
-  require is_exact(made, sources, parcel, :apart, placed)
-  require minute_from(placed) is some(now)
-    and any due: Day { delays_nothing(sources, parcel, now, due) }
-  claim is_first_arrival(made.arrives, sources, parcel, placed)
-  claim every item in parcel { is_first_arrival(made.arrives, sources, [item], placed) }
-
-  if minute_from(placed) is some(now) {
-    prove every due: Day {
-      if delays_nothing(sources, parcel, now, due) {
-        due == made.arrives.day_number() and is_first_day(sources, parcel, now, due)
-      }
-    } by {
-      makes_later_deadlines(sources, parcel, now, due)
-      prove every deadline: Day {
-        if can_arrive_by(sources, parcel, now, deadline) {
-          can_arrive_by(sources, [parcel[0]], now, deadline)
-        }
-      }
-    }
-  }
-}
-
-// Explains a promise by the first warehouse that keeps it.
-fn shipment(sources: [Source], parcel: Parcel, made: Promise, placed: Moment) -> Shipment {
-  proved require is_first_arrival(made.arrives, sources, parcel, placed)
-  claim result.items == parcel and result.promise == made and result.is_explained(sources, placed)
-
-  now = minute_from(placed) else panic("a promise was made for that time")
-  for at, source in sources {
-    invariant every earlier in sources[..at] {
-      not earlier.sends_by(parcel, now, made.arrives.day_number())
-    }
-
-    if source.is_hopeless(parcel, now, made.arrives.day_number()) { continue }
-    steps = steps_from(source, parcel, now) else continue
-    prove can_arrive_by(sources, parcel, now, steps.delivered.day_number())
-    if steps.delivered == made.arrives {
-      return Shipment { warehouse: source.warehouse, items: parcel, promise: made, steps }
-    }
-  }
-
-  panic("some warehouse delivers the parcel on the promised date")
-}
-
-fn steps_from(source: Source, parcel: Parcel, now: Minute) -> Steps? {
-  claim if result is some(steps) { steps.follow(source, parcel, now) }
-  claim every deadline: Day {
-    source.sends_by(parcel, now, deadline)
-      == (result is some(steps) and steps.delivered.day_number() <= deadline)
-  }
-
-  slowest = try source.slowest(parcel)
-  journey = try source.journey(parcel, now)
-  Steps {
-    slowest_item: slowest.name,
-    preparation_minutes: slowest.work,
+  slowest = source.slowest(needs, now) else panic("the warehouse keeps the promise")
+  Task { start, work } = slowest.task
+  journey = source.route.journey(start, work) else panic("the warehouse keeps the promise")
+  steps = Steps {
+    slowest_item: slowest.need.item,
+    preparation_minutes: work,
+    in_stock: if start > now { moment_of(start) } else { none },
     preparation_starts: moment_of(journey.started),
     packed: moment_of(journey.packed),
     picked_up: moment_of(journey.pickup.at),
@@ -241,4 +199,6 @@ fn steps_from(source: Source, parcel: Parcel, now: Minute) -> Steps? {
     transit_ends: date_of(journey.trip.reached),
     delivered: date_of(journey.trip.delivered),
   }
+
+  Shipment { warehouse: source.warehouse, items, promise: made, steps }
 }

@@ -1,9 +1,6 @@
 // What it means for a quote to be right. Only claims use these.
 part of quote
 
-// Whether items have to leave one warehouse together, or each may find its own way.
-pub type Grouping = together | apart
-
 pub spec fn is_valid(shop: Shop, order: Order) -> Bool {
   order.items.size > 0
     and shop.destinations.has(order.destination)
@@ -13,29 +10,15 @@ pub spec fn is_valid(shop: Shop, order: Order) -> Bool {
     }
 }
 
-// Whether the warehouses list the items at all, however long they take.
-pub spec fn are_listed(sources: [Source], items: [Text], grouping: Grouping) -> Bool {
+// Whether the warehouses ever have enough of the items, however long they take.
+pub spec fn have_enough(sources: [Source], items: [Text], grouping: Grouping) -> Bool {
   match grouping {
     :together => any source in sources {
-      every item in items { source.preparation.has(item) }
+      every item in items { source.total(item) >= items.count_of(item) }
     }
     :apart => every item in items {
-      any source in sources { source.preparation.has(item) }
+      sources.sum(source => source.total(item)) >= items.count_of(item)
     }
-  }
-}
-
-// Whether the calendars allow any way at all for the items to arrive by `deadline`.
-pub spec fn arrive_by(
-  sources: [Source],
-  items: [Text],
-  grouping: Grouping,
-  ordered: Minute,
-  deadline: Day,
-) -> Bool {
-  match grouping {
-    :together => can_arrive_by(sources, items, ordered, deadline)
-    :apart => every item in items { can_arrive_by(sources, [item], ordered, deadline) }
   }
 }
 
@@ -63,7 +46,7 @@ pub spec fn is_exact(
     }
 }
 
-// Whether the items are listed, but can't arrive before the calendar ends.
+// Whether there are enough of the items, but they can't arrive before the calendar ends.
 pub spec fn outlast_calendar(
   sources: [Source],
   items: [Text],
@@ -71,7 +54,7 @@ pub spec fn outlast_calendar(
   placed: Moment,
 ) -> Bool {
   opaque
-  are_listed(sources, items, grouping)
+  have_enough(sources, items, grouping)
     and not (minute_from(placed) is some(now)
       and arrive_by(sources, items, grouping, now, last_day))
 }
@@ -81,49 +64,96 @@ pub spec fn is_out_of_range(sources: [Source], basket: [Text], placed: Moment) -
     or outlast_calendar(sources, basket, :apart, placed)
 }
 
-// Whether some warehouse can deliver all the items on this date, and none can sooner.
-pub spec fn is_first_arrival(
-  date: time.Date,
+// How many units of an item some shipments take from a warehouse.
+pub spec fn taken_from(shipments: [Shipment], warehouse: Str, item: Text) -> Int {
+  shipments.sum(each => if each.warehouse == warehouse { each.items.count_of(item) } else { 0 })
+}
+
+// How many units of an item some shipments are promised to bring by `deadline`.
+pub spec fn arrived_by(shipments: [Shipment], item: Text, deadline: Int) -> Int {
+  shipments.sum(each => {
+    if each.promise.arrives.day_number() <= deadline { each.items.count_of(item) } else { 0 }
+  })
+}
+
+// The steps are those of the item that's packed last, and each is as soon as its stock and its
+// calendar allow.
+internal spec fn Steps.follow(self, source: Source, needs: [Need], now: Minute) -> Bool {
+  opaque
+  @transit_days == source.route.transit.days and any task: Task {
+    (any need in needs {
+      need.item == @slowest_item and source.is_task(task, need.item, need.count, now)
+    })
+      and @preparation_minutes == task.work
+      and @in_stock == (if task.start > now { moment_of(task.start) } else { none })
+      and any journey: Journey {
+        source.route.allows(task.start, task.work, journey)
+          and source.route.is_prompt(task.start, task.work, journey)
+          and (every need in needs { source.packs_by(need, now, journey.packed) })
+          and @preparation_starts == moment_of(journey.started)
+          and @packed == moment_of(journey.packed)
+          and @picked_up == moment_of(journey.pickup.at)
+          and @transit_ends == date_of(journey.trip.reached)
+          and @delivered == date_of(journey.trip.delivered)
+      }
+  }
+}
+
+// The units of an item that a warehouse needs for this shipment, and for its earlier ones.
+internal spec fn Shipment.needed(self, earlier: [Shipment], warehouse: Str, item: Text) -> Int {
+  taken_from(earlier, warehouse, item) + @items.count_of(item)
+}
+
+// A shipment's steps end on its promised date, and are those of the first warehouse that makes it
+// with what the plan's earlier shipments leave.
+internal spec fn Shipment.is_explained(
+  self,
   sources: [Source],
-  items: [Text],
+  earlier: [Shipment],
   placed: Moment,
 ) -> Bool {
-  minute_from(placed) is some(now)
-    and Day.of(date.day_number()) is some(day)
-    and date == date_of(day)
-    and is_first_day(sources, items, now, day)
-}
-
-// The steps are those of the slowest item, and each is as soon as its calendar allows.
-internal spec fn Steps.follow(self, source: Source, items: [Text], now: Minute) -> Bool {
-  opaque
-  items.has(@slowest_item)
-    and source.preparation.get(@slowest_item) == @preparation_minutes
-    and (every item in items {
-      source.preparation.get(item) is some(work) and work <= @preparation_minutes
-    })
-    and @transit_days == source.route.transit.days
-    and any journey: Journey {
-      source.route.allows(now, @preparation_minutes, journey)
-        and source.route.is_prompt(now, @preparation_minutes, journey)
-        and @preparation_starts == moment_of(journey.started)
-        and @packed == moment_of(journey.packed)
-        and @picked_up == moment_of(journey.pickup.at)
-        and @transit_ends == date_of(journey.trip.reached)
-        and @delivered == date_of(journey.trip.delivered)
-    }
-}
-
-// A shipment's steps end on its promised date, and are those of the first warehouse that makes it.
-internal spec fn Shipment.is_explained(self, sources: [Source], placed: Moment) -> Bool {
   opaque
   minute_from(placed) is some(now)
     and Day.of(@promise.arrives.day_number()) is some(day)
     and @steps.delivered == @promise.arrives
     and any at, source in sources {
       source.warehouse == @warehouse
-        and @steps.follow(source, @items, now)
-        and not can_arrive_by(sources[..at], @items, now, day)
+        and (any needs: Needs {
+          @steps.follow(source, needs, now)
+            and (every need in needs {
+              @items.has(need.item) and need.count == @needed(earlier, @warehouse, need.item)
+            })
+            and every item in @items {
+              any need in needs { need.item == item }
+            }
+        })
+        and every other in sources[..at] {
+          any item in @items {
+            other.units_by(item, now, day) < @needed(earlier, other.warehouse, item)
+          }
+        }
+    }
+}
+
+// A split's shipment can be ordered for as long as the most units of each of its items that can
+// arrive by its date stays the same.
+internal spec fn Shipment.has_exact_cutoff(
+  self,
+  sources: [Source],
+  basket: [Text],
+  placed: Moment,
+) -> Bool {
+  opaque
+  minute_from(placed) is some(now)
+    and Day.of(@promise.arrives.day_number()) is some(day)
+    and minute_from(@promise.order_by) is some(last)
+    and placed <= @promise.order_by == moment_of(last)
+    and every later: Minute {
+      if now <= later {
+        (later <= last) == every item in @items {
+          most_by(sources, basket, item, later, day) == most_by(sources, basket, item, now, day)
+        }
+      }
     }
 }
 
@@ -138,18 +168,22 @@ internal spec fn Plan.sends_together(
     and @shipments.size == 1
     and @shipments[0].items == basket
     and @shipments[0].promise == @promise
-    and @shipments[0].is_explained(sources, placed)
+    and @shipments[0].is_explained(sources, @shipments[..0], placed)
 }
 
+// By every date, as many units have arrived as possibly could, and each is in one shipment.
 internal spec fn Plan.sends_apart(self, sources: [Source], basket: [Text], placed: Moment) -> Bool {
   opaque
   is_exact(@promise, sources, basket, :apart, placed)
-    and (every each in @shipments {
-      is_exact(each.promise, sources, each.items, :apart, placed)
-        and each.is_explained(sources, placed)
-        and every item in each.items {
-          is_first_arrival(each.promise.arrives, sources, [item], placed)
-        }
+    and (every at, each in @shipments {
+      each.has_exact_cutoff(sources, basket, placed)
+        and each.is_explained(sources, @shipments[..at], placed)
+    })
+    and minute_from(placed) is some(now)
+    and (every item: Text {
+      every deadline: Day {
+        arrived_by(@shipments, item, deadline) == most_by(sources, basket, item, now, deadline)
+      }
     })
     and every item: Text {
       @shipments.sum(each => each.items.count_of(item)) == basket.count_of(item)
@@ -174,14 +208,14 @@ pub spec fn are_shortages(short: [ShortItem], sources: [Source], basket: [Text])
     }
 }
 
-// An offer has each plan unless the warehouses don't list the items that it needs.
+// An offer has each plan unless the warehouses have too few of the items for it.
 internal spec fn Offer.answers(self, sources: [Source], basket: [Text], placed: Moment) -> Bool {
   opaque
   @unavailable_items
       == basket.filter(item => not any source in sources { source.preparation.has(item) })
     and are_shortages(@short_items, sources, basket)
-    and (@one_shipment is not none) == are_listed(sources, basket, :together)
-    and (@several_shipments is not none) == are_listed(sources, basket, :apart)
+    and (@one_shipment is not none) == have_enough(sources, basket, :together)
+    and (@several_shipments is not none) == have_enough(sources, basket, :apart)
     and (if @one_shipment is some(plan) { plan.sends_together(sources, basket, placed) })
     and if @several_shipments is some(plan) { plan.sends_apart(sources, basket, placed) }
 }

@@ -76,6 +76,7 @@ fn Page.add_steps(edit self, shipment: Shipment) {
   local = warehouse.hours.clock.zone
   steps = shipment.steps
   work = "{length(steps.preparation_minutes)} of packing hours for {steps.slowest_item}"
+  if steps.in_stock is some(at) { @add_step("in stock", local.format(time_format, at)) }
   @add_step("started", "{local.format(time_format, steps.preparation_starts)}, needing {work}")
   @add_step("packed", local.format(time_format, steps.packed))
   @add_step("picked up", local.format(time_format, steps.picked_up))

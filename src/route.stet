@@ -23,7 +23,12 @@ pub spec fn Route.arrives_by(self, ordered: Minute, work: Int, deadline: Day) ->
 pub fn Route.is_hopeless(self, ordered: Minute, work: Size, deadline: Day) -> Bool {
   claim if result { not @arrives_by(ordered, work, deadline) }
 
-  ordered + work >= (deadline + 1 + max_offset_days) * minutes_per_day
+  is_too_late(ordered + work, deadline)
+}
+
+// Whether a parcel that's packed then misses the deadline on any clock.
+pub fn is_too_late(packed: Int, deadline: Day) -> Bool {
+  packed >= (deadline + 1 + max_offset_days) * minutes_per_day
 }
 
 pub data Journey { started: Minute, packed: Minute, pickup: Pickup, trip: Trip }

@@ -4,13 +4,11 @@ part rule_lemmas
 import time
 import ./clock { Day, Minute, WallClock, minute_from }
 import ./days { Weekday, WorkingDays }
-import ./promise { Promise }
-import ./quote {
-  Grouping, Offer, Order, Plan, Shipment, are_listed, arrive_by, is_exact, is_first_arrival, quote,
-}
+import ./promise { Grouping, Promise, arrive_by, earlier_is_no_worse, fewer_units_are_no_worse }
+import ./quote { Offer, Order, Plan, Shipment, arrived_by, is_exact, quote }
 import ./settings { ShopSettings }
 import ./shop { Shop, is_calendar_of }
-import ./sources { Source, can_arrive_by }
+import ./sources { Source }
 import ./stock { Stock }
 
 pub spec fn plan_of(offers: [Offer], at: Int, grouping: Grouping) -> Plan? {
@@ -102,8 +100,8 @@ pub proof fn one_shipment_waits_for_each_item(
   }
 }
 
-// Each shipment of a split has a cutoff of its own. Up to that, its items keep their date, however
-// the later order is split. After it, the shipment that has one of them is later.
+// Each shipment of a split has a cutoff of its own. Up to that, as many units of its items arrive
+// by its date, however the later order is split. After it, fewer of one of them do.
 pub proof fn a_shipments_cutoff_is_exact(
   shop: Shop,
   order: Order,
@@ -115,7 +113,7 @@ pub proof fn a_shipments_cutoff_is_exact(
   claim if quote(shop, order, stock) returns offers
       and quote(shop, Order { ..order, placed: later }, stock) returns next {
     if plan_of(offers, at, :apart) is some(plan) and plan_of(next, at, :apart) is some(again) {
-      every sent in plan.shipments { keeps_its_date(sent, later, again) }
+      every sent in plan.shipments { keeps_its_date(sent, plan, later, again) }
     }
   }
 
@@ -125,34 +123,23 @@ pub proof fn a_shipments_cutoff_is_exact(
       if shop.sources(offers[at].method, order.destination, stock) returns sources {
         prove plan.sends_apart(sources, order.items, order.placed)
         prove again.sends_apart(sources, order.items, later)
-        prove every sent in plan.shipments { keeps_its_date(sent, later, again) } by {
-          prove every item in sent.items {
-            any resent in again.shipments { resent.items.has(item) }
-          } by {
-            is_sent_if_counted(plan.shipments, item)
-            is_sent_if_counted(again.shipments, item)
-          }
-
-          shipment_keeps_its_date(sources, sent, order.placed, later, again)
-        }
       }
     }
   }
 }
 
-// No item of a shipment is sent sooner in a later plan, and all keep their date just until its
-// cutoff.
-pub spec fn keeps_its_date(sent: Shipment, later: Moment, again: Plan) -> Bool {
+// No unit of a shipment's items is sent sooner in a later plan, and as many make its date just
+// until its cutoff.
+pub spec fn keeps_its_date(sent: Shipment, plan: Plan, later: Moment, again: Plan) -> Bool {
   opaque
+  date = sent.promise.arrives.day_number()
   (every item in sent.items {
-    every resent in again.shipments {
-      if resent.items.has(item) { sent.promise.arrives <= resent.promise.arrives }
+    every deadline: Day {
+      arrived_by(again.shipments, item, deadline) <= arrived_by(plan.shipments, item, deadline)
     }
   })
     and (later <= sent.promise.order_by) == every item in sent.items {
-      every resent in again.shipments {
-        if resent.items.has(item) { sent.promise.arrives == resent.promise.arrives }
-      }
+      arrived_by(again.shipments, item, date) == arrived_by(plan.shipments, item, date)
     }
 }
 
@@ -182,7 +169,9 @@ pub proof fn never_promises_a_closed_day(
       if shop.sources(method, order.destination, stock) returns sources
           and shop.carriers.get(method) is some(carrier)
           and shop.destinations.get(order.destination) is some(place) {
-        prove every sent in plan.shipments { sent.is_explained(sources, order.placed) }
+        prove every index, sent in plan.shipments {
+          sent.is_explained(sources, plan.shipments[..index], order.placed)
+        }
 
         if given.methods.get(method) is some(a)
             and given.destinations.get(order.destination) is some(b) {
@@ -220,7 +209,9 @@ pub proof fn never_promises_a_past_day(
   if quote(shop, order, stock) returns offers and plan_of(offers, at, grouping) is some(plan) {
     if shop.sources(offers[at].method, order.destination, stock) returns sources
         and shop.destinations.get(order.destination) is some(place) {
-      prove every sent in plan.shipments { sent.is_explained(sources, order.placed) }
+      prove every index, sent in plan.shipments {
+        sent.is_explained(sources, plan.shipments[..index], order.placed)
+      }
     }
   }
 }

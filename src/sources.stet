@@ -1,11 +1,8 @@
 // Chooses among the warehouses that could send a parcel.
-import ./basket { Count, Need }
+import ./basket { Count, Need, Needs }
 import ./clock { Day, Minute, last_day }
-import ./route { Journey, Route }
+import ./route { Route, is_too_late }
 import ./supply { Supply, unlimited }
-
-// The names of some items that travel together.
-pub type Parcel = List<Text> where it.size > 0
 
 // A warehouse that can reach the destination. It lists the items that it has a preparation time
 // for.
@@ -63,6 +60,7 @@ pub fn Task.least_end(self) -> Int { @start + @work }
 
 // Returns none if the warehouse doesn't list the item, or never has enough of it.
 pub fn Source.task(self, item: Str, count: Count, now: Minute) -> Task? {
+  claim (result is not none) == (@total(item) >= count)
   claim if result is some(task) { @is_task(task, item, count, now) }
   claim every deadline: Day {
     (@units_by(item, now, deadline) >= count)
@@ -129,139 +127,138 @@ pub fn Source.window(self, need: Need, now: Minute, deadline: Day) -> Window {
   Window { units: @supply(need.item).available(need.count, last), last_order: last }
 }
 
-// Whether this warehouse has every item in the parcel, and each of them can arrive by `deadline`.
-pub spec fn Source.sends_by(self, parcel: [Text], ordered: Minute, deadline: Day) -> Bool {
-  every item in parcel {
-    @preparation.get(item) is some(work) and @route.arrives_by(ordered, work, deadline)
-  }
+// Whether this warehouse can deliver all the units of each item by `deadline`.
+pub spec fn Source.sends_by(self, needs: [Need], ordered: Minute, deadline: Day) -> Bool {
+  every need in needs { @units_by(need.item, ordered, deadline) >= need.count }
 }
 
 pub spec fn can_arrive_by(
   sources: [Source],
-  parcel: [Text],
+  needs: [Need],
   ordered: Minute,
   deadline: Day,
 ) -> Bool {
-  any source in sources { source.sends_by(parcel, ordered, deadline) }
+  any source in sources { source.sends_by(needs, ordered, deadline) }
 }
 
-// Whether some warehouse can deliver the parcel on `day`, and none can sooner.
-pub spec fn is_first_day(sources: [Source], parcel: [Text], ordered: Minute, day: Day) -> Bool {
-  every deadline: Day {
-    can_arrive_by(sources, parcel, ordered, deadline) == (day <= deadline)
-  }
-}
-
-// A parcel that can make one deadline can make any later one.
-pub proof fn makes_later_deadlines(sources: [Source], parcel: [Text], ordered: Minute, day: Day) {
-  require can_arrive_by(sources, parcel, ordered, day)
+// Returns when all the items would be packed if packing never stopped, or none if the warehouse
+// never has enough of one.
+pub fn Source.least_end(self, needs: Needs, now: Minute) -> Int? {
+  claim (result is not none) == every need in needs { @total(need.item) >= need.count }
   claim every deadline: Day {
-    if day <= deadline { can_arrive_by(sources, parcel, ordered, deadline) }
+    if @sends_by(needs, now, deadline) { result is some(end) and not is_too_late(end, deadline) }
+  }
+
+  var end: Int = now
+  for need in needs {
+    end = max(end, (try @task(need.item, need.count, now)).least_end())
+  }
+
+  end
+}
+
+pub data SlowestItem { need: read Need, task: Task, packed: Minute }
+
+// Whether all of an item's units are there in time for it to be packed by `deadline`.
+pub spec fn Source.packs_by(self, need: Need, now: Minute, deadline: Minute) -> Bool {
+  opaque
+  any task: Task {
+    @is_task(task, need.item, need.count, now)
+      and @route.hours.packs_by(task.start, task.work, deadline)
   }
 }
 
-pub data SlowestItem { name: Str, work: Size }
-
-// Returns the first item that takes longest to prepare, or none if the warehouse lacks an item.
-pub fn Source.slowest(self, parcel: Parcel) -> SlowestItem? {
-  claim (result is not none) == every item in parcel { @preparation.has(item) }
+// Returns the first item that's packed last, or none if some item is never packed.
+pub fn Source.slowest(self, needs: Needs, now: Minute) -> SlowestItem? {
+  from needs
   claim if result is some(slowest) {
-    (any item in parcel {
-      item == slowest.name and @preparation.get(item) == slowest.work
-    })
-      and every item in parcel {
-        @preparation.get(item) is some(work) and work <= slowest.work
-      }
+    needs.has(slowest.need)
+      and @is_task(slowest.task, slowest.need.item, slowest.need.count, now)
+      and @route.hours.finish(slowest.task.start, slowest.task.work) == slowest.packed
+      and every need in needs { @packs_by(need, now, slowest.packed) }
   }
 
-  var slowest = SlowestItem { name: parcel[0], work: try @preparation.get(parcel[0]) }
-  for name in parcel {
-    work = try @preparation.get(name)
-    if work > slowest.work { slowest = SlowestItem { name, work } }
+  claim every deadline: Day {
+    @sends_by(needs, now, deadline)
+      == (result is some(slowest)
+        and @route.arrives_by(slowest.task.start, slowest.task.work, deadline))
+  }
+
+  var slowest: SlowestItem? = none
+  for need in needs {
+    task = try @task(need.item, need.count, now)
+    packed = try @route.hours.finish(task.start, task.work)
+    if slowest is not some(found) or found.packed < packed {
+      slowest = SlowestItem { need, task, packed }
+    }
   }
 
   slowest
 }
 
-pub fn Source.journey(self, parcel: Parcel, ordered: Minute) -> Journey? {
-  // The parcel isn't packed until each of its items has had its preparation time.
-  claim if result is some(journey) {
-    every item in parcel {
-      @preparation.get(item) is some(work) and @route.allows(ordered, work, journey)
+// Returns the day on which the units would arrive together, or none if that's after `limit`.
+pub fn Source.arrival_together(self, needs: Needs, now: Minute, limit: Day) -> Day? {
+  claim if result is some(day) { day <= limit }
+  claim every deadline: Day {
+    if deadline <= limit or result is not none {
+      @sends_by(needs, now, deadline) == (result is some(day) and day <= deadline)
     }
   }
 
-  claim if result is some(journey) {
-    @slowest(parcel) is some(slowest) and @route.is_prompt(ordered, slowest.work, journey)
-  }
-
-  claim every deadline: Day {
-    @sends_by(parcel, ordered, deadline)
-      == (result is some(journey) and journey.trip.delivered <= deadline)
-  }
-
-  @route.journey(ordered, (try @slowest(parcel)).work)
+  // Finding the slowest item takes time for each day of packing, so ask this first.
+  if is_too_late(try @least_end(needs, now), limit) { return none }
+  @arrival((try @slowest(needs, now)).task, limit)
 }
 
-// Whether the parcel plainly can't arrive from here by `deadline`. Following a journey takes time
-// for each day of it, so ask this first.
-pub fn Source.is_hopeless(self, parcel: Parcel, ordered: Minute, deadline: Day) -> Bool {
-  claim if result { not @sends_by(parcel, ordered, deadline) }
-
-  slowest = @slowest(parcel) else return true
-  @route.is_hopeless(ordered, slowest.work, deadline)
-}
-
-pub fn Source.can_send(self, parcel: Parcel, ordered: Minute, deadline: Day) -> Bool {
-  claim result == @sends_by(parcel, ordered, deadline)
-
-  if @is_hopeless(parcel, ordered, deadline) { return false }
-  @journey(parcel, ordered) is some(journey) and journey.trip.delivered <= deadline
-}
-
-fn Source.last_order(self, parcel: Parcel, now: Minute, deadline: Day) -> Minute? {
+fn Source.last_order(self, needs: Needs, now: Minute, deadline: Day) -> Minute? {
   claim every ordered: Minute {
     if now <= ordered {
-      @sends_by(parcel, ordered, deadline) == (result is some(last) and ordered <= last)
+      @sends_by(needs, ordered, deadline) == (result is some(last) and ordered <= last)
     }
   }
 
-  @route.last_order(now, (try @slowest(parcel)).work, deadline)
-}
-
-// Returns the first day on which any warehouse can deliver the parcel.
-pub fn first_arrival(sources: [Source], parcel: Parcel, ordered: Minute) -> Day? {
-  claim every deadline: Day {
-    can_arrive_by(sources, parcel, ordered, deadline) == (result is some(day) and day <= deadline)
+  if is_too_late(try @least_end(needs, now), deadline) { return none }
+  var last: Minute = clock.last_minute
+  for need in needs {
+    window = @window(need, now, deadline)
+    if window.units < need.count { return none }
+    last = min(last, window.last_order)
   }
 
-  // The warehouse with the least work to do sets a date for the others to beat.
-  quickest = try sources.min_by(source => source.slowest(parcel)?.work else Int.max_value())
-  var first = quickest.journey(parcel, ordered)?.trip.delivered
+  last
+}
+
+// Returns the first day on which any warehouse can deliver all the units.
+pub fn first_arrival(sources: [Source], needs: Needs, ordered: Minute) -> Day? {
+  claim every deadline: Day {
+    can_arrive_by(sources, needs, ordered, deadline) == (result is some(day) and day <= deadline)
+  }
+
+  // The warehouse that could be done first sets a date for the others to beat.
+  quickest =
+    try sources.find_min_by(source => source.least_end(needs, ordered) else Int.max_value())
+  var first = sources[quickest].arrival_together(needs, ordered, last_day)
   for at, source in sources {
     invariant every deadline: Day {
-      (quickest.sends_by(parcel, ordered, deadline)
-          or can_arrive_by(sources[..at], parcel, ordered, deadline))
+      (sources[quickest].sends_by(needs, ordered, deadline)
+          or can_arrive_by(sources[..at], needs, ordered, deadline))
         == (first is some(day) and day <= deadline)
     }
 
-    to_beat = first else last_day
-    if source.is_hopeless(parcel, ordered, to_beat) { continue }
-    journey = source.journey(parcel, ordered) else continue
-    first = min(to_beat, journey.trip.delivered)
+    if at == quickest { continue }
+    first = source.arrival_together(needs, ordered, first else last_day) else continue
   }
 
   first
 }
 
 // Returns the last minute, from `now` on, at which any warehouse can still make the deadline.
-pub fn last_order(sources: [Source], parcel: Parcel, now: Minute, deadline: Day) -> Minute? {
+pub fn last_order(sources: [Source], needs: Needs, now: Minute, deadline: Day) -> Minute? {
   claim every ordered: Minute {
     if now <= ordered {
-      can_arrive_by(sources, parcel, ordered, deadline)
-        == (result is some(last) and ordered <= last)
+      can_arrive_by(sources, needs, ordered, deadline) == (result is some(last) and ordered <= last)
     }
   }
 
-  sources.filter_map(source => source.last_order(parcel, now, deadline)).max()
+  sources.filter_map(source => source.last_order(needs, now, deadline)).max()
 }

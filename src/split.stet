@@ -1,121 +1,102 @@
-// Splits a basket so that each item arrives as soon as it can.
+// Splits a basket so that by every day, as many units have arrived as possibly could.
+import ./basket { Count, Need, Needs, Parcel, counts_of, needs_of }
 import ./clock { Day, Minute }
-import ./sources { Parcel, Source, can_arrive_by, first_arrival, is_first_day }
+import ./sources { Source }
+import ./waves { Wave, next_day, wave_by }
 
-// Whether `day` is the first on which each item could arrive alone, and one warehouse can deliver
-// them all by then.
-pub spec fn delays_nothing(sources: [Source], parcel: [Text], ordered: Minute, day: Day) -> Bool {
-  can_arrive_by(sources, parcel, ordered, day)
-    and every item in parcel { is_first_day(sources, [item], ordered, day) }
+// What's left of a basket, as its parcels are sent in the order that they arrive.
+pub type Split {
+  pub readonly waiting: List<Text>,  // in the basket's order
+  lines: Map<Text, Line>,            // by item
 }
 
-// Returns the parcels in the order that they arrive, or none if some item can't arrive at all.
-// Items that arrive on the same day travel together where they can.
-pub fn split(sources: [Source], basket: [Text], ordered: Minute) -> List<Parcel>? {
-  // Nothing is lost, and nothing is sent twice.
-  claim if result is some(parcels) {
-    every item: Text {
-      parcels.sum(parcel => parcel.count_of(item)) == basket.count_of(item)
-    }
+// A parcel, and the position of the source that sends it. `needs` counts its items, and any of the
+// same that earlier parcels took from that source.
+pub data Dispatch { sender: Size, items: Parcel, needs: Needs, day: Day, last_order: Minute }
+
+// One of the basket's items: how many units have been sent, how many of those each source gave, and
+// the wave that the next ones arrive in.
+data Line { need: Need, sent: Size, taken: List<Size>, wave: Wave }
+
+// Every unit has to be able to arrive before the calendar ends.
+pub fn Split.new(sources: [Source], basket: Parcel, now: Minute) -> Split {
+  var lines = Map<Text, Line>()
+  for item, count in counts_of(basket) {
+    lines[item] = Line.new(sources, Need { item, count }, now)
   }
 
-  claim (result is not none)
-    == every item in basket { can_arrive_by(sources, [item], ordered, clock.last_day) }
-  claim if result is some(parcels) {
-    every parcel in parcels {
-      any due: Day { delays_nothing(sources, parcel, ordered, due) }
-    }
-  }
-
-  var waiting = List<Waiting>()
-  for at, item in basket {
-    invariant every each in waiting { each.is_right(sources, ordered) }
-    invariant every name: Text {
-      waiting.count(each => each.item == name) == basket[..at].count_of(name)
-    }
-
-    day = try first_arrival(sources, [item], ordered)
-    can_send = sources.map(source => source.can_send([item], ordered, day))
-    waiting.push(Waiting { item, day, can_send })
-  }
-
-  var parcels = List<Parcel>()
-  while waiting.map(each => each.day).min() is some(day) {
-    decreases waiting.size
-    invariant every each in waiting { each.is_right(sources, ordered) }
-    invariant every parcel in parcels {
-      any due: Day { delays_nothing(sources, parcel, ordered, due) }
-    }
-
-    invariant every name: Text {
-      parcels.sum(parcel => parcel.count_of(name)) + waiting.count(each => each.item == name)
-        == basket.count_of(name)
-    }
-
-    sender = fullest_source(waiting, day, sources.size)
-    parcel = take_parcel(edit waiting, day, sender)
-    prove every item in parcel {
-      is_first_day(sources, [item], ordered, day) and sources[sender].sends_by([item], ordered, day)
-    }
-
-    prove sources[sender].sends_by(parcel, ordered, day)
-    prove delays_nothing(sources, parcel, ordered, day)
-    parcels.push(parcel)
-  }
-
-  parcels
+  Split { waiting: basket, lines }
 }
 
-// An item that's in no parcel yet, the first day it can arrive, and which sources manage that day.
-data Waiting { item: Text, day: Day, can_send: List<Bool> }
+// Sends the next parcel. Units that arrive on the same day travel together where they can.
+pub fn Split.next(edit self, sources: [Source], now: Minute) -> Dispatch {
+  day = @lines.filter_map((_, line) => line.next_day()).min() else panic("some unit is waiting")
+  sender = fullest_source(@lines, day, sources.size)
+  items: Parcel = take_parcel(edit @waiting, @lines, day, sender)
+  var needs = List<Need>(), last_order: Minute = clock.last_minute
+  for item, count in counts_of(items) {
+    edit line = @lines[item]
+    last_order = min(last_order, line.wave.last_order(line.need.count, now))
+    line.send(sources, sender, count, now)
+    needs.push(Need { item, count: line.taken[sender] })
+  }
 
-spec fn Waiting.is_right(self, sources: [Source], ordered: Minute) -> Bool {
-  is_first_day(sources, [@item], ordered, @day)
-    and @can_send.size == sources.size
-    and @can_send.has(true)
-    and every at, source in sources { @can_send[at] == source.sends_by([@item], ordered, @day) }
+  Dispatch { sender, items, needs, day, last_order }
 }
 
-// Returns the position of the first source that can send most of a day's items. Choosing that way
+fn Line.new(sources: [Source], take need: Need, now: Minute) -> Line {
+  taken = List<Size>.filled(sources.size, 0)
+  wave = next_wave(sources, need, taken, now)
+  Line { need, sent: 0, taken, wave }
+}
+
+fn Line.next_day(self) -> Day? {
+  if @sent < @need.count { @wave.day } else { none }
+}
+
+// Returns how many of this item's waiting units one source can deliver, if `day` is their first.
+fn Line.room(self, day: Day, sender: Size) -> Size {
+  if @wave.day != day { return 0 }
+  min(@need.count - @sent, @wave.windows[sender].units - @taken[sender])
+}
+
+fn Line.send(edit self, sources: [Source], sender: Size, count: Count, now: Minute) {
+  @taken[sender] += count
+  @sent += count
+  if @sent < @need.count and @taken == @wave.windows.map(window => window.units) {
+    @wave = next_wave(sources, @need, @taken, now)
+  }
+}
+
+fn next_wave(sources: [Source], need: Need, taken: [Size], now: Minute) -> Wave {
+  day = next_day(sources, need.item, taken, now) else panic("every unit can arrive")
+  wave_by(sources, need, now, day)
+}
+
+// Returns the position of the first source that can send most of a day's units. Choosing that way
 // always finds a single parcel if there is one, but otherwise may not find the very fewest.
-fn fullest_source(waiting: [Waiting], day: Day, source_count: Size) -> Int {
-  proved require every each in waiting { each.can_send.size == source_count }
-  proved require any each in waiting { each.day == day and each.can_send.has(true) }
-  claim never panics
-  claim 0 <= result < source_count
-  claim any each in waiting { each.day == day and each.can_send[result] }
-
-  due = waiting.filter(each => each.day == day)
-  loads = List.filled_by(source_count, sender => due.count(each => each.can_send[sender]))
-  loads.find_min_by(load => -load) else panic("an item that can arrive has a source")
+fn fullest_source(lines: Map<Text, Line>, day: Day, source_count: Size) -> Size {
+  due = lines.filter_map((_, line) => if line.next_day() == day { line } else { none })
+  loads = List.filled_by(source_count, sender => due.sum(line => i128(line.room(day, sender))))
+  loads.find_min_by(load => -load) else panic("a unit that can arrive has a source")
 }
 
-// Removes the items that one source can deliver on their first day, and returns their names.
-fn take_parcel(edit waiting: List<Waiting>, day: Day, sender: Int) -> List<Text> {
-  proved require every each in waiting { 0 <= sender < each.can_send.size }
-  proved require any each in waiting { each.day == day and each.can_send[sender] }
-  claim never panics
-  claim result.size > 0 and waiting.size < (old waiting).size
-  claim every name: Text {
-    result.count_of(name) + waiting.count(each => each.item == name)
-      == (old waiting).count(each => each.item == name)
-  }
-
-  claim every name in result {
-    any each in old waiting {
-      each.item == name and each.day == day and each.can_send[sender]
+// Removes the first units of each item that one source has room for, and returns their names.
+fn take_parcel(
+  edit waiting: List<Text>,
+  lines: Map<Text, Line>,
+  day: Day,
+  sender: Size,
+) -> List<Text> {
+  var parcel = List<Text>(), rest = List<Text>(), packed = Map<Text, Size>()
+  for item in waiting {
+    count = packed.get(item) else 0
+    if count < lines[item].room(day, sender) {
+      packed[item] = count + 1
+      parcel.push(item)
+    } else {
+      rest.push(item)
     }
-  }
-
-  claim every each in waiting { (old waiting).has(each) }
-
-  var parcel = List<Text>(), rest = List<Waiting>()
-  for at, next in waiting {
-    invariant parcel.size + rest.size == at
-    invariant parcel.size > 0
-      or every each in waiting[..at] { not (each.day == day and each.can_send[sender]) }
-
-    if next.day == day and next.can_send[sender] { parcel.push(next.item) } else { rest.push(next) }
   }
 
   waiting = rest

@@ -8,6 +8,17 @@ pub spec fn units_by(sources: [Source], item: Str, ordered: Minute, deadline: Da
   sources.sum(source => source.units_by(item, ordered, deadline))
 }
 
+// How many of a basket's units of an item can arrive by `deadline`.
+pub spec fn most_by(
+  sources: [Source],
+  basket: [Text],
+  item: Text,
+  ordered: Minute,
+  deadline: Day,
+) -> Int {
+  min(basket.count_of(item), units_by(sources, item, ordered, deadline))
+}
+
 // What each warehouse can have delivered by a day, including on earlier ones.
 pub data Wave { day: Day, windows: List<Window> }
 
