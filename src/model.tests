@@ -4,8 +4,9 @@ import time
 import tzdata
 import zone
 import ./days { Weekday }
-import ./quote { Steps }
+import ./quote { ShortItem, Steps }
 import ./settings { ShopSettings, WarehouseSettings }
+import ./stock { ItemStock, StockSettings }
 
 fn is_listed(weekdays: [Weekday], holidays: [time.Date], date: time.Date) -> Bool {
   weekdays.any(weekday => Int(weekday) + 1 == date.weekday()) and not holidays.has(date)
@@ -15,16 +16,14 @@ fn next_day(date: time.Date) -> time.Date { date.plus_days(1) else panic("tests 
 
 fn zone_of(name: Str) -> zone.Zone { tzdata.load(name) else panic("not a time zone") }
 
-// The item that's ready last, the minutes that were spent on it, and when those began and ended.
-data Packing { item: Text, minutes: Int, started: Moment, packed: Moment }
+// One item's preparation, from the minute at which both the order and the units are there.
+data Packing { item: Text, minutes: Int, ready: Moment, started: Moment, packed: Moment }
 
-// Prepares the items side by side. Returns none if the warehouse lacks one.
-fn pack(warehouse: WarehouseSettings, items: [Text], placed: Moment) -> Packing? {
-  var left = List<Int>()
-  for item in items { left.push(try warehouse.preparation_minutes.get(item)) }
+fn pack(warehouse: WarehouseSettings, item: Text, ready: Moment) -> Packing? {
+  minutes: Int = try warehouse.preparation_minutes.get(item)
   local = zone_of(warehouse.time_zone)
-  var now = placed.round_up(1m), started = now, item = items[0], minutes = 0
-  while left.find_where(needed => needed > 0) is some(unfinished) {
+  var now = ready, started = now, spent = 0
+  while spent < minutes {
     wall = local.to_local(now)
     is_open = warehouse.packing_hours.any(shift => {
       shift.from.minutes <= wall.time.hour * 60 + wall.time.minute < shift.to.minutes
@@ -32,17 +31,23 @@ fn pack(warehouse: WarehouseSettings, items: [Text], placed: Moment) -> Packing?
     })
 
     if is_open {
-      if minutes == 0 { started = now }
-      minutes += 1
-      item = items[unfinished]
-      for edit needed in left { needed -= 1 }
+      if spent == 0 { started = now }
+      spent += 1
     }
 
     now += 1m
   }
 
-  Packing { item, minutes, started, packed: now }
+  Packing { item, minutes, ready, started, packed: now }
 }
+
+// Returns when each unit of an item is there, in order.
+fn unit_times(entry: ItemStock, placed: Moment) -> List<Moment> {
+  due = entry.due.flat_map(each => List.filled(each.quantity, max(placed, each.at)))
+  (List.filled(entry.on_hand, placed) + due).map(at => at.round_up(1m)).sorted()
+}
+
+pub fn units_of(items: [Text], item: Str) -> Int { items.count(each => each == item) }
 
 fn pickup_time(local: zone.Zone, date: time.Date, minutes: Int) -> Moment {
   wall = zone.LocalTime { date, time: time.TimeOfDay.from_ms_since_midnight(0) }.plus(1m * minutes)
@@ -53,16 +58,37 @@ fn pickup_time(local: zone.Zone, date: time.Date, minutes: Int) -> Moment {
 }
 
 // One of a shop's methods, going to one of its destinations.
-pub data Model { shop: read ShopSettings, method: Str, destination: Str }
+pub data Model { shop: read ShopSettings, stock: read StockSettings, method: Str, destination: Str }
 
-// Follows a parcel from one warehouse, if that can send it.
-pub fn Model.steps_from(self, name: Str, items: [Text], placed: Moment) -> Steps? {
+// Returns the first minute, from the order's on, at which a warehouse has so many of an item.
+fn Model.ready(self, name: Str, item: Str, count: Int, placed: Moment) -> Moment? {
+  items = @stock.get(name) else return placed.round_up(1m)
+  entry = items.get(item) else return placed.round_up(1m)
+  unit_times(entry, placed).get(count - 1)
+}
+
+// Follows a parcel from one warehouse, if that can send it after the units that are `gone`.
+pub fn Model.steps_from(
+  self,
+  name: Str,
+  items: [Text],
+  placed: Moment,
+  gone: [Text] = [],
+) -> Steps? {
   warehouse = try @shop.warehouses.get(name)
   carrier = try @shop.methods.get(@method)
   home = try @shop.destinations.get(@destination)
   shipping = try warehouse.shipping.get(@method)
   transit_days: Int = try shipping.transit_days.get(@destination)
-  packing = try pack(warehouse, items, placed)
+
+  // The items are prepared side by side, and the parcel waits for the one that's packed last.
+  var packings = List<Packing>()
+  for item in items {
+    ready = try @ready(name, item, units_of(gone + items, item), placed)
+    packings.push(try pack(warehouse, item, ready))
+  }
+
+  packing = try packings.first_where(each => packings.all(other => other.packed <= each.packed))
 
   local = zone_of(warehouse.time_zone)
   holidays = warehouse.holidays + carrier.holidays
@@ -103,6 +129,7 @@ pub fn Model.steps_from(self, name: Str, items: [Text], placed: Moment) -> Steps
   Steps {
     slowest_item: packing.item,
     preparation_minutes: packing.minutes,
+    in_stock: if packing.ready > placed.round_up(1m) { packing.ready } else { none },
     preparation_starts: packing.started,
     packed: packing.packed,
     picked_up,
@@ -116,31 +143,98 @@ pub fn Model.arrival_together(self, items: [Text], placed: Moment) -> time.Date?
   @shop.warehouses.filter_map((name, _) => @steps_from(name, items, placed)?.delivered).min()
 }
 
-pub fn Model.arrival_apart(self, items: [Text], placed: Moment) -> time.Date? {
+// Returns the first days on which each of some units of an item could arrive. There are fewer days
+// than units if the warehouses have too few.
+fn Model.unit_dates(self, item: Text, count: Int, placed: Moment) -> List<time.Date> {
   var dates = List<time.Date>()
-  for item in items { dates.push(try @arrival_together([item], placed)) }
-  dates.max()
+  for name, _ in @shop.warehouses {
+    for gone in 0..count {
+      dates.push((@steps_from(name, [item], placed, List.filled(gone, item)) else break).delivered)
+    }
+  }
+
+  copy dates.sorted().first_items(count)
 }
 
-// Returns the warehouse that delivers a parcel first, or on a tie, the first in the shop's file.
-pub fn Model.sender(self, items: [Text], placed: Moment) -> Text? {
+// Returns the day of each unit in a basket, where those that come first go first.
+pub fn Model.dates_apart(self, items: [Text], placed: Moment) -> List<time.Date>? {
+  var by_item = Map<Text, List<time.Date>>(), dates = List<time.Date>()
+  for at, item in items {
+    days = by_item.get_or_insert_by(item, () => @unit_dates(item, units_of(items, item), placed))
+    dates.push(try days.get(units_of(items[..at], item)))
+  }
+
+  dates
+}
+
+pub fn Model.arrival_apart(self, items: [Text], placed: Moment) -> time.Date? {
+  (try @dates_apart(items, placed)).max()
+}
+
+pub fn Model.is_sent(self, item: Str) -> Bool {
+  @shop.warehouses.any((_, warehouse) => {
+    warehouse.preparation_minutes.has(item)
+      and warehouse.shipping.get(@method) is some(shipping)
+      and shipping.transit_days.has(@destination)
+  })
+}
+
+pub fn Model.short_items(self, items: [Text], placed: Moment) -> List<ShortItem> {
+  var short = List<ShortItem>()
+  for at, item in items {
+    if items[..at].has(item) or not @is_sent(item) { continue }
+    wanted = units_of(items, item)
+    available = @unit_dates(item, wanted, placed).size
+    if available < wanted { short.push(ShortItem { item, wanted, available }) }
+  }
+
+  short
+}
+
+pub data Load { warehouse: Text, items: List<Text>, steps: Steps }
+
+// The warehouse that delivers a parcel first sends it, or on a tie, the first in the shop's file.
+pub fn Model.load_together(self, items: [Text], placed: Moment) -> Load? {
   first = try @arrival_together(items, placed)
-  for name, _ in @shop.warehouses {
-    if @steps_from(name, items, placed)?.delivered == first { return name }
+  for warehouse, _ in @shop.warehouses {
+    steps = @steps_from(warehouse, items, placed) else continue
+    if steps.delivered == first { return Load { warehouse, items, steps } }
   }
 
   none
 }
 
-// Groups the items by the day that each can first arrive. The warehouse that can send most of a
-// day's items goes first.
-pub fn Model.parcels(self, items: [Text], placed: Moment) -> List<List<Text>> {
-  day = items.filter_map(item => @arrival_together([item], placed)).min() else return []
-  var fullest = List<Text>()
-  for name, _ in @shop.warehouses {
-    load = items.filter(item => @steps_from(name, [item], placed)?.delivered == day)
-    if load.size > fullest.size { fullest = load }
+// Groups the units by the day that each can first arrive. The warehouse that can send most of a
+// day's units goes first.
+pub fn Model.loads_apart(self, items: [Text], placed: Moment) -> List<Load>? {
+  dates = try @dates_apart(items, placed)
+  var waiting = List.filled_by(items.size, at => at), loads = List<Load>()
+  while waiting.map(at => dates[at]).min() is some(day) {
+    var fullest = List<Int>(), sender = ""
+    for name, _ in @shop.warehouses {
+      var gone = gone_from(loads, name), picked = List<Int>()
+      for at in waiting {
+        if dates[at] == day and @steps_from(name, [items[at]], placed, gone)?.delivered == day {
+          picked.push(at)
+          gone.push(items[at])
+        }
+      }
+
+      if picked.size > fullest.size {
+        fullest = picked
+        sender = name
+      }
+    }
+
+    parcel = fullest.map(at => items[at])
+    steps = @steps_from(sender, parcel, placed, gone_from(loads, sender)) else panic("no sender")
+    loads.push(Load { warehouse: sender, items: parcel, steps })
+    waiting.retain(at => not fullest.has(at))
   }
 
-  [fullest] + @parcels(items.filter(item => not fullest.has(item)), placed)
+  loads
+}
+
+fn gone_from(loads: [Load], warehouse: Str) -> List<Text> {
+  loads.filter(each => each.warehouse == warehouse).flat_map(each => each.items)
 }

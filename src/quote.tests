@@ -1,5 +1,5 @@
 import zone
-import ./helpers { day, example_json, moment, no_stock }
+import ./helpers { day, example_json, example_stock_json, moment, no_stock }
 import ./settings { ShopSettings }
 
 fn offers(items: List<Text>, destination: Str, placed: Str) -> List<Offer> {
@@ -164,4 +164,58 @@ test "a parcel that goes west still counts its transit days from the warehouse's
   // Thursday's pickup is at 22:00 on Wednesday in Los Angeles.
   expect teapot_between("Asia/Tokyo", "America/Los_Angeles", "15:00", 0)
     == "2027-01-07 by 2027-01-07 05:15"
+}
+
+// Quotes the standard method to London, at 14:00 on Wednesday, January 6.
+fn with_stock(items: List<Text>, stock_json: Str) -> Offer {
+  calendars = Shop.from_json(example_json())
+  order = Order { items, destination: "london", placed: moment("2027-01-06 14:00") }
+  quote(calendars, order, Stock.from_json(calendars, stock_json))[0]
+}
+
+test "short items are in the basket's order, each of them once" {
+  stock =
+    `{"leeds": {"mug": {"on_hand": 1}, "teapot": {"on_hand": 0}}, "venlo": {"mug": {"on_hand": 0}}}`
+  offer = with_stock(["teapot", "mug", "kettle", "mug", "teapot"], stock)
+  expect offer.short_items == [
+    ShortItem { item: "teapot", wanted: 2, available: 0 },
+    ShortItem { item: "mug", wanted: 2, available: 1 },
+  ]
+  expect offer.one_shipment is none and offer.several_shipments is none
+}
+
+test "the units that come first in the basket go first" {
+  plan = try with_stock(
+    ["mug", "mug", "kettle", "teapot", "mug"],
+    example_stock_json(),
+  ).several_shipments
+  expect plan.shipments.map(each => each.items.join("+")) == ["mug+mug+teapot", "kettle+mug"]
+}
+
+// One teapot is due at Leeds, which has none.
+fn teapot_due(at: Str) -> Text {
+  `{"leeds": {"teapot": {"on_hand": 0, "due": [{"quantity": 1, "at": "@:00Z"}]}}}`.replace("@", at)
+}
+
+test "items that are packed at the same minute tie, and the first in the basket is named" {
+  // The tray is packed at noon on Friday.
+  for items in [["teapot", "engraved-tray"], ["engraved-tray", "teapot"]] {
+    offer = with_stock(items.map(item => "{item}"), teapot_due("2027-01-08T11:15"))
+    expect (try offer.one_shipment).shipments[0].steps.slowest_item == items[0]
+  }
+}
+
+test "stock that's due in the order's own minute isn't waited for" {
+  for (at, in_stock) in [("14:00", none), ("14:01", some(moment("2027-01-06 14:01")))] {
+    offer = with_stock(["teapot"], teapot_due("2027-01-06T{at}"))
+    expect (try offer.one_shipment).shipments[0].steps.in_stock == in_stock
+  }
+}
+
+// This fails by running out of time, if a quote goes through the years in between.
+test "stock may be due thousands of years from now, but has to arrive by 9998" {
+  offer = with_stock(["mug", "teapot", "engraved-tray"], teapot_due("9000-01-08T09:00"))
+  expect summary(offer.one_shipment?.promise) == "9000-01-10 by 9000-01-07 08:00"
+  expect offer.several_shipments?.promise == offer.one_shipment?.promise
+  expect with_stock(["teapot"], teapot_due("9998-12-31T09:00")) fails OrderError.out_of_range
 }

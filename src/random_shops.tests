@@ -4,7 +4,7 @@ import time
 import tzdata
 import ./days { Weekday }
 import ./helpers { moment, no_stock }
-import ./model { Model }
+import ./model { Load, Model, units_of }
 import ./promise { Promise }
 import ./quote { Offer, Order, Plan, quote }
 import ./settings {
@@ -12,6 +12,7 @@ import ./settings {
   ShippingSettings, ShopSettings, WarehouseSettings,
 }
 import ./shop { Shop }
+import ./stock { DueStock, ItemStock, Stock, StockSettings }
 
 // Each has a time zone, and a time some days before its clocks change.
 table Season        | zone: Str             | start: Str {
@@ -110,9 +111,26 @@ fn Dice.shop(edit self) -> ShopSettings {
   }
 }
 
-fn Dice.order(edit self, has_seconds: Bool) -> Order {
+// Some of these are before the order, and a few are a second past the minute.
+fn Dice.restock(edit self) -> DueStock {
+  at = moment(@season.start) + 30m * @rng.below(10 * 48) + if @rng.below(4) == 0 { 1s } else { 0s }
+  DueStock { quantity: @rng.below(4), at }
+}
+
+fn Dice.item_stock(edit self) -> ItemStock {
+  ItemStock { on_hand: @rng.below(3), due: List.filled_by(@rng.below(4), _ => @restock()) }
+}
+
+fn Dice.stock(edit self, given: ShopSettings) -> StockSettings {
+  Map.of(@most_of(given.warehouses.keys()), name => {
+    listed = @most_of(given.warehouses[name].preparation_minutes.keys())
+    (name, Map.of(listed, item => (item, @item_stock())))
+  })
+}
+
+fn Dice.order(edit self, has_seconds: Bool, most_units: Int = 3) -> Order {
   Order {
-    items: List.filled_by(1 + @rng.below(3), _ => all_items[@rng.below(3)]),
+    items: List.filled_by(1 + @rng.below(most_units), _ => all_items[@rng.below(3)]),
     destination: all_destinations[@rng.below(2)],
     placed: moment(@season.start) + 15m * @rng.below(6 * 96) + if has_seconds { 1s } else { 0s },
   }
@@ -132,31 +150,64 @@ fn check_shipments(slow: Model, order: Order, plan: Plan) {
   customer = tzdata.load(slow.shop.destinations[slow.destination].time_zone) else panic("no zone")
   for each in plan.shipments {
     expect customer.to_local(each.steps.picked_up).date <= each.promise.arrives
-    expect each.warehouse == slow.sender(each.items, order.placed)
-    expect each.steps == slow.steps_from(each.warehouse, each.items, order.placed)
+    expect each.steps.delivered == each.promise.arrives
     expect order.placed
       <= each.steps.preparation_starts
       <= each.steps.packed
       <= each.steps.picked_up
   }
+
+  check_stock(slow.stock, plan)
+}
+
+// Whatever the model says, nothing is packed until its warehouse has had that many units.
+fn check_stock(stock: StockSettings, plan: Plan) {
+  for warehouse, entries in stock {
+    for item, entry in entries {
+      var taken = 0
+      for each in plan.shipments {
+        if each.warehouse != warehouse or not each.items.has(item) { continue }
+        taken += units_of(each.items, item)
+        until = if item == each.steps.slowest_item {
+          each.steps.preparation_starts
+        } else {
+          each.steps.packed
+        }
+
+        expect taken
+          <= entry.on_hand + entry.due.filter(due => due.at <= until).sum(due => due.quantity)
+      }
+    }
+  }
+}
+
+fn loads_of(plan: Plan) -> List<Load> {
+  plan.shipments.map(each => Load {
+    warehouse: each.warehouse,
+    items: each.items,
+    steps: each.steps,
+  })
 }
 
 fn check_offer(slow: Model, order: Order, offer: Offer) {
   Order { items, placed, .. } = order
-  expect offer.unavailable_items
-    == items.filter(item => slow.arrival_together([item], placed) is none)
+  expect offer.unavailable_items == items.filter(item => not slow.is_sent(item))
+  expect offer.short_items == slow.short_items(items, placed)
   check(offer.one_shipment?.promise, placed, at => slow.arrival_together(items, at))
   check(offer.several_shipments?.promise, placed, at => slow.arrival_apart(items, at))
-  if offer.one_shipment is some(one) { check_shipments(slow, order, one) }
+  if offer.one_shipment is some(one) {
+    check_shipments(slow, order, one)
+    expect loads_of(one) == [slow.load_together(items, placed) else panic("no sender")]
+  }
 
   several = offer.several_shipments else return
   check_shipments(slow, order, several)
-  expect several.shipments.map(each => each.items) == slow.parcels(items, placed)
+  expect loads_of(several) == slow.loads_apart(items, placed)
   for each in several.shipments {
-    check(each.promise, placed, at => slow.arrival_apart(each.items, at))
-    for item in each.items {
-      expect slow.arrival_together([item], placed) == each.promise.arrives
-    }
+    // Its cutoff is for all the units of its items that the plan brings by then.
+    by_then = several.shipments.filter(other => other.promise.arrives <= each.promise.arrives)
+    units = by_then.flat_map(other => other.items).filter(item => each.items.has(item))
+    check(each.promise, placed, at => slow.arrival_apart(units, at))
   }
 
   // The basket is only split if that gets something there sooner, or it can't go together.
@@ -165,23 +216,28 @@ fn check_offer(slow: Model, order: Order, offer: Offer) {
   }
 }
 
-fn check_a_shop(edit dice: Dice, has_seconds: Bool) {
-  given = dice.shop()
+fn check_a_quote(given: ShopSettings, entries: StockSettings, order: Order) {
   calendars = Shop.new(given)
-  order = dice.order(has_seconds)
+  stock = Stock.new(calendars, entries)
   unknown = order.items.first_where(item => {
     not given.warehouses.any((_, warehouse) => warehouse.preparation_minutes.has(item))
   })
 
   if unknown is some(item) {
-    expect quote(calendars, order, no_stock) fails quote.OrderError.unknown_item(item)
+    expect quote(calendars, order, stock) fails quote.OrderError.unknown_item(item)
     return
   }
 
-  offers = quote(calendars, order, no_stock)
+  offers = quote(calendars, order, stock)
   expect offers.map(offer => offer.method) == all_methods
   for offer in offers {
-    slow = Model { shop: given, method: offer.method, destination: order.destination }
+    slow = Model {
+      shop: given,
+      stock: entries,
+      method: offer.method,
+      destination: order.destination,
+    }
+
     check_offer(slow, order, offer)
   }
 }
@@ -190,7 +246,20 @@ fn check_a_shop(edit dice: Dice, has_seconds: Bool) {
 test "quotes agree with the model" (season: Season, seed: u32, has_seconds: Bool) {
   set_time_limit(120s)
   var dice = Dice { rng: random.new(seed), season }
-  for _ in 0..12 { check_a_shop(edit dice, has_seconds) }
+  for _ in 0..12 {
+    given = dice.shop()
+    check_a_quote(given, StockSettings(), dice.order(has_seconds))
+  }
+}
+
+test "quotes with stock agree with the model" (season: Season, seed: u32, has_seconds: Bool) {
+  set_time_limit(120s)
+  var dice = Dice { rng: random.new(seed), season }
+  for _ in 0..6 {
+    given = dice.shop()
+    entries = dice.stock(given)
+    check_a_quote(given, entries, dice.order(has_seconds, most_units: 7))
+  }
 }
 
 // This fails by running out of time, if any part of a quote follows the slow warehouse to the end.
