@@ -217,15 +217,10 @@ fn Source.last_order(self, needs: Needs, now: Minute, deadline: Day) -> Minute? 
     }
   }
 
-  if is_too_late(try @least_end(needs, now), deadline) { return none }
-  var last: Minute = clock.last_minute
-  for need in needs {
-    window = @window(need, now, deadline)
-    if window.units < need.count { return none }
-    last = min(last, window.last_order)
-  }
-
-  last
+  // The stock is in time whenever the order is placed, so only the most work can make it late.
+  if @arrival_together(needs, now, deadline) is none { return none }
+  work = needs.map(need => @preparation[need.item]).max() else panic("there's an item")
+  @route.last_order(now, work, deadline)
 }
 
 // Returns the first day on which any warehouse can deliver all the units.

@@ -14,9 +14,14 @@ pub type Split {
 // same that earlier parcels took from that source.
 pub data Dispatch { sender: Size, items: Parcel, needs: Needs, day: Day, last_order: Minute }
 
-// One of the basket's items: how many units have been sent, how many of those each source gave, and
-// the wave that the next ones arrive in.
-data Line { need: Need, sent: Size, taken: List<Size>, wave: Wave }
+// One of the basket's items, and how far it's been sent.
+data Line {
+  need: Need,
+  sent: Size,
+  taken: List<Size>,  // by source
+  wave: Wave,         // The next units arrive in this.
+  senders: Set<Int>,  // These sources have more to give in that wave.
+}
 
 // Every unit has to be able to arrive before the calendar ends.
 pub fn Split.new(sources: [Source], basket: Parcel, now: Minute) -> Split {
@@ -47,7 +52,8 @@ pub fn Split.next(edit self, sources: [Source], now: Minute) -> Dispatch {
 fn Line.new(sources: [Source], take need: Need, now: Minute) -> Line {
   taken = List<Size>.filled(sources.size, 0)
   wave = next_wave(sources, need, taken, now)
-  Line { need, sent: 0, taken, wave }
+  senders = senders_of(wave, taken)
+  Line { need, sent: 0, taken, wave, senders }
 }
 
 fn Line.next_day(self) -> Day? {
@@ -63,9 +69,20 @@ fn Line.room(self, day: Day, sender: Size) -> Size {
 fn Line.send(edit self, sources: [Source], sender: Size, count: Count, now: Minute) {
   @taken[sender] += count
   @sent += count
-  if @sent < @need.count and @taken == @wave.windows.map(window => window.units) {
+  _ = @senders.swap_remove(sender)
+  if @sent < @need.count and @senders.is_empty() {
     @wave = next_wave(sources, @need, @taken, now)
+    @senders = senders_of(@wave, @taken)
   }
+}
+
+fn senders_of(wave: Wave, taken: [Size]) -> Set<Int> {
+  var senders = Set<Int>()
+  for at, window in wave.windows {
+    if taken[at] < window.units { senders.add(at) }
+  }
+
+  senders
 }
 
 fn next_wave(sources: [Source], need: Need, taken: [Size], now: Minute) -> Wave {
@@ -76,8 +93,12 @@ fn next_wave(sources: [Source], need: Need, taken: [Size], now: Minute) -> Wave 
 // Returns the position of the first source that can send most of a day's units. Choosing that way
 // always finds a single parcel if there is one, but otherwise may not find the very fewest.
 fn fullest_source(lines: Map<Text, Line>, day: Day, source_count: Size) -> Size {
-  due = lines.filter_map((_, line) => if line.next_day() == day { line } else { none })
-  loads = List.filled_by(source_count, sender => due.sum(line => i128(line.room(day, sender))))
+  var loads = List.filled(source_count, 0)
+  for _, line in lines {
+    if line.next_day() != day { continue }
+    for sender in line.senders { loads[sender] += line.room(day, sender) }
+  }
+
   loads.find_min_by(load => -load) else panic("a unit that can arrive has a source")
 }
 

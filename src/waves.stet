@@ -91,8 +91,12 @@ pub fn last_arrival(sources: [Source], need: Need, now: Minute) -> Day? {
 
   var taken = List<Size>.filled(sources.size, 0)
   loop {
-    wave = wave_by(sources, need, now, try next_day(sources, need.item, taken, now))
-    if wave.units_for(need.count, now) == need.count { return wave.day }
-    taken = wave.windows.map(window => window.units)
+    day = try next_day(sources, need.item, taken, now)
+    var found = 0
+    for at, source in sources {
+      taken[at] = source.window(need, now, day).units
+      found += taken[at]
+      if found >= need.count { return day }
+    }
   }
 }

@@ -58,3 +58,28 @@ sed -e 's/"mug": 15/"mug": 525600/' -e 's/"to": "22:00"/"to": "06:01"/' \
   "$(dirname "$0")/../examples/shop.json" > shop.json
 timeout 30 "$PROGRAM" shop.json $(yes mug | head -20) --to london --at 2027-01-06T14:00:00Z > out
 grep -qF '(by Wed 6 Jan 14:30 GMT) for Fri 8 Jan 2027' out
+
+# Nor must it when Leeds has to wait for more mugs.
+echo '{"leeds": {"mug": {"on_hand": 2, "due": [{"quantity": 18, "at": "2027-01-11T10:00:00Z"}]}}}' \
+  > stock.json
+timeout 30 "$PROGRAM" shop.json $(yes mug | head -20) --to london --at 2027-01-06T14:00:00Z \
+  --stock stock.json > out
+grep -qF '18 x mug from leeds: order within 120 h 30 min (by Mon 11 Jan 14:30 GMT) for Wed 13' out
+
+# Each of 50 warehouses gets one i0 a year for a century, so 5,000 of them take as many shipments.
+make_shop 50 2 > shop.json
+awk 'BEGIN {
+  for (w = 0; w < 50; w++) {
+    printf "%s\"w%d\":{\"i0\":{\"on_hand\":0,\"due\":[", (w ? "," : "{"), w
+    for (year = 2127; year > 2027; year--) {
+      printf "%s{\"quantity\":1,\"at\":\"%d-01-06T09:00:00Z\"}", (year < 2127 ? "," : ""), year
+    }
+    printf "]}}"
+  }
+  print "}"
+}' > stock.json
+ask $(yes i0 | head -5000) --stock stock.json > out
+grep -qF '(by Mon 6 Jan 15:00 CET) to have it all by Wed 8 Jan 2127' out
+[ "$(grep -c '^    i0 from w49:' out)" -eq 100 ]
+[ "$(grep -c '^    i0 from' out)" -eq 5000 ]
+ask $(yes i0 | head -5001) --stock stock.json | grep -qF 'Not enough i0: 5000 of 5001.'
