@@ -3,7 +3,7 @@ import time
 import ./basket { Parcel, needs_of }
 import ./clock { Day, Minute, date_of, minute_from, moment_of }
 import ./sources { Source, first_arrival, last_order }
-import ./waves { last_arrival, units_by, wave_by }
+import ./waves { last_arrival, more_time_is_no_worse, units_by, wave_by }
 
 // "Order by this moment, and it arrives on this date."
 pub data Promise { arrives: time.Date, order_by: Moment }
@@ -41,7 +41,13 @@ fn arrival(sources: [Source], items: Parcel, grouping: Grouping, ordered: Minute
   needs = needs_of(items)
   if grouping is :together { return first_arrival(sources, needs, ordered) }
   var latest: Day = clock.first_day
-  for need in needs {
+  for at, need in needs {
+    invariant every deadline: Day {
+      (latest <= deadline) == every seen in needs[..at] {
+        units_by(sources, seen.item, ordered, deadline) >= seen.count
+      }
+    }
+
     latest = max(latest, try last_arrival(sources, need, ordered))
   }
 
@@ -71,8 +77,16 @@ fn cutoff(
   }
 
   var earliest: Minute = clock.last_minute
-  for need in needs {
-    earliest = min(earliest, wave_by(sources, need, now, deadline).last_order(need.count, now))
+  for at, need in needs {
+    invariant every ordered: Minute {
+      if now <= ordered {
+        (ordered <= earliest) == every seen in needs[..at] {
+          units_by(sources, seen.item, ordered, deadline) >= seen.count
+        }
+      }
+    }
+
+    earliest = min(earliest, wave_by(sources, need, now, deadline).last_order(sources, need, now))
   }
 
   earliest
@@ -81,6 +95,9 @@ fn cutoff(
 // Returns when all the items will have arrived, and until when that holds. Returns none if one of
 // them can't arrive within the supported years.
 pub fn promise(sources: [Source], items: Parcel, grouping: Grouping, ordered: Moment) -> Promise? {
+  claim never panics
+  claim terminates
+
   // There's a promise whenever the calendars allow one, and it's for the first date that they
   // allow.
   claim if minute_from(ordered) is some(now) {
@@ -122,6 +139,20 @@ pub proof fn earlier_is_no_worse(
   claim every deadline: Day {
     if arrive_by(sources, items, grouping, later, deadline) {
       arrive_by(sources, items, grouping, now, deadline)
+    }
+  } by {
+    prove every item in items {
+      units_by(sources, item, later, deadline) <= units_by(sources, item, now, deadline)
+    } by {
+      more_time_is_no_worse(sources, item, now, later, deadline, deadline)
+    }
+
+    prove every source in sources {
+      every item in items {
+        source.units_by(item, later, deadline) <= source.units_by(item, now, deadline)
+      }
+    } by {
+      source.more_time_is_no_worse(item, now, later, deadline, deadline)
     }
   }
 }

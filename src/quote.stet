@@ -1,5 +1,5 @@
 // The library's main call: quotes a basket by each shipping method.
-part quote_terms
+part quote_terms, quote_lemmas
 
 import json { Json }
 import time
@@ -8,10 +8,10 @@ import ./clock { Day, Minute, date_of, last_day, minute_from, moment_of }
 import ./promise { Grouping, Promise, arrive_by, promise }
 import ./route { Journey }
 import ./shop { Shop }
-import ./sources { Source, Task, available }
-import ./split { Split }
+import ./sources { Source, Task, are_distinct, available, can_arrive_by, first_sender }
+import ./split { Dispatch, Split }
 import ./stock { Stock }
-import ./waves { most_by }
+import ./waves { most_by, units_by }
 
 pub data Order { items: List<Text>, destination: Text, placed: Moment }
 
@@ -97,7 +97,7 @@ pub fn quote(shop: Shop, order: Order, stock: Stock) -> List<Offer> {
 }
 
 fn offer(method: Str, sources: [Source], basket: Parcel, placed: Moment) -> Offer {
-  proved require minute_from(placed) is not none
+  proved require minute_from(placed) is not none and are_distinct(sources)
   claim if succeeds {
     result.method == method and result.answers(sources, basket, placed)
   }
@@ -105,7 +105,14 @@ fn offer(method: Str, sources: [Source], basket: Parcel, placed: Moment) -> Offe
   claim fails == is_out_of_range(sources, basket, placed)
 
   unavailable_items = basket.filter(item => not sources.any(each => each.preparation.has(item)))
+  prove unavailable_items
+    == basket.filter(item => not any source in sources { source.preparation.has(item) })
   short_items = shortages(sources, basket)
+  proof enough_unless_missing(short_items, sources, basket)
+  prove unavailable_items.is_empty() == every item in basket {
+    any source in sources { source.preparation.has(item) }
+  }
+
   if not (unavailable_items.is_empty() and short_items.is_empty()) {
     return Offer {
       method,
@@ -129,7 +136,15 @@ fn shortages(sources: [Source], basket: [Text]) -> List<ShortItem> {
   claim are_shortages(result, sources, basket)
 
   var short = List<ShortItem>()
-  for item, wanted in counts_of(basket) {
+  counts = counts_of(basket)
+  for item, wanted in counts {
+    invariant every each in short { each.is_right(sources, basket) }
+    invariant every seen in basket {
+      if not _rest.has(seen) and is_short(sources, basket, seen) {
+        any each in short { each.item == seen }
+      }
+    }
+
     found = available(sources, item, wanted)
     if found < wanted and sources.any(each => each.preparation.has(item)) {
       short.push(ShortItem { item, wanted, available: found })
@@ -153,12 +168,23 @@ fn one_shipment(sources: [Source], basket: Parcel, placed: Moment) -> Plan? {
   if sources.all(source => source.least_end(needs, now) is none) { return none }
   made = promise(sources, basket, :together, placed) else fail OrderError.out_of_range
   day: Day = made.arrives.day_number()
-  sender = sources.find_where(source => source.arrival_together(needs, now, day) is not none)
-    else panic("some warehouse delivers the basket on the promised date")
-  Plan { promise: made, shipments: [shipment(sources[sender], basket, needs, made, now)] }
+  prove every deadline: Day {
+    can_arrive_by(sources, needs, now, deadline) == (day <= deadline)
+  } by {
+    prove can_arrive_by(sources, needs, now, deadline)
+      == arrive_by(sources, basket, :together, now, deadline)
+  }
+
+  prove can_arrive_by(sources, needs, now, day)
+  sender = first_sender(sources, needs, now, day)
+  sent = shipment(sources[sender], basket, needs, made, now)
+  plan = Plan { promise: made, shipments: [sent] }
+  proof is_explained_alone(plan.shipments[0], plan.shipments[..0], sources, sender, needs, placed)
+  plan
 }
 
 fn several_shipments(sources: [Source], basket: Parcel, placed: Moment) -> Plan {
+  proved require are_distinct(sources)
   claim if succeeds { result.sends_apart(sources, basket, placed) }
   claim if have_enough(sources, basket, :apart) {
     fails == outlast_calendar(sources, basket, :apart, placed)
@@ -168,9 +194,22 @@ fn several_shipments(sources: [Source], basket: Parcel, placed: Moment) -> Plan 
   now = minute_from(placed) else panic("a promise was made for that time")
   var rest = Split.new(sources, basket, now), shipments = List<Shipment>()
   while not rest.waiting.is_empty() {
+    decreases rest.waiting.size
+    invariant rest.is_right(sources, now) and has_sent(rest, shipments, sources, basket)
+    invariant are_soonest(shipments, rest, sources, now)
+    invariant are_sound(shipments, sources, basket, placed)
+
+    spec before = rest
     next = rest.next(sources, now)
     made = Promise { arrives: date_of(next.day), order_by: moment_of(next.last_order) }
-    shipments.push(shipment(sources[next.sender], next.items, next.needs, made, now))
+    proof arrives_on_its_day(before, next, sources, now)
+    sent = shipment(sources[next.sender], next.items, next.needs, made, now)
+    proof cutoff_is_exact(before, shipments, next, sent, sources, basket, placed)
+    proof steps_are_explained(before, shipments, next, sent, sources, basket, placed)
+    proof stays_sound(shipments, sent, sources, basket, placed)
+    proof counts_one_more(before, rest, shipments, sent, sources, basket, next.sender)
+    proof stays_soonest(before, rest, shipments, sent, sources, next.sender, next.day, now)
+    shipments.push(sent)
   }
 
   Plan { promise: whole, shipments }

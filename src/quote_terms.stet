@@ -190,22 +190,25 @@ internal spec fn Plan.sends_apart(self, sources: [Source], basket: [Text], place
     }
 }
 
-// The list has just the items that some warehouse lists, but that they have too few of between
-// them.
+// Whether some warehouse lists an item, but they have too few of it between them.
+pub spec fn is_short(sources: [Source], basket: [Text], item: Text) -> Bool {
+  (any source in sources { source.preparation.has(item) })
+    and sources.sum(source => source.total(item)) < basket.count_of(item)
+}
+
+internal spec fn ShortItem.is_right(self, sources: [Source], basket: [Text]) -> Bool {
+  is_short(sources, basket, @item)
+    and @wanted == basket.count_of(@item)
+    and @available == sources.sum(source => source.total(@item))
+}
+
 pub spec fn are_shortages(short: [ShortItem], sources: [Source], basket: [Text]) -> Bool {
   opaque
-  (every each in short {
-    (any source in sources { source.preparation.has(each.item) })
-      and each.wanted == basket.count_of(each.item)
-      and each.available == sources.sum(source => source.total(each.item))
-      and each.available < each.wanted
-  })
-    and every item in basket {
-      if (any source in sources { source.preparation.has(item) })
-          and sources.sum(source => source.total(item)) < basket.count_of(item) {
-        any each in short { each.item == item }
-      }
+  (every each in short { each.is_right(sources, basket) }) and every item in basket {
+    if is_short(sources, basket, item) {
+      any each in short { each.item == item }
     }
+  }
 }
 
 // An offer has each plan unless the warehouses have too few of the items for it.

@@ -43,6 +43,104 @@ proof fn fewer_items_are_no_later(
   }
 }
 
+proof fn shipment_keeps_its_date(
+  sources: [Source],
+  basket: [Text],
+  sent: Shipment,
+  plan: Plan,
+  placed: Moment,
+  later: Moment,
+  again: Plan,
+) {
+  require placed <= later and plan.shipments.has(sent)
+  require plan.sends_apart(sources, basket, placed) and again.sends_apart(sources, basket, later)
+  claim keeps_its_date(sent, plan, later, again)
+
+  prove sent.has_exact_cutoff(sources, basket, placed)
+
+  if minute_from(placed) is some(a) and minute_from(later) is some(b) {
+    prove a <= b
+    prove every item: Text {
+      every deadline: Day {
+        arrived_by(plan.shipments, item, deadline) == most_by(sources, basket, item, a, deadline)
+          and arrived_by(again.shipments, item, deadline)
+            == most_by(sources, basket, item, b, deadline)
+      }
+    }
+
+    prove every item: Text {
+      every deadline: Day {
+        most_by(sources, basket, item, b, deadline) <= most_by(sources, basket, item, a, deadline)
+      }
+    } by {
+      more_time_is_no_worse(sources, item, a, b, deadline, deadline)
+    }
+  }
+}
+
+spec fn source_has_units(sent: Shipment, earlier: [Shipment], source: Source) -> Bool {
+  source.warehouse == sent.warehouse and any packed: Minute {
+    sent.steps.packed == moment_of(packed) and every item in sent.items {
+      sent.needed(earlier, sent.warehouse, item) <= source.supply(item).units_at(packed)
+    }
+  }
+}
+
+proof fn has_its_units(sent: Shipment, earlier: [Shipment], sources: [Source], placed: Moment) {
+  require sent.is_explained(sources, earlier, placed)
+  claim any source in sources { source_has_units(sent, earlier, source) }
+
+  if minute_from(placed) is some(now) {
+    prove every source in sources {
+      every needs: Needs {
+        if sent.steps.follow(source, needs, now) {
+          any packed: Minute {
+            sent.steps.packed == moment_of(packed)
+              and every need in needs { need.count <= source.supply(need.item).units_at(packed) }
+          }
+        }
+      }
+    } by {
+      if sent.steps.follow(source, needs, now) {
+        steps_have_their_units(sent.steps, source, needs, now)
+      }
+    }
+  }
+}
+
+proof fn steps_have_their_units(steps: Steps, source: Source, needs: Needs, now: Minute) {
+  require steps.follow(source, needs, now)
+  claim any packed: Minute {
+    steps.packed == moment_of(packed)
+      and every need in needs { need.count <= source.supply(need.item).units_at(packed) }
+  }
+
+  prove every packed: Minute {
+    every need in needs {
+      if source.packs_by(need, now, packed) {
+        need.count <= source.supply(need.item).units_at(packed)
+      }
+    }
+  }
+
+  prove any packed: Minute {
+    steps.packed == moment_of(packed) and every need in needs { source.packs_by(need, now, packed) }
+  }
+}
+
+proof fn given_stock_has_them(
+  sent: Shipment,
+  earlier: [Shipment],
+  sources: [Source],
+  stock: Stock,
+  given: StockSettings,
+) {
+  require stock.follows(given)
+  require every source in sources { identical(source.stock, stock.at(source.warehouse)) }
+  require any source in sources { source_has_units(sent, earlier, source) }
+  claim is_in_stock(sent, earlier, given)
+}
+
 proof fn working_days_are_listed(
   calendar: WorkingDays,
   weekdays: [Weekday],

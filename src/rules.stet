@@ -2,14 +2,17 @@
 part rule_lemmas
 
 import time
-import ./clock { Day, Minute, WallClock, minute_from }
+import ./basket { Needs }
+import ./clock { Day, Minute, WallClock, minute_from, moment_of }
 import ./days { Weekday, WorkingDays }
 import ./promise { Grouping, Promise, arrive_by, earlier_is_no_worse, fewer_units_are_no_worse }
-import ./quote { Offer, Order, Plan, Shipment, arrived_by, is_exact, quote }
+import ./quote { Offer, Order, Plan, Shipment, Steps, arrived_by, is_exact, quote, taken_from }
+import ./route { Journey }
 import ./settings { ShopSettings }
 import ./shop { Shop, is_calendar_of }
-import ./sources { Source }
-import ./stock { Stock }
+import ./sources { Source, Task }
+import ./stock { Stock, StockSettings }
+import ./waves { more_time_is_no_worse, most_by }
 
 pub spec fn plan_of(offers: [Offer], at: Int, grouping: Grouping) -> Plan? {
   offer = try offers.get(at)
@@ -123,6 +126,9 @@ pub proof fn a_shipments_cutoff_is_exact(
       if shop.sources(offers[at].method, order.destination, stock) returns sources {
         prove plan.sends_apart(sources, order.items, order.placed)
         prove again.sends_apart(sources, order.items, later)
+        prove every sent in plan.shipments { keeps_its_date(sent, plan, later, again) } by {
+          shipment_keeps_its_date(sources, order.items, sent, plan, order.placed, later, again)
+        }
       }
     }
   }
@@ -226,4 +232,45 @@ pub spec fn is_still_possible(sent: Shipment, placed: Moment, customer: WallCloc
 pub spec fn is_listed(date: time.Date, weekdays: [Weekday], holidays: [time.Date]) -> Bool {
   opaque
   not holidays.has(date) and any weekday in weekdays { Int(weekday) + 1 == date.weekday() }
+}
+
+// Nor does a plan count on a unit that isn't there. In terms of the stock as it's given: by the
+// time that a shipment is packed, its warehouse has had the units for it and for the plan's earlier
+// ones.
+pub proof fn never_takes_too_many(
+  shop: Shop,
+  given: StockSettings,
+  order: Order,
+  at: Int,
+  grouping: Grouping,
+) {
+  claim if Stock.new(shop, given) returns stock and quote(shop, order, stock) returns offers {
+    if plan_of(offers, at, grouping) is some(plan) {
+      every index, sent in plan.shipments { is_in_stock(sent, plan.shipments[..index], given) }
+    }
+  }
+
+  if Stock.new(shop, given) returns stock and quote(shop, order, stock) returns offers {
+    if plan_of(offers, at, grouping) is some(plan) {
+      if shop.sources(offers[at].method, order.destination, stock) returns sources {
+        prove every index, sent in plan.shipments {
+          is_in_stock(sent, plan.shipments[..index], given)
+        } by {
+          prove sent.is_explained(sources, plan.shipments[..index], order.placed)
+          has_its_units(sent, plan.shipments[..index], sources, order.placed)
+          given_stock_has_them(sent, plan.shipments[..index], sources, stock, given)
+        }
+      }
+    }
+  }
+}
+
+pub spec fn is_in_stock(sent: Shipment, earlier: [Shipment], given: StockSettings) -> Bool {
+  opaque
+  every item in sent.items {
+    if given.get(sent.warehouse) is some(entries) and entries.get(item) is some(entry) {
+      taken_from(earlier, sent.warehouse, item) + sent.items.count_of(item)
+        <= entry.units_at(sent.steps.packed)
+    }
+  }
 }

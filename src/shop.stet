@@ -12,7 +12,7 @@ import ./route { Route }
 import ./settings {
   DestinationSettings, MethodSettings, ShippingSettings, ShopSettings, WarehouseSettings,
 }
-import ./sources { Source }
+import ./sources { Source, are_distinct }
 import ./stock { Stock }
 import ./transit { Transit }
 
@@ -251,6 +251,7 @@ internal fn Shop.sources(self, method: Str, destination: Str, stock: Stock) -> L
   from self, stock
   claim every source in result { @is_source(source, method, destination) }
   claim every source in result { identical(source.stock, stock.at(source.warehouse)) }
+  claim are_distinct(result)
   claim result.map(source => source.warehouse)
     == @warehouses.keys().filter(name => @ships(name, method, destination))
 
@@ -258,6 +259,8 @@ internal fn Shop.sources(self, method: Str, destination: Str, stock: Stock) -> L
   carrier = @carriers.get(method) else return found
   place = @destinations.get(destination) else return found
   for name, warehouse in @warehouses {
+    invariant are_distinct(found) and every source in found { not _rest.has(source.warehouse) }
+
     service = warehouse.services.get(method) else continue
     days = service.transit_days.get(destination) else continue
     pickups = Pickups {

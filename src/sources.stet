@@ -13,6 +13,12 @@ pub data Source {
   route: Route,
 }
 
+pub spec fn are_distinct(sources: [Source]) -> Bool {
+  every later in 0..sources.size {
+    every earlier in 0..later { sources[earlier].warehouse != sources[later].warehouse }
+  }
+}
+
 // An item with no entry in the stock is never short.
 pub fn Source.supply(self, item: Str) -> read Supply { @stock.get(item) else unlimited }
 
@@ -52,6 +58,19 @@ pub spec fn Source.units_by(self, item: Str, ordered: Minute, deadline: Day) -> 
   })
 }
 
+// An earlier order or a later deadline never gets fewer units.
+pub proof fn Source.more_time_is_no_worse(
+  self,
+  item: Str,
+  now: Minute,
+  later: Minute,
+  day: Day,
+  deadline: Day,
+) {
+  require now <= later and day <= deadline
+  claim @units_by(item, later, day) <= @units_by(item, now, deadline)
+}
+
 // The preparation of one item: when it can start, and how many packing minutes it takes.
 pub data Task { start: Minute, work: Size }
 
@@ -68,7 +87,43 @@ pub fn Source.task(self, item: Str, count: Count, now: Minute) -> Task? {
   }
 
   work = try @preparation.get(item)
-  Task { start: try @supply(item).enough_from(count, now), work }
+  start = try @supply(item).enough_from(count, now)
+  prove every deadline: Day {
+    (@units_by(item, now, deadline) >= count) == @route.arrives_by(start, work, deadline)
+  } by {
+    @counts_from_the_start(Task { start, work }, item, count, now, deadline)
+  }
+
+  Task { start, work }
+}
+
+// Enough units make a deadline just if a task that waits for them does.
+proof fn Source.counts_from_the_start(
+  self,
+  task: Task,
+  item: Str,
+  count: Count,
+  now: Minute,
+  deadline: Day,
+) {
+  require @is_task(task, item, count, now)
+  claim (@units_by(item, now, deadline) >= count)
+    == @route.arrives_by(task.start, task.work, deadline)
+
+  if @route.arrives_by(task.start, task.work, deadline) {
+    prove every minute: Minute {
+      if minute <= task.start { @route.arrives_by(minute, task.work, deadline) }
+    }
+
+    prove @units_by(item, now, deadline) >= @supply(item).units_at(task.start)
+  } else if now < task.start {
+    prove every minute: Minute {
+      if task.start <= minute { not @route.arrives_by(minute, task.work, deadline) }
+    }
+
+    prove @units_by(item, now, deadline) <= @supply(item).units_at(task.start - 1)
+    prove @supply(item).units_at(task.start - 1) < count
+  }
 }
 
 // A task can start as soon as the order is placed and the units are there.
@@ -157,7 +212,25 @@ pub fn Source.least_end(self, needs: Needs, now: Minute) -> Int? {
   end
 }
 
-pub data SlowestItem { need: read Need, task: Task, packed: Minute }
+pub data PackedItem { need: read Need, task: Task, packed: Minute }
+
+pub spec fn Source.is_packing(self, item: PackedItem, now: Minute) -> Bool {
+  @is_task(item.task, item.need.item, item.need.count, now) and every end: Minute {
+    @route.hours.packs_by(item.task.start, item.task.work, end) == (item.packed <= end)
+  }
+}
+
+fn Source.packed(self, need: Need, now: Minute) -> PackedItem? {
+  from need
+  claim if result is some(item) { item.need == need and @is_packing(item, now) }
+  claim every deadline: Day {
+    (@units_by(need.item, now, deadline) >= need.count)
+      == (result is some(item) and @route.arrives_by(item.task.start, item.task.work, deadline))
+  }
+
+  task = try @task(need.item, need.count, now)
+  PackedItem { need, task, packed: try @route.hours.finish(task.start, task.work) }
+}
 
 // Whether all of an item's units are there in time for it to be packed by `deadline`.
 pub spec fn Source.packs_by(self, need: Need, now: Minute, deadline: Minute) -> Bool {
@@ -169,12 +242,11 @@ pub spec fn Source.packs_by(self, need: Need, now: Minute, deadline: Minute) -> 
 }
 
 // Returns the first item that's packed last, or none if some item is never packed.
-pub fn Source.slowest(self, needs: Needs, now: Minute) -> SlowestItem? {
+pub fn Source.slowest(self, needs: Needs, now: Minute) -> PackedItem? {
   from needs
   claim if result is some(slowest) {
     needs.has(slowest.need)
-      and @is_task(slowest.task, slowest.need.item, slowest.need.count, now)
-      and @route.hours.finish(slowest.task.start, slowest.task.work) == slowest.packed
+      and @is_packing(slowest, now)
       and every need in needs { @packs_by(need, now, slowest.packed) }
   }
 
@@ -184,12 +256,25 @@ pub fn Source.slowest(self, needs: Needs, now: Minute) -> SlowestItem? {
         and @route.arrives_by(slowest.task.start, slowest.task.work, deadline))
   }
 
-  var slowest: SlowestItem? = none
-  for need in needs {
-    task = try @task(need.item, need.count, now)
-    packed = try @route.hours.finish(task.start, task.work)
-    if slowest is not some(found) or found.packed < packed {
-      slowest = SlowestItem { need, task, packed }
+  var slowest = try @packed(needs[0], now)
+  for at, need in needs[1..] {
+    invariant needs.has(slowest.need) and @is_packing(slowest, now)
+    invariant every seen in needs[..at + 1] { @packs_by(seen, now, slowest.packed) }
+    invariant every deadline: Day {
+      @sends_by(needs[..at + 1], now, deadline)
+        == @route.arrives_by(slowest.task.start, slowest.task.work, deadline)
+    }
+
+    next = try @packed(need, now)
+    if slowest.packed < next.packed {
+      proof @route.packed_sooner_is_no_worse(
+        slowest.task.start, slowest.task.work, next.task.start, next.task.work,
+      )
+      slowest = next
+    } else {
+      proof @route.packed_sooner_is_no_worse(
+        next.task.start, next.task.work, slowest.task.start, slowest.task.work,
+      )
     }
   }
 
@@ -245,6 +330,24 @@ pub fn first_arrival(sources: [Source], needs: Needs, ordered: Minute) -> Day? {
   }
 
   first
+}
+
+// Returns the position of the first warehouse that can deliver all the units by `day`.
+pub fn first_sender(sources: [Source], needs: Needs, now: Minute, day: Day) -> Size {
+  proved require can_arrive_by(sources, needs, now, day)
+  claim result < sources.size
+  claim every earlier in sources[..result] { not earlier.sends_by(needs, now, day) }
+  claim every deadline: Day {
+    if day <= deadline { sources[result].sends_by(needs, now, deadline) }
+  }
+
+  for at, source in sources {
+    invariant every earlier in sources[..at] { not earlier.sends_by(needs, now, day) }
+
+    if source.arrival_together(needs, now, day) is not none { return at }
+  }
+
+  panic("some warehouse makes the date")
 }
 
 // Returns the last minute, from `now` on, at which any warehouse can still make the deadline.

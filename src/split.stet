@@ -1,8 +1,12 @@
 // Splits a basket so that by every day, as many units have arrived as possibly could.
+part split_terms
+
 import ./basket { Count, Need, Needs, Parcel, counts_of, needs_of }
-import ./clock { Day, Minute }
+import ./clock { Day, Minute, last_day }
 import ./sources { Source }
-import ./waves { Wave, next_day, wave_by }
+import ./waves {
+  Wave, compares_by_source, is_last_order, more_time_is_no_worse, next_day, units_by, wave_by,
+}
 
 // What's left of a basket, as its parcels are sent in the order that they arrive.
 pub type Split {
@@ -25,6 +29,15 @@ data Line {
 
 // Every unit has to be able to arrive before the calendar ends.
 pub fn Split.new(sources: [Source], basket: Parcel, now: Minute) -> Split {
+  proved require every item in basket {
+    basket.count_of(item) <= units_by(sources, item, now, last_day)
+  }
+
+  claim result.is_right(sources, now) and result.waiting == basket
+  claim every item: Text {
+    result.sent(item) == 0 and every at in 0..sources.size { result.taken(at, item) == 0 }
+  }
+
   var lines = Map<Text, Line>()
   for item, count in counts_of(basket) {
     lines[item] = Line.new(sources, Need { item, count }, now)
@@ -35,21 +48,207 @@ pub fn Split.new(sources: [Source], basket: Parcel, now: Minute) -> Split {
 
 // Sends the next parcel. Units that arrive on the same day travel together where they can.
 pub fn Split.next(edit self, sources: [Source], now: Minute) -> Dispatch {
+  proved require @is_right(sources, now) and @waiting.size > 0
+  claim @is_right(sources, now) and @waiting.size < (old @waiting).size
+  claim (old self).can_send(result, sources, now)
+
+  // Nothing is lost, and nothing is sent twice.
+  claim every item: Text {
+    @waiting.count_of(item) + result.items.count_of(item) == (old @waiting).count_of(item)
+      and @sent(item) == (old self).sent(item) + result.items.count_of(item)
+  }
+
+  claim every item: Text {
+    every at in 0..sources.size {
+      @taken(at, item)
+        == (old self).taken(at, item)
+          + if at == result.sender { result.items.count_of(item) } else { 0 }
+    }
+  }
+
+  prove @waiting.count_of(@waiting[0]) > 0
+  prove @lines.get(@waiting[0]) is some(line) and line.next_day() is not none
   day = @lines.filter_map((_, line) => line.next_day()).min() else panic("some unit is waiting")
-  sender = fullest_source(@lines, day, sources.size)
-  items: Parcel = take_parcel(edit @waiting, @lines, day, sender)
-  var needs = List<Need>(), last_order: Minute = clock.last_minute
-  for item, count in counts_of(items) {
-    edit line = @lines[item]
-    last_order = min(last_order, line.wave.last_order(line.need.count, now))
-    line.send(sources, sender, count, now)
-    needs.push(Need { item, count: line.taken[sender] })
+  sender = fullest_source(@lines, sources, day, now)
+  (items, rest) = pick_parcel(@waiting, @lines, sources, day, sender, now)
+  prove every item: Text { items.count_of(item) == room_for(@lines, item, day, sender) }
+  next = @dispatch(sources, items, day, sender, now)
+  send_parcel(edit @lines, sources, next.items, day, sender, now)
+  @waiting = rest
+  next
+}
+
+// Returns the position of the first source that can send most of a day's units. Choosing that way
+// always finds a single parcel if there is one, but otherwise may not find the very fewest.
+fn fullest_source(lines: Map<Text, Line>, sources: [Source], day: Day, now: Minute) -> Size {
+  proved require are_right(lines, sources, now) and any _, line in lines { line.next_day() == day }
+  claim result < sources.size
+  claim any item, _ in lines { room_for(lines, item, day, result) > 0 }
+  claim every earlier in 0..result {
+    any item, _ in lines {
+      room_for(lines, item, day, earlier) < room_for(lines, item, day, result)
+    }
+  }
+
+  var loads = List.filled(sources.size, i128(0))
+  for _, line in lines {
+    invariant loads.size == sources.size
+    invariant every load in loads { 0 <= load <= (lines.size - _rest.size()) * Size.largest() }
+    invariant every at, load in loads {
+      load + _rest.entry_list().sum(entry => entry.value.spare(day, at)) == load_of(lines, day, at)
+    }
+
+    line.add_loads(edit loads, sources, day, now)
+  }
+
+  proof some_source_has_a_load(lines, sources, day, now)
+  fullest = loads.find_min_by(load => -load) else panic("a unit that can arrive has a source")
+  prove load_of(lines, day, fullest) > 0
+  prove every earlier in 0..fullest {
+    any item, _ in lines {
+      room_for(lines, item, day, earlier) < room_for(lines, item, day, fullest)
+    }
+  } by {
+    prove load_of(lines, day, earlier) < load_of(lines, day, fullest)
+    compares_loads(lines, day, earlier, fullest)
+  }
+
+  proof compares_loads(lines, day, fullest, fullest)
+  fullest
+}
+
+// Returns the first units of each item that one source has room for, and then the others.
+fn pick_parcel(
+  waiting: [Text],
+  lines: Map<Text, Line>,
+  sources: [Source],
+  day: Day,
+  sender: Size,
+  now: Minute,
+) -> (List<Text>, List<Text>) {
+  proved require are_right(lines, sources, now) and sender < sources.size
+  proved require every item in waiting { lines.has(item) }
+  claim result.0.size + result.1.size == waiting.size
+  claim every item: Text {
+    result.0.count_of(item) == min(waiting.count_of(item), room_for(lines, item, day, sender))
+      and result.0.count_of(item) + result.1.count_of(item) == waiting.count_of(item)
+  }
+
+  var parcel = List<Text>(), rest = List<Text>(), packed = Map<Text, Size>()
+  for at, item in waiting {
+    invariant parcel.size + rest.size == at
+    invariant every name: Text {
+      (packed.get(name) else 0) == parcel.count_of(name)
+        and parcel.count_of(name)
+          == min(waiting[..at].count_of(name), room_for(lines, name, day, sender))
+        and parcel.count_of(name) + rest.count_of(name) == waiting[..at].count_of(name)
+    }
+
+    count = packed.get(item) else 0
+    if count < lines[item].room(day, sender) {
+      packed[item] = count + 1
+      parcel.push(item)
+    } else {
+      rest.push(item)
+    }
+  }
+
+  (parcel, rest)
+}
+
+fn Split.dispatch(
+  self,
+  sources: [Source],
+  items: Parcel,
+  day: Day,
+  sender: Size,
+  now: Minute,
+) -> Dispatch {
+  proved require @is_right(sources, now) and sender < sources.size
+  proved require every item: Text { items.count_of(item) == room_for(@lines, item, day, sender) }
+  proved require every earlier in 0..sender {
+    any item, _ in @lines {
+      room_for(@lines, item, day, earlier) < room_for(@lines, item, day, sender)
+    }
+  }
+
+  claim result.sender == sender and result.items == items and @can_send(result, sources, now)
+
+  own = needs_of(items)
+  prove every item in items {
+    @has_room(sources, item, items.count_of(item), day, sender, now)
+  } by {
+    @room_is_usable(sources, item, day, sender, now)
+  }
+
+  prove every earlier in 0..sender {
+    any item in items {
+      sources[earlier].units_by(item, now, day) < @taken(earlier, item) + items.count_of(item)
+    }
+  } by {
+    prove every item, _ in @lines {
+      if room_for(@lines, item, day, earlier) < room_for(@lines, item, day, sender) {
+        items.has(item)
+          and sources[earlier].units_by(item, now, day)
+            < @taken(earlier, item) + items.count_of(item)
+      }
+    } by {
+      @less_room_is_too_few(sources, item, day, earlier, sender, now)
+    }
+  }
+
+  needs = own.map(need => Need { ..need, count: @lines[need.item].taken[sender] + need.count })
+  var last_order: Minute = clock.last_minute
+  for at, need in own {
+    invariant now <= last_order and every later: Minute {
+      if now <= later {
+        (later <= last_order)
+          == every seen in own[..at] { @gets_as_many(sources, seen.item, now, later, day) }
+      }
+    }
+
+    line = @lines[need.item]
+    last_order = min(last_order, line.wave.last_order(sources, line.need, now))
   }
 
   Dispatch { sender, items, needs, day, last_order }
 }
 
+fn send_parcel(
+  edit lines: Map<Text, Line>,
+  sources: [Source],
+  items: [Text],
+  day: Day,
+  sender: Size,
+  now: Minute,
+) {
+  proved require are_right(lines, sources, now) and sender < sources.size
+  proved require every item: Text { items.count_of(item) == room_for(lines, item, day, sender) }
+  claim are_right(lines, sources, now)
+  claim every item: Text {
+    has_sent(lines.get(item), (old lines).get(item), sender, items.count_of(item))
+  }
+
+  counts = counts_of(items)
+  for item, count in counts {
+    invariant are_right(lines, sources, now)
+    invariant every name: Text {
+      if _rest.has(name) or not items.has(name) {
+        identical(lines.get(name), (old lines).get(name))
+      } else {
+        has_sent(lines.get(name), (old lines).get(name), sender, items.count_of(name))
+      }
+    }
+
+    lines[item].send(sources, sender, count, now)
+  }
+}
+
 fn Line.new(sources: [Source], take need: Need, now: Minute) -> Line {
+  proved require need.count <= units_by(sources, need.item, now, last_day)
+  claim result.is_right(sources, now) and result.need == old need and result.sent == 0
+  claim every units in result.taken { units == 0 }
+
   taken = List<Size>.filled(sources.size, 0)
   wave = next_wave(sources, need, taken, now)
   senders = senders_of(wave, taken)
@@ -62,64 +261,65 @@ fn Line.next_day(self) -> Day? {
 
 // Returns how many of this item's waiting units one source can deliver, if `day` is their first.
 fn Line.room(self, day: Day, sender: Size) -> Size {
+  proved require @fits() and sender < @taken.size
+  claim result == @spare(day, sender)
+
   if @wave.day != day { return 0 }
   min(@need.count - @sent, @wave.windows[sender].units - @taken[sender])
 }
 
+fn Line.add_loads(self, edit loads: List<i128>, sources: [Source], day: Day, now: Minute) {
+  proved require @is_right(sources, now) and loads.size == sources.size
+  proved require every load in loads { 0 <= load <= 1 << 120 }
+  claim loads.size == sources.size
+    and every at, load in loads { load == (old loads)[at] + @spare(day, at) }
+
+  if @next_day() != day { return }
+  for sender in @senders {
+    invariant loads.size == sources.size and every at, load in loads {
+      load == (old loads)[at] + if _rest.has(at) { 0 } else { @spare(day, at) }
+    }
+
+    loads[sender] += @room(day, sender)
+  }
+}
+
 fn Line.send(edit self, sources: [Source], sender: Size, count: Count, now: Minute) {
+  proved require @is_right(sources, now) and count == @spare(@wave.day, sender)
+  claim @is_right(sources, now) and @is_after(old self, sender, count)
+
   @taken[sender] += count
   @sent += count
   _ = @senders.swap_remove(sender)
   if @sent < @need.count and @senders.is_empty() {
+    spec before = @wave.day
+    prove every at, source in sources { source.units_by(@need.item, now, before) == @taken[at] }
     @wave = next_wave(sources, @need, @taken, now)
+    proof waves_only_grow(sources, @need, @taken, now, before, @wave)
     @senders = senders_of(@wave, @taken)
   }
 }
 
+fn next_wave(sources: [Source], need: Need, taken: [Size], now: Minute) -> Wave {
+  proved require taken.size == sources.size
+  proved require taken.sum() < need.count <= units_by(sources, need.item, now, last_day)
+  claim result.is_right(sources, need, now)
+    and are_used_up(sources, need.item, taken, now, result.day)
+  claim any at, units in taken { units < result.windows[at].units }
+
+  proof compares_by_source(sources, need.item, now, last_day, taken)
+  day = next_day(sources, need.item, taken, now) else panic("every unit can arrive")
+  wave_by(sources, need, now, day)
+}
+
 fn senders_of(wave: Wave, taken: [Size]) -> Set<Int> {
+  proved require taken.size == wave.windows.size
+  claim are_senders(result, wave, taken)
+
   var senders = Set<Int>()
   for at, window in wave.windows {
     if taken[at] < window.units { senders.add(at) }
   }
 
   senders
-}
-
-fn next_wave(sources: [Source], need: Need, taken: [Size], now: Minute) -> Wave {
-  day = next_day(sources, need.item, taken, now) else panic("every unit can arrive")
-  wave_by(sources, need, now, day)
-}
-
-// Returns the position of the first source that can send most of a day's units. Choosing that way
-// always finds a single parcel if there is one, but otherwise may not find the very fewest.
-fn fullest_source(lines: Map<Text, Line>, day: Day, source_count: Size) -> Size {
-  var loads = List.filled(source_count, 0)
-  for _, line in lines {
-    if line.next_day() != day { continue }
-    for sender in line.senders { loads[sender] += line.room(day, sender) }
-  }
-
-  loads.find_min_by(load => -load) else panic("a unit that can arrive has a source")
-}
-
-// Removes the first units of each item that one source has room for, and returns their names.
-fn take_parcel(
-  edit waiting: List<Text>,
-  lines: Map<Text, Line>,
-  day: Day,
-  sender: Size,
-) -> List<Text> {
-  var parcel = List<Text>(), rest = List<Text>(), packed = Map<Text, Size>()
-  for item in waiting {
-    count = packed.get(item) else 0
-    if count < lines[item].room(day, sender) {
-      packed[item] = count + 1
-      parcel.push(item)
-    } else {
-      rest.push(item)
-    }
-  }
-
-  waiting = rest
-  parcel
 }

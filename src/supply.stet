@@ -53,9 +53,15 @@ pub fn Supply.enough_from(self, wanted: Count, now: Minute) -> Minute? {
 
   if @on_hand >= wanted { return now }
   var missing = wanted - @on_hand
-  for each in @due {
+  for at, each in @due {
+    invariant 0 < missing == wanted - @on_hand - @due[..at].sum(one => one.quantity)
+
     if each.quantity >= missing { return max(now, each.at) }
     missing -= each.quantity
+  }
+
+  prove every minute: Minute {
+    @units_at(minute) <= @on_hand + @due.sum(one => one.quantity)
   }
 
   none

@@ -19,6 +19,48 @@ pub spec fn most_by(
   min(basket.count_of(item), units_by(sources, item, ordered, deadline))
 }
 
+// An earlier order or a later deadline never gets fewer units.
+pub proof fn more_time_is_no_worse(
+  sources: [Source],
+  item: Str,
+  now: Minute,
+  later: Minute,
+  day: Day,
+  deadline: Day,
+) {
+  require now <= later and day <= deadline
+  claim units_by(sources, item, later, day) <= units_by(sources, item, now, deadline)
+
+  prove every source in sources {
+    source.units_by(item, later, day) <= source.units_by(item, now, deadline)
+  } by {
+    source.more_time_is_no_worse(item, now, later, day, deadline)
+  }
+}
+
+// The warehouses can't deliver more between them than each of them can.
+pub proof fn compares_by_source(
+  sources: [Source],
+  item: Str,
+  now: Minute,
+  deadline: Day,
+  taken: [Size],
+) {
+  require taken.size == sources.size
+  decreases sources.size
+  claim if every at, source in sources { source.units_by(item, now, deadline) <= taken[at] } {
+    units_by(sources, item, now, deadline) <= taken.sum()
+  }
+
+  claim if every at, source in sources { source.units_by(item, now, deadline) >= taken[at] } {
+    units_by(sources, item, now, deadline) >= taken.sum()
+  }
+
+  if sources.size > 0 {
+    compares_by_source(sources[..sources.size - 1], item, now, deadline, taken[..taken.size - 1])
+  }
+}
+
 // What each warehouse can have delivered by a day, including on earlier ones.
 pub data Wave { day: Day, windows: List<Window> }
 
@@ -34,7 +76,7 @@ pub fn wave_by(sources: [Source], need: Need, now: Minute, day: Day) -> Wave {
 }
 
 // Returns how many of the units that are wanted arrive by the wave's day.
-fn Wave.units_for(self, wanted: Count, ordered: Minute) -> Size {
+pub fn Wave.units_for(self, wanted: Count, ordered: Minute) -> Size {
   claim result == min(wanted, @windows.sum(window => window.units_for(ordered)))
 
   var found: Size = 0
@@ -44,11 +86,29 @@ fn Wave.units_for(self, wanted: Count, ordered: Minute) -> Size {
 
 // Returns the last minute at which an order still gets as many units by the wave's day. That
 // needn't be any one warehouse's last, since others may be able to make up for it.
-pub fn Wave.last_order(self, wanted: Count, now: Minute) -> Minute {
+pub fn Wave.last_order(self, sources: [Source], need: Need, now: Minute) -> Minute {
+  proved require @is_right(sources, need, now)
+  claim is_last_order(result, sources, need, now, @day)
+
+  prove every later: Minute {
+    if now <= later {
+      min(need.count, @windows.sum(window => window.units_for(later)))
+        == min(need.count, units_by(sources, need.item, later, @day))
+    }
+  } by {
+    windows_add_up(sources, @windows, need, later, @day)
+  }
+
+  @last_with_as_many(need.count, now)
+}
+
+fn Wave.last_with_as_many(self, wanted: Count, now: Minute) -> Minute {
   claim now <= result
   claim every ordered: Minute {
     if now <= ordered {
-      (@units_for(wanted, ordered) == @units_for(wanted, now)) == (ordered <= result)
+      (min(wanted, @windows.sum(window => window.units_for(ordered)))
+          == min(wanted, @windows.sum(window => window.units_for(now))))
+        == (ordered <= result)
     }
   }
 
@@ -62,6 +122,46 @@ pub fn Wave.last_order(self, wanted: Count, now: Minute) -> Minute {
   low
 }
 
+proof fn windows_add_up(
+  sources: [Source],
+  windows: [Window],
+  need: Need,
+  ordered: Minute,
+  day: Day,
+) {
+  require windows.size == sources.size
+  require every at, source in sources {
+    min(need.count, source.units_by(need.item, ordered, day)) == windows[at].units_for(ordered)
+  }
+
+  decreases sources.size
+  claim units_by(sources, need.item, ordered, day) >= 0
+  claim min(need.count, windows.sum(window => window.units_for(ordered)))
+    == min(need.count, units_by(sources, need.item, ordered, day))
+
+  if sources.size > 0 {
+    windows_add_up(sources[..sources.size - 1], windows[..windows.size - 1], need, ordered, day)
+  }
+}
+
+// Whether `last` is the last minute at which an order gets as many of the units by `day` as it does
+// now.
+pub spec fn is_last_order(
+  last: Minute,
+  sources: [Source],
+  need: Need,
+  now: Minute,
+  day: Day,
+) -> Bool {
+  now <= last and every later: Minute {
+    if now <= later {
+      (later <= last)
+        == (min(need.count, units_by(sources, need.item, later, day))
+          == min(need.count, units_by(sources, need.item, now, day)))
+    }
+  }
+}
+
 // Returns the first day on which some warehouse can deliver more than has been `taken` from it.
 pub fn next_day(sources: [Source], item: Str, taken: [Size], now: Minute) -> Day? {
   proved require taken.size == sources.size and every units in taken { units < Size.largest() }
@@ -73,8 +173,21 @@ pub fn next_day(sources: [Source], item: Str, taken: [Size], now: Minute) -> Day
   // The warehouse that could be done first sets a date for the others to beat.
   tasks = List.filled_by(sources.size, at => sources[at].task(item, taken[at] + 1, now))
   quickest = try tasks.find_min_by(each => each.map(task => task.least_end()) else Int.max_value())
+  prove every at, source in sources {
+    every deadline: Day {
+      (source.units_by(item, now, deadline) > taken[at])
+        == (tasks[at] is some(task) and source.route.arrives_by(task.start, task.work, deadline))
+    }
+  }
+
   var first = sources[quickest].arrival(try tasks[quickest], last_day)
   for at, source in sources {
+    invariant every deadline: Day {
+      (sources[quickest].units_by(item, now, deadline) > taken[quickest]
+          or any seen in 0..at { sources[seen].units_by(item, now, deadline) > taken[seen] })
+        == (first is some(day) and day <= deadline)
+    }
+
     task = tasks[at] else continue
     if at != quickest and source.arrival(task, first else last_day) is some(day) { first = day }
   }
@@ -90,13 +203,77 @@ pub fn last_arrival(sources: [Source], need: Need, now: Minute) -> Day? {
   }
 
   var taken = List<Size>.filled(sources.size, 0)
+  spec var reached: Int = clock.first_day - 1
   loop {
-    day = try next_day(sources, need.item, taken, now)
-    var found = 0
-    for at, source in sources {
-      taken[at] = source.window(need, now, day).units
-      found += taken[at]
-      if found >= need.count { return day }
+    decreases last_day - reached
+    invariant reached <= last_day and taken.size == sources.size and taken.sum() < need.count
+    invariant every deadline: Day {
+      if deadline <= reached {
+        every at, source in sources { source.units_by(need.item, now, deadline) <= taken[at] }
+      }
+    }
+
+    invariant every units in taken { units < need.count }
+
+    day = next_day(sources, need.item, taken, now)
+    prove every deadline: Day {
+      if day is not some(first) or deadline < first {
+        units_by(sources, need.item, now, deadline) < need.count
+      }
+    } by {
+      compares_by_source(sources, need.item, now, deadline, taken)
+    }
+
+    first = try day
+    prove every deadline: Day {
+      if first <= deadline {
+        units_by(sources, need.item, now, first) <= units_by(sources, need.item, now, deadline)
+      }
+    } by {
+      more_time_is_no_worse(sources, need.item, now, now, first, deadline)
+    }
+
+    taken = units_if_short(sources, need, now, first) else return first
+    spec reached = first
+    prove every deadline: Day {
+      if deadline <= first {
+        every at, source in sources { source.units_by(need.item, now, deadline) <= taken[at] }
+      }
+    } by {
+      prove every source in sources {
+        source.units_by(need.item, now, deadline) <= source.units_by(need.item, now, first)
+      } by {
+        source.more_time_is_no_worse(need.item, now, now, deadline, first)
+      }
     }
   }
+}
+
+// Returns what each warehouse can deliver by a day, or none if that's enough between them.
+fn units_if_short(sources: [Source], need: Need, now: Minute, day: Day) -> List<Size>? {
+  claim (result is none) == (units_by(sources, need.item, now, day) >= need.count)
+  claim if result is some(units) {
+    units.size == sources.size
+      and units.sum() == units_by(sources, need.item, now, day)
+      and every at, source in sources {
+        units[at] == source.units_by(need.item, now, day) < need.count
+      }
+  }
+
+  var units = List<Size>(), found = 0
+  for at, source in sources {
+    invariant units.size == at and 0 <= found < need.count
+    invariant found == units.sum() == units_by(sources[..at], need.item, now, day)
+    invariant every seen in 0..at {
+      units[seen] == sources[seen].units_by(need.item, now, day) < need.count
+    }
+
+    window = source.window(need, now, day)
+    prove window.units == min(need.count, source.units_by(need.item, now, day))
+    found += window.units
+    if found >= need.count { return none }
+    units.push(window.units)
+  }
+
+  units
 }

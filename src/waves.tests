@@ -34,7 +34,7 @@ test "a cutoff lasts while the warehouses that are left have enough" {
     for (count, last) in [(12, "2027-01-11 14:30"), (13, "2027-01-07 18:45")] {
       wave = wave_by(sources, mugs(count), now, day("2027-01-13"))
       expect wave.windows.map(window => window.units) == [12, 1]
-      expect wave.last_order(count, now) == minute(last)
+      expect wave.last_order(sources, mugs(count), now) == minute(last)
     }
   })
 }
