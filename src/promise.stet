@@ -3,7 +3,7 @@ import time
 import ./basket { Parcel, needs_of }
 import ./clock { Day, Minute, date_of, minute_from, moment_of }
 import ./sources { Source, first_arrival, last_order }
-import ./waves { last_arrival, more_time_is_no_worse, units_by, wave_by }
+import ./waves { last_arrival, units_by, wave_by }
 
 // "Order by this moment, and it arrives on this date."
 pub data Promise { arrives: time.Date, order_by: Moment }
@@ -141,18 +141,10 @@ pub proof fn earlier_is_no_worse(
       arrive_by(sources, items, grouping, now, deadline)
     }
   } by {
-    prove every item in items {
-      units_by(sources, item, later, deadline) <= units_by(sources, item, now, deadline)
-    } by {
-      more_time_is_no_worse(sources, item, now, later, deadline, deadline)
-    }
-
     prove every source in sources {
       every item in items {
         source.units_by(item, later, deadline) <= source.units_by(item, now, deadline)
       }
-    } by {
-      source.more_time_is_no_worse(item, now, later, deadline, deadline)
     }
   }
 }

@@ -138,7 +138,6 @@ fn shortages(sources: [Source], basket: [Text]) -> List<ShortItem> {
   var short = List<ShortItem>()
   counts = counts_of(basket)
   for item, wanted in counts {
-    invariant every each in short { each.is_right(sources, basket) }
     invariant every seen in basket {
       if not _rest.has(seen) and is_short(sources, basket, seen) {
         any each in short { each.item == seen }
@@ -175,7 +174,6 @@ fn one_shipment(sources: [Source], basket: Parcel, placed: Moment) -> Plan? {
       == arrive_by(sources, basket, :together, now, deadline)
   }
 
-  prove can_arrive_by(sources, needs, now, day)
   sender = first_sender(sources, needs, now, day)
   sent = shipment(sources[sender], basket, needs, made, now)
   plan = Plan { promise: made, shipments: [sent] }
@@ -206,7 +204,6 @@ fn several_shipments(sources: [Source], basket: Parcel, placed: Moment) -> Plan 
     sent = shipment(sources[next.sender], next.items, next.needs, made, now)
     proof cutoff_is_exact(before, shipments, next, sent, sources, basket, placed)
     proof steps_are_explained(before, shipments, next, sent, sources, basket, placed)
-    proof stays_sound(shipments, sent, sources, basket, placed)
     proof counts_one_more(before, rest, shipments, sent, sources, basket, next.sender)
     proof stays_soonest(before, rest, shipments, sent, sources, next.sender, next.day, now)
     shipments.push(sent)

@@ -10,21 +10,6 @@ proof fn enough_unless_missing(short: [ShortItem], sources: [Source], basket: [T
     })
 
   claim if have_enough(sources, basket, :together) { have_enough(sources, basket, :apart) }
-
-  prove every item in basket { basket.count_of(item) > 0 }
-  prove every item: Text {
-    every source in sources { source.total(item) <= sources.sum(each => each.total(item)) }
-  }
-
-  prove every item: Text {
-    if not any source in sources { source.preparation.has(item) } {
-      sources.sum(each => each.total(item)) == 0
-    }
-  }
-
-  prove if short.size > 0 {
-    short[0].is_right(sources, basket) and basket.has(short[0].item)
-  }
 }
 
 proof fn is_explained_alone(
@@ -103,24 +88,6 @@ proof fn arrives_on_its_day(before: Split, next: Dispatch, sources: [Source], no
   claim every deadline: Day {
     sources[next.sender].sends_by(next.needs, now, deadline) == (next.day <= deadline)
   }
-
-  prove every need in next.needs {
-    every deadline: Day {
-      (sources[next.sender].units_by(need.item, now, deadline) >= need.count)
-        == (next.day <= deadline)
-    }
-  } by {
-    prove before.has_room(
-      sources,
-      need.item,
-      next.items.count_of(need.item),
-      next.day,
-      next.sender,
-      now,
-    )
-  }
-
-  prove next.needs.has(next.needs[0])
 }
 
 proof fn cutoff_is_exact(
@@ -138,13 +105,6 @@ proof fn cutoff_is_exact(
   require sent.promise.arrives == date_of(next.day)
     and sent.promise.order_by == moment_of(next.last_order)
   claim sent.has_exact_cutoff(sources, basket, placed)
-
-  prove every item: Text {
-    before.sent(item) + before.waiting.count_of(item) == basket.count_of(item)
-  }
-
-  prove minute_from(sent.promise.order_by) == next.last_order
-  prove sent.promise.arrives.day_number() == next.day
 }
 
 proof fn steps_are_explained(
@@ -163,30 +123,6 @@ proof fn steps_are_explained(
   require sent.items == next.items and sent.warehouse == sources[next.sender].warehouse
   require sent.steps.delivered == sent.promise.arrives == date_of(next.day)
   claim sent.is_explained(sources, earlier, placed)
-
-  prove every item: Text {
-    every at, source in sources {
-      sent.needed(earlier, source.warehouse, item)
-        == before.taken(at, item) + next.items.count_of(item)
-    }
-  }
-
-  prove sent.promise.arrives.day_number() == next.day
-}
-
-proof fn stays_sound(
-  earlier: [Shipment],
-  sent: Shipment,
-  sources: [Source],
-  basket: [Text],
-  placed: Moment,
-) {
-  require are_sound(earlier, sources, basket, placed)
-  require sent.has_exact_cutoff(sources, basket, placed)
-    and sent.is_explained(sources, earlier, placed)
-  claim are_sound(earlier + [sent], sources, basket, placed)
-
-  prove every at in 0..=earlier.size { identical((earlier + [sent])[..at], earlier[..at]) }
 }
 
 proof fn counts_one_more(
@@ -236,16 +172,10 @@ proof fn stays_soonest(
 
   claim are_soonest(earlier + [sent], after, sources, now)
 
-  prove sent.promise.arrives.day_number() == day
   prove every item: Text {
     every deadline: Day {
       arrived_by(earlier + [sent], item, deadline)
         == min(after.sent(item), units_by(sources, item, now, deadline))
     }
-  } by {
-    prove arrived_by(earlier + [sent], item, deadline)
-      == arrived_by(earlier, item, deadline)
-        + if day <= deadline { sent.items.count_of(item) } else { 0 }
-    cases sent.items.has(item)
   }
 }

@@ -19,23 +19,6 @@ pub spec fn Route.arrives_by(self, ordered: Minute, work: Int, deadline: Day) ->
   }
 }
 
-// A parcel that's packed no later makes any deadline that another does.
-pub proof fn Route.packed_sooner_is_no_worse(
-  self,
-  start: Minute,
-  work: Int,
-  other_start: Minute,
-  other_work: Int,
-) {
-  require every end: Minute {
-    if @hours.packs_by(other_start, other_work, end) { @hours.packs_by(start, work, end) }
-  }
-
-  claim every deadline: Day {
-    if @arrives_by(other_start, other_work, deadline) { @arrives_by(start, work, deadline) }
-  }
-}
-
 // Whether there's so much work that it would miss the deadline even if packing never stopped.
 pub fn Route.is_hopeless(self, ordered: Minute, work: Size, deadline: Day) -> Bool {
   claim if result { not @arrives_by(ordered, work, deadline) }

@@ -122,10 +122,6 @@ proof fn steps_have_their_units(steps: Steps, source: Source, needs: Needs, now:
       }
     }
   }
-
-  prove any packed: Minute {
-    steps.packed == moment_of(packed) and every need in needs { source.packs_by(need, now, packed) }
-  }
 }
 
 proof fn given_stock_has_them(

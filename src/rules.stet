@@ -7,7 +7,6 @@ import ./clock { Day, Minute, WallClock, minute_from, moment_of }
 import ./days { Weekday, WorkingDays }
 import ./promise { Grouping, Promise, arrive_by, earlier_is_no_worse, fewer_units_are_no_worse }
 import ./quote { Offer, Order, Plan, Shipment, Steps, arrived_by, is_exact, quote, taken_from }
-import ./route { Journey }
 import ./settings { ShopSettings }
 import ./shop { Shop, is_calendar_of }
 import ./sources { Source, Task }
@@ -124,7 +123,6 @@ pub proof fn a_shipments_cutoff_is_exact(
       and quote(shop, Order { ..order, placed: later }, stock) returns next {
     if plan_of(offers, at, :apart) is some(plan) and plan_of(next, at, :apart) is some(again) {
       if shop.sources(offers[at].method, order.destination, stock) returns sources {
-        prove plan.sends_apart(sources, order.items, order.placed)
         prove again.sends_apart(sources, order.items, later)
         prove every sent in plan.shipments { keeps_its_date(sent, plan, later, again) } by {
           shipment_keeps_its_date(sources, order.items, sent, plan, order.placed, later, again)
@@ -183,7 +181,6 @@ pub proof fn never_promises_a_closed_day(
             and given.destinations.get(order.destination) is some(b) {
           // Both of the shop's calendars are the ones in its settings.
           prove is_calendar_of(carrier, a.working_days, a.holidays)
-          prove is_calendar_of(place.days, b.delivery_days, b.holidays)
           prove every sent in plan.shipments {
             is_listed(sent.promise.arrives, a.working_days, a.holidays)
               and is_listed(sent.promise.arrives, b.delivery_days, b.holidays)
@@ -256,7 +253,6 @@ pub proof fn never_takes_too_many(
         prove every index, sent in plan.shipments {
           is_in_stock(sent, plan.shipments[..index], given)
         } by {
-          prove sent.is_explained(sources, plan.shipments[..index], order.placed)
           has_its_units(sent, plan.shipments[..index], sources, order.placed)
           given_stock_has_them(sent, plan.shipments[..index], sources, stock, given)
         }

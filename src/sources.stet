@@ -111,10 +111,6 @@ proof fn Source.counts_from_the_start(
     == @route.arrives_by(task.start, task.work, deadline)
 
   if @route.arrives_by(task.start, task.work, deadline) {
-    prove every minute: Minute {
-      if minute <= task.start { @route.arrives_by(minute, task.work, deadline) }
-    }
-
     prove @units_by(item, now, deadline) >= @supply(item).units_at(task.start)
   } else if now < task.start {
     prove every minute: Minute {
@@ -122,7 +118,6 @@ proof fn Source.counts_from_the_start(
     }
 
     prove @units_by(item, now, deadline) <= @supply(item).units_at(task.start - 1)
-    prove @supply(item).units_at(task.start - 1) < count
   }
 }
 
@@ -266,16 +261,7 @@ pub fn Source.slowest(self, needs: Needs, now: Minute) -> PackedItem? {
     }
 
     next = try @packed(need, now)
-    if slowest.packed < next.packed {
-      proof @route.packed_sooner_is_no_worse(
-        slowest.task.start, slowest.task.work, next.task.start, next.task.work,
-      )
-      slowest = next
-    } else {
-      proof @route.packed_sooner_is_no_worse(
-        next.task.start, next.task.work, slowest.task.start, slowest.task.work,
-      )
-    }
+    if slowest.packed < next.packed { slowest = next }
   }
 
   slowest
@@ -342,8 +328,6 @@ pub fn first_sender(sources: [Source], needs: Needs, now: Minute, day: Day) -> S
   }
 
   for at, source in sources {
-    invariant every earlier in sources[..at] { not earlier.sends_by(needs, now, day) }
-
     if source.arrival_together(needs, now, day) is not none { return at }
   }
 

@@ -67,7 +67,6 @@ pub fn Split.next(edit self, sources: [Source], now: Minute) -> Dispatch {
   }
 
   prove @waiting.count_of(@waiting[0]) > 0
-  prove @lines.get(@waiting[0]) is some(line) and line.next_day() is not none
   day = @lines.filter_map((_, line) => line.next_day()).min() else panic("some unit is waiting")
   sender = fullest_source(@lines, sources, day, now)
   (items, rest) = pick_parcel(@waiting, @lines, sources, day, sender, now)
@@ -103,13 +102,11 @@ fn fullest_source(lines: Map<Text, Line>, sources: [Source], day: Day, now: Minu
 
   proof some_source_has_a_load(lines, sources, day, now)
   fullest = loads.find_min_by(load => -load) else panic("a unit that can arrive has a source")
-  prove load_of(lines, day, fullest) > 0
   prove every earlier in 0..fullest {
     any item, _ in lines {
       room_for(lines, item, day, earlier) < room_for(lines, item, day, fullest)
     }
   } by {
-    prove load_of(lines, day, earlier) < load_of(lines, day, fullest)
     compares_loads(lines, day, earlier, fullest)
   }
 
@@ -156,6 +153,7 @@ fn pick_parcel(
   (parcel, rest)
 }
 
+// Describes a parcel that hasn't been counted as sent yet.
 fn Split.dispatch(
   self,
   sources: [Source],
@@ -284,6 +282,7 @@ fn Line.add_loads(self, edit loads: List<i128>, sources: [Source], day: Day, now
   }
 }
 
+// Takes all that one source has room for. Once the wave is used up, the next one begins.
 fn Line.send(edit self, sources: [Source], sender: Size, count: Count, now: Minute) {
   proved require @is_right(sources, now) and count == @spare(@wave.day, sender)
   claim @is_right(sources, now) and @is_after(old self, sender, count)
@@ -307,7 +306,6 @@ fn next_wave(sources: [Source], need: Need, taken: [Size], now: Minute) -> Wave 
     and are_used_up(sources, need.item, taken, now, result.day)
   claim any at, units in taken { units < result.windows[at].units }
 
-  proof compares_by_source(sources, need.item, now, last_day, taken)
   day = next_day(sources, need.item, taken, now) else panic("every unit can arrive")
   wave_by(sources, need, now, day)
 }

@@ -170,8 +170,6 @@ proof fn some_source_has_a_load(lines: Map<Text, Line>, sources: [Source], day: 
     }
   } by {
     spec at = line.senders.keys()[0]
-    prove line.senders.has(at)
-    prove line.spare(day, at) > 0
     prove load_of(lines, day, at) > 0
   }
 }
@@ -239,9 +237,7 @@ proof fn Split.room_is_usable(
           units_by(sources, item, now, deadline) >= line.sent + line.spare(day, sender)
         }
     } by {
-      if deadline < day {
-        compares_by_source(sources, item, now, deadline, line.taken)
-      } else {
+      if day <= deadline {
         spec after = line.taken.with_item_at(sender, line.taken[sender] + line.spare(day, sender))
         prove every at, source in sources { source.units_by(item, now, day) >= after[at] }
         compares_by_source(sources, item, now, day, after)
@@ -268,7 +264,6 @@ proof fn Split.less_room_is_too_few(
     < @taken(less, item) + room_for(@lines, item, day, more)
 
   if @lines.get(item) is some(line) {
-    prove line.taken[less] <= line.sent
     prove line.wave.windows[less].units
       == min(line.need.count, sources[less].units_by(item, now, day))
   }

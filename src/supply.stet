@@ -60,9 +60,5 @@ pub fn Supply.enough_from(self, wanted: Count, now: Minute) -> Minute? {
     missing -= each.quantity
   }
 
-  prove every minute: Minute {
-    @units_at(minute) <= @on_hand + @due.sum(one => one.quantity)
-  }
-
   none
 }

@@ -76,7 +76,7 @@ pub fn wave_by(sources: [Source], need: Need, now: Minute, day: Day) -> Wave {
 }
 
 // Returns how many of the units that are wanted arrive by the wave's day.
-pub fn Wave.units_for(self, wanted: Count, ordered: Minute) -> Size {
+fn Wave.units_for(self, wanted: Count, ordered: Minute) -> Size {
   claim result == min(wanted, @windows.sum(window => window.units_for(ordered)))
 
   var found: Size = 0
@@ -102,6 +102,7 @@ pub fn Wave.last_order(self, sources: [Source], need: Need, now: Minute) -> Minu
   @last_with_as_many(need.count, now)
 }
 
+// A later order never gets more, so this can search by halves.
 fn Wave.last_with_as_many(self, wanted: Count, now: Minute) -> Minute {
   claim now <= result
   claim every ordered: Minute {
@@ -213,15 +214,11 @@ pub fn last_arrival(sources: [Source], need: Need, now: Minute) -> Day? {
       }
     }
 
-    invariant every units in taken { units < need.count }
-
     day = next_day(sources, need.item, taken, now)
     prove every deadline: Day {
       if day is not some(first) or deadline < first {
         units_by(sources, need.item, now, deadline) < need.count
       }
-    } by {
-      compares_by_source(sources, need.item, now, deadline, taken)
     }
 
     first = try day
@@ -264,12 +261,8 @@ fn units_if_short(sources: [Source], need: Need, now: Minute, day: Day) -> List<
   for at, source in sources {
     invariant units.size == at and 0 <= found < need.count
     invariant found == units.sum() == units_by(sources[..at], need.item, now, day)
-    invariant every seen in 0..at {
-      units[seen] == sources[seen].units_by(need.item, now, day) < need.count
-    }
 
     window = source.window(need, now, day)
-    prove window.units == min(need.count, source.units_by(need.item, now, day))
     found += window.units
     if found >= need.count { return none }
     units.push(window.units)
