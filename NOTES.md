@@ -1,7 +1,9 @@
 # Notes
 
 ## Open questions
-None.
+- **Which is "first in the basket", when an item's units are in several shipments?** For mug, teapot,
+  mug, a shipment may have the teapot and the second mug. If they're packed at the same minute, its steps
+  now name the teapot, which is first in that shipment.
 
 ## Rules that must always hold
 Those that compare two orders are for the same stock.
@@ -62,7 +64,8 @@ Those that compare two orders are for the same stock.
 - If a method's warehouses list an item and send it to the destination, but have too few between them,
   the offer has no plan and names the item as short. No item is both short and unavailable.
 - A method that can't send some item is still listed, with those items. An empty basket, an unknown
-  item or destination, and an order or arrival outside the years 1 to 9998 fail the whole quote.
+  item or destination, and an order or arrival outside the years 1 to 9998 fail the whole quote. That
+  includes a plan that would have to wait that long for stock.
 - A shop is refused for an unknown or repeated field, an unknown name or time zone, an empty list of
   days, shifts or pickups, or a carrier that works on none of the delivery days of a place it serves.
 - A shop with no shipping method is refused. A warehouse may have no shipping of its own, and a method
@@ -71,7 +74,8 @@ Those that compare two orders are for the same stock.
   several, the refusal names one. A shop that's within the limits is accepted, however slow it is.
 - Stock is refused, whatever would be ordered, for an unknown or repeated field or name, a missing
   `on_hand`, a count that's negative or not whole, an item that its warehouse doesn't list, or a time
-  that's outside the years 1 to 9998 once it's rounded up.
+  that's outside the years 1 to 9998 once it's rounded up. A count is written without a point or an
+  exponent, like the shop's numbers, so `2.0` is refused. It may be 0.
 - The report escapes a name as error messages do: line breaks, other control characters and marks that
   change the direction of text are shown as bytes, such as `\x0a`. Tabs and backslashes are left alone.
 - The command's countdown is rounded down, and it leaves out a split that gains nothing.

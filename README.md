@@ -19,9 +19,10 @@ Build it with `stet build`, and ask about the sample shop:
     express
       Can't send mug, engraved-tray to orkney.
 
-Without `--at`, the order is placed now. `--steps` shows the steps behind each date, and `--json`
-prints the library's whole answer. It exits with 1 for an order that can't be quoted, with 2 for a bad
-shop file or command line, and with 3 if output was lost.
+Without `--at`, the order is placed now. `--stock FILE` gives the [stock](#stock), `--steps` shows the
+steps behind each date, and `--json` prints the library's whole answer. It exits with 1 for an order
+that can't be quoted, with 2 for a bad shop file, stock file or command line, and with 3 if output was
+lost.
 
 In the report and in error messages, a name's control characters are shown as `\x0a`, `\x1b` and so on.
 The library's answer and `--json` have the exact names.
@@ -79,29 +80,68 @@ suits both the carrier and the destination. [NOTES.md](NOTES.md) has the finer r
 There's no last delivery time: no transit days means that the carrier delivers on the day from every
 pickup that's listed. So for a same-day method, list only the pickups that it really delivers that day.
 
+## Stock
+Each mention of an item in the basket is one unit. A quote may be given stock, by warehouse and item, as
+in [examples/stock.json](examples/stock.json):
+
+    {"leeds": {"mug": {"on_hand": 2, "due": [{"quantity": 10, "at": "2027-01-11T10:00:00Z"}]}},
+     "venlo": {"mug": {"on_hand": 1}}}
+
+An item with no entry at a warehouse is never short there. `due` is optional, and in any order. What was
+due in the past counts as arrived, so take it out of `due` once you've added it to `on_hand`.
+
+**Quoting reserves nothing, and a cutoff assumes the same stock.** Two customers can be promised the same
+last mug. So quote again with fresh stock when the order is placed, and reserve its units yourself.
+
+One shipment waits until one warehouse has enough of everything. A split may divide an item's units among
+warehouses and dates. If a method's warehouses have too few between them, its offer has no plan, and
+`short_items` says how many there are:
+
+    $ tmp/main examples/shop.json $(yes mug | head -13) --to london --at 2027-01-06T14:00:00Z \
+        --stock examples/stock.json
+    standard
+      No warehouse can send it all in one shipment.
+      As items are ready: order within 28 h 45 min (by Thu 7 Jan 18:45 GMT) to have it all by Wed 13 Jan 2027
+        2 x mug from leeds: order within 30 min (by Wed 6 Jan 14:30 GMT) for Fri 8 Jan 2027
+        mug from venlo: order within 4 h 45 min (by Wed 6 Jan 18:45 GMT) for Tue 12 Jan 2027
+        10 x mug from leeds: order within 28 h 45 min (by Thu 7 Jan 18:45 GMT) for Wed 13 Jan 2027
+    express
+      Not enough mug: 12 of 13.
+
+If a shipment's slowest item has to wait for its units, `in_stock` in its steps says when they come in.
+
+In a program, call `quote(calendars, order, Stock.from_json(calendars, stock_json))`, or pass `Stock.new`
+the records in [src/stock.stet](src/stock.stet). Both check the stock against the shop, which needn't be
+loaded again, and fail with a `StockError` for an unknown warehouse, an item that its warehouse doesn't
+list, or a time outside the years 1 to 9998. Use a `Stock` with the shop that it was checked against.
+
 ## What's proved, and what's only tested
-These are proved of `quote`, for any shop, any order and each method. The first four compare two
-quotes, and hold whenever neither is refused. [src/rules.stet](src/rules.stet) states those, and
+These are proved of `quote`, for any shop, stock and order, and each method. The first four compare two
+quotes with the same stock, and hold whenever neither is refused. [src/rules.stet](src/rules.stet) states those, and
 [src/quote_terms.stet](src/quote_terms.stet) says what a right offer is.
 - An order at any time from now until a plan's cutoff gets the same date and the same cutoff, and one
   after it gets a later date.
-- The items in each shipment of a split keep their date until that shipment's own cutoff. After it,
-  at least one of them is later.
+- Until the cutoff of a split's shipment, an order gets as many units of each of its items by its date,
+  counting the whole plan. After it, an order gets fewer of at least one.
 - Ordering later never gives an earlier arrival.
 - A combined shipment never arrives before one of its items would have alone.
-- Each date is the earliest that the packing hours, pickups, transit days and delivery days allow.
-  Those are the calendars of the offer's own method, the order's destination, and the warehouses that
-  serve both.
+- Each date is the earliest that the stock, packing hours, pickups, transit days and delivery days
+  allow. Those are the calendars of the offer's own method, the order's destination, and the
+  warehouses that serve both.
 - No shipment is promised for a holiday or a weekday on which, by the shop's settings, its carrier
   doesn't work or its destination takes no deliveries.
 - No shipment is promised for a day that's already over, on the destination's clock, when it's
   collected.
-- Every method has an offer. It lacks the single shipment only if none of its warehouses lists every
-  item, and the split only if none lists some item. It names exactly those items.
-- A split loses no item and sends none twice, and each item arrives on the first day that it could.
-- A shipment's steps are those of a slowest item, from the first warehouse in the settings that makes
-  the date. Each step is allowed by its calendar and waits no longer than it has to, and the last is
-  on the promised date.
+- By the time that a shipment is packed, its warehouse has had the units for it and for the plan's
+  earlier shipments from there. Each item gets its whole preparation time after those units are in.
+- Every method has an offer. It lacks the single shipment only if none of its warehouses ever has enough
+  of every item, and the split only if they have too few of some item between them. It names exactly the
+  items that none lists, and those that are short, with how many are wanted and available.
+- A split loses no unit and sends none twice, and by every date as many have arrived as could.
+- A shipment's steps are those of an item that's packed last, from the first warehouse in the settings
+  that makes the date with what earlier shipments leave. They say when that item is in stock just if it's
+  after the order's minute. Each step is allowed by its calendar and waits no longer than it has to, and
+  the last is on the promised date.
 - An order is refused exactly when its basket is empty, it has an unknown item or destination, or it,
   its pickup or its arrival by some method would be outside the years 1 to 9998 (in UTC, for a time).
   `quote` always ends, and never panics.
@@ -113,15 +153,23 @@ These are proved of `Shop.new`:
 - A shop that it accepts has just the calendars and times that its settings list, and no quote for
   it is empty.
 
+These are proved of `Stock.new`:
+- It accepts stock exactly when the shop has each warehouse, each warehouse lists its items, and every
+  time, rounded up, is in the years 1 to 9998.
+- Stock that it accepts has just the entries that were given, and each unit counts from the first whole
+  minute at or after it's due.
+
 The proofs take as given which minutes a warehouse is open and when its pickups are. They also take
 as given what a clock shows. Working those out from shifts, weekdays, holidays and time zones is only
 tested. So are:
-- reading the shop's JSON, which files are refused as they're read, and the reason that any refusal
-  gives
-- which of a day's items share a shipment, the order of the shipments, and which item is named when
-  several are equally slow
+- reading the shop's and the stock's JSON, which files are refused as they're read, and the reason that
+  any refusal gives
+- that an item with no entry in the stock is never short
+- which of a day's units share a shipment, which units go first, the order of the shipments, and which
+  item is named when several are equally slow
+- that `short_items` is in the basket's order, and has each item once
 - the command: its words, how it escapes names, its JSON, its exit codes, when it shows a split, and
   whose clock it uses
 
-The main test compares whole quotes with a minute-by-minute model, on random shops with two methods
-and two destinations, around clock changes.
+The main tests compare whole quotes with a minute-by-minute model, on random shops with two methods
+and two destinations, around clock changes, with and without stock.
