@@ -1,12 +1,12 @@
 # Notes
 
 ## Open questions
-- **Which is "first in the basket", when an item's units are in several shipments?** For mug, teapot,
-  mug, a shipment may have the teapot and the second mug. If they're packed at the same minute, its steps
-  now name the teapot, which is first in that shipment.
+- **What if there's no delivery on the date that I give?** The ticket says that a held parcel comes "on
+  that date", but rule 5 forbids a day when the carrier doesn't work or the destination takes no
+  deliveries. So it comes on the first day after that suits both, and its steps still say that it's held.
 
 ## Rules that must always hold
-Those that compare two orders are for the same stock.
+Those that compare two orders are for the same stock and the same not-before date.
 1. If I order at any time up to the stated cutoff, I get the promised date.
 2. If I order a minute after the cutoff, I get a later date.
 3. Ordering later never gets me an earlier arrival.
@@ -14,7 +14,7 @@ Those that compare two orders are for the same stock.
 5. I'm never promised a date that the calendars can't keep: nothing is packed while the warehouse
    is closed, collected before it's packed, or delivered on a day with no deliveries or one that was
    over before it was collected.
-6. I'm promised the earliest date that they can keep.
+6. I'm promised the earliest date that they can keep, counting from my not-before date if I gave one.
 7. Every unit in my basket is in exactly one shipment.
 8. No shop that's accepted has a preparation time over 525,600 minutes, or a transit time over 365
    days.
@@ -22,6 +22,8 @@ Those that compare two orders are for the same stock.
 10. No name can break a line of the report, or control my terminal.
 11. No plan takes more of an item from a warehouse than it has, counts on a unit twice, or prepares
     one before it's there.
+12. Nothing is promised for a day before the date that I gave.
+13. If I give no date, holding changes no answer, and makes none slower.
 
 ## Other rules
 - Time goes in whole minutes. An order at 14:00:01 counts as 14:01, so the cutoff is exact. So does
@@ -42,9 +44,20 @@ Those that compare two orders are for the same stock.
   from just late enough that it can't.
 - There's no last delivery time. With no transit days, the carrier delivers on the day from every
   pickup that's listed, however late.
+- A not-before date is a date at the destination, for every method and shipment. A parcel that would
+  arrive sooner is packed and collected as usual, and its transit ends when it did. The carrier holds
+  it until the first delivery day on or after that date. Any other parcel keeps its date.
+- A held parcel can be ordered for as long as it still gets its date. Held units are grouped, and their
+  warehouse is chosen, like any others that arrive on the same day.
+- The steps say `held for the customer`, in place of `the next delivery day`, whenever transit ends
+  before the not-before date, even if the parcel would have waited that long anyway.
+- A not-before date that has passed changes nothing. One in 9999 is a real date, so it's the arrival
+  that's refused, and a method with no plan is listed as usual. The command refuses anything but a real
+  date written YYYY-MM-DD.
 - Only listed holidays are known, so a shop has to list them as far ahead as it promises.
-- The slowest item is the one that's packed last, and on a tie the one whose units in that shipment
-  come first in the basket. The steps say when it's in stock only if that's after the order's minute.
+- The slowest item is the one that's packed last, and on a tie the one that comes first in that
+  shipment, which lists its units in the basket's order. The steps say when it's in stock only if that's
+  after the order's minute.
 - Each mention of an item in the basket is one unit, and the answer lists every unit. The report's
   lists show a repeated item once, where it first comes, as `3 x mug`.
 - One shipment needs one warehouse with enough of everything, counting what's due. If there's none,
