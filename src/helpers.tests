@@ -6,9 +6,9 @@ import ./days { Weekday, WorkingDays }
 import ./packing { PackingHours, Shift }
 import ./stock { Stock }
 
-pub fn day(text: Str) -> Day {
-  (time.Date.parse(text) else panic("not a date")).day_number()
-}
+pub fn date(text: Str) -> time.Date { time.Date.parse(text) else panic("not a date") }
+
+pub fn day(text: Str) -> Day { date(text).day_number() }
 
 // Reads a time in UTC, such as "2027-01-06 14:00".
 pub fn moment(text: Str) -> Moment {

@@ -13,7 +13,12 @@ import ./split { Dispatch, Split }
 import ./stock { Stock }
 import ./waves { most_by, units_by }
 
-pub data Order { items: List<Text>, destination: Text, placed: Moment }
+pub data Order {
+  items: List<Text>,
+  destination: Text,
+  placed: Moment,
+  not_before: time.Date? = none,  // The carrier holds parcels until this date at the destination.
+}
 
 pub data Offer is Json {
   method: Text,
@@ -68,14 +73,22 @@ pub fn quote(shop: Shop, order: Order, stock: Stock) -> List<Offer> {
   claim if succeeds { result.map(each => each.method) == shop.carriers.keys() }
   claim if succeeds {
     every each in result {
-      each.answers(shop.sources(each.method, order.destination, stock), order.items, order.placed)
+      each.answers(
+        shop.sources(each.method, order.destination, order.not_before, stock),
+        order.items,
+        order.placed,
+      )
     }
   }
 
   // An order is only refused if it's invalid, or would arrive after the calendar ends.
   claim fails
     == (not is_valid(shop, order) or any method, _ in shop.carriers {
-      is_out_of_range(shop.sources(method, order.destination, stock), order.items, order.placed)
+      is_out_of_range(
+        shop.sources(method, order.destination, order.not_before, stock),
+        order.items,
+        order.placed,
+      )
     })
 
   basket = Parcel.of(copy order.items) else fail OrderError.empty_basket
@@ -90,7 +103,14 @@ pub fn quote(shop: Shop, order: Order, stock: Stock) -> List<Offer> {
   if minute_from(order.placed) is none { fail OrderError.out_of_range }
   var offers = List<Offer>()
   for method, _ in shop.carriers {
-    offers.push(offer(method, shop.sources(method, order.destination, stock), basket, order.placed))
+    offers.push(
+      offer(
+        method,
+        shop.sources(method, order.destination, order.not_before, stock),
+        basket,
+        order.placed,
+      )
+    )
   }
 
   offers

@@ -1,5 +1,5 @@
 import zone
-import ./helpers { day, example_json, example_stock_json, moment, no_stock }
+import ./helpers { date, day, example_json, example_stock_json, moment, no_stock }
 import ./settings { ShopSettings }
 
 fn offers(items: List<Text>, destination: Str, placed: Str) -> List<Offer> {
@@ -66,11 +66,15 @@ test "an order that can't be quoted says why" {
   expect offers(["teapot", "kettle"], "london", "9998-12-30 23:00") fails OrderError.out_of_range
 }
 
-fn shipments(items: List<Text>, placed: Str) -> List<Text> {
-  plan = offers(items, "london", placed)[0].several_shipments else return []
+fn split_of(offer: Offer) -> List<Text> {
+  plan = offer.several_shipments else return []
   plan.shipments.map(
     each => "{each.items.join("+")} from {each.warehouse}: {summary(each.promise)}"
   )
+}
+
+fn shipments(items: List<Text>, placed: Str) -> List<Text> {
+  split_of(offers(items, "london", placed)[0])
 }
 
 test "several shipments let the quick items go ahead" {
@@ -218,4 +222,78 @@ test "stock may be due thousands of years from now, but has to arrive by 9998" {
   expect summary(offer.one_shipment?.promise) == "9000-01-10 by 9000-01-07 08:00"
   expect offer.several_shipments?.promise == offer.one_shipment?.promise
   expect with_stock(["teapot"], teapot_due("9998-12-31T09:00")) fails OrderError.out_of_range
+}
+
+// Quotes an order that's placed at 14:00 on Wednesday, January 6, and isn't wanted until a date.
+fn held(
+  items: List<Text>,
+  not_before: Str,
+  destination: Str = "london",
+  stock_json: Str = "\{}",
+) -> List<Offer> {
+  calendars = Shop.from_json(example_json())
+  order = Order {
+    items,
+    destination,
+    placed: moment("2027-01-06 14:00"),
+    not_before: date(not_before),
+  }
+
+  quote(calendars, order, Stock.from_json(calendars, stock_json))
+}
+
+test "a parcel that would come sooner is held, and any other keeps its date" {
+  [standard, express] = held(["mug", "engraved-tray"], "2027-01-11") else panic("two methods")
+  expect summary(standard.one_shipment?.promise) == "2027-01-12 by 2027-01-07 08:00"
+  expect split_of(standard) == [
+    "mug from leeds: 2027-01-11 by 2027-01-07 14:30",
+    "engraved-tray from leeds: 2027-01-12 by 2027-01-07 08:00",
+  ]
+  expect summary(express.one_shipment?.promise) == "2027-01-11 by 2027-01-07 13:00"
+  expect express.several_shipments == express.one_shipment
+}
+
+test "held units are grouped like any others that arrive on the same day" {
+  mugs: List<Text> = ["mug", "mug", "mug", "mug"]
+  expect split_of(held(mugs, "2027-01-14", stock_json: example_stock_json())[0])
+    == ["mug+mug+mug+mug from leeds: 2027-01-14 by 2027-01-12 14:30"]
+  expect split_of(held(mugs, "2027-01-12", stock_json: example_stock_json())[0]) == [
+    "mug+mug from leeds: 2027-01-12 by 2027-01-06 18:45",
+    "mug from venlo: 2027-01-12 by 2027-01-06 18:45",
+    "mug from leeds: 2027-01-13 by 2027-01-11 14:30",
+  ]
+}
+
+test "a parcel that's wanted on a day with no deliveries comes on the next one that has them" {
+  // Only express works on Saturdays, and neither on Sundays.
+  expect held(["mug"], "2027-01-16").map(each => summary(each.one_shipment?.promise))
+    == ["2027-01-18 by 2027-01-14 14:30", "2027-01-16 by 2027-01-15 16:00"]
+
+  // Express works over Easter, but London takes no deliveries on the Friday or the Monday.
+  expect held(["mug"], "2027-03-26").map(each => each.one_shipment?.promise.arrives)
+    == [date("2027-03-30"), date("2027-03-27")]
+
+  // Orkney takes them on Tuesdays and Fridays.
+  expect summary(held(["mug"], "2027-01-13", "orkney")[0].one_shipment?.promise)
+    == "2027-01-15 by 2027-01-11 14:30"
+}
+
+test "a date that has passed changes nothing" {
+  usual = offers(["mug", "engraved-tray"], "london", "2027-01-06 14:00")
+  for not_before in ["0000-01-01", "2026-12-01", "2027-01-06"] {
+    expect held(["mug", "engraved-tray"], not_before) == usual
+  }
+}
+
+test "a parcel may be held for thousands of years, but has to arrive by 9998" {
+  // The last day of 9998 is a Thursday, when Orkney takes no deliveries.
+  expect summary(held(["mug"], "9998-12-31")[0].one_shipment?.promise)
+    == "9998-12-31 by 9998-12-29 14:30"
+  expect held(["mug"], "9998-12-31", "orkney") fails OrderError.out_of_range
+  expect held(["mug"], "9999-01-01") fails OrderError.out_of_range
+
+  // With no plan, there's no arrival to refuse.
+  sold_out = `{"leeds": {"teapot": {"on_hand": 0}}}`
+  expect held(["teapot"], "9999-01-01", stock_json: sold_out)
+    .all(each => each.short_items.size == 1)
 }

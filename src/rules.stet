@@ -57,7 +57,7 @@ pub proof fn the_cutoff_is_exact(
   if quote(shop, order, stock) returns offers
       and quote(shop, Order { ..order, placed: later }, stock) returns next {
     if offers.get(at) is some(offer) {
-      if shop.sources(offer.method, order.destination, stock) returns sources {
+      if shop.sources(offer.method, order.destination, order.not_before, stock) returns sources {
         if plan_of(offers, at, grouping) is some(plan)
             and plan_of(next, at, grouping) is some(again) {
           exact_promises_agree(
@@ -89,7 +89,12 @@ pub proof fn one_shipment_waits_for_each_item(
   if quote(shop, order, stock) returns offers
       and quote(shop, Order { ..order, items: [item] }, stock) returns alone {
     if plan_of(offers, at, :together) is some(whole) {
-      if shop.sources(offers[at].method, order.destination, stock) returns sources {
+      if shop.sources(
+        offers[at].method,
+        order.destination,
+        order.not_before,
+        stock,
+      ) returns sources {
         prove offers[at].answers(sources, order.items, order.placed)
         prove alone[at].answers(sources, [item], order.placed)
         if plan_of(alone, at, :together) is some(single) {
@@ -122,7 +127,12 @@ pub proof fn a_shipments_cutoff_is_exact(
   if quote(shop, order, stock) returns offers
       and quote(shop, Order { ..order, placed: later }, stock) returns next {
     if plan_of(offers, at, :apart) is some(plan) and plan_of(next, at, :apart) is some(again) {
-      if shop.sources(offers[at].method, order.destination, stock) returns sources {
+      if shop.sources(
+        offers[at].method,
+        order.destination,
+        order.not_before,
+        stock,
+      ) returns sources {
         prove again.sends_apart(sources, order.items, later)
         prove every sent in plan.shipments { keeps_its_date(sent, plan, later, again) } by {
           shipment_keeps_its_date(sources, order.items, sent, plan, order.placed, later, again)
@@ -170,7 +180,7 @@ pub proof fn never_promises_a_closed_day(
   if Shop.new(given) returns shop and quote(shop, order, stock) returns offers {
     if plan_of(offers, at, grouping) is some(plan) {
       spec method = offers[at].method
-      if shop.sources(method, order.destination, stock) returns sources
+      if shop.sources(method, order.destination, order.not_before, stock) returns sources
           and shop.carriers.get(method) is some(carrier)
           and shop.destinations.get(order.destination) is some(place) {
         prove every index, sent in plan.shipments {
@@ -210,7 +220,7 @@ pub proof fn never_promises_a_past_day(
   }
 
   if quote(shop, order, stock) returns offers and plan_of(offers, at, grouping) is some(plan) {
-    if shop.sources(offers[at].method, order.destination, stock) returns sources
+    if shop.sources(offers[at].method, order.destination, order.not_before, stock) returns sources
         and shop.destinations.get(order.destination) is some(place) {
       prove every index, sent in plan.shipments {
         sent.is_explained(sources, plan.shipments[..index], order.placed)
@@ -249,7 +259,12 @@ pub proof fn never_takes_too_many(
 
   if Stock.new(shop, given) returns stock and quote(shop, order, stock) returns offers {
     if plan_of(offers, at, grouping) is some(plan) {
-      if shop.sources(offers[at].method, order.destination, stock) returns sources {
+      if shop.sources(
+        offers[at].method,
+        order.destination,
+        order.not_before,
+        stock,
+      ) returns sources {
         prove every index, sent in plan.shipments {
           is_in_stock(sent, plan.shipments[..index], given)
         } by {

@@ -4,7 +4,7 @@ part shop_settings
 import json
 import time
 import tzdata
-import ./clock { WallClock }
+import ./clock { WallClock, first_day }
 import ./days { Weekday, WorkingDays }
 import ./packing { PackingHours, Shift }
 import ./pickups { Pickups, WeeklyPickup }
@@ -247,10 +247,21 @@ internal spec fn Shop.is_source(self, source: Source, method: Str, destination: 
 }
 
 // Returns the warehouses that ship to a destination by a method, in the order of the settings.
-internal fn Shop.sources(self, method: Str, destination: Str, stock: Stock) -> List<Source> {
+// None of them delivers sooner than `not_before`.
+internal fn Shop.sources(
+  self,
+  method: Str,
+  destination: Str,
+  not_before: time.Date?,
+  stock: Stock,
+) -> List<Source> {
   from self, stock
   claim every source in result { @is_source(source, method, destination) }
   claim every source in result { identical(source.stock, stock.at(source.warehouse)) }
+  claim every source in result {
+    source.route.transit.not_before == (not_before?.day_number() else first_day)
+  }
+
   claim are_distinct(result)
   claim result.map(source => source.warehouse)
     == @warehouses.keys().filter(name => @ships(name, method, destination))
@@ -270,7 +281,14 @@ internal fn Shop.sources(self, method: Str, destination: Str, stock: Stock) -> L
       carrier_holidays: carrier.holidays,
     }
 
-    transit = Transit { carrier, days, destination: place.days, destination_clock: place.clock }
+    transit = Transit {
+      carrier,
+      days,
+      destination: place.days,
+      destination_clock: place.clock,
+      not_before: not_before?.day_number() else first_day,
+    }
+
     route = Route { hours: warehouse.hours, pickups, transit }
     found.push(Source {
       warehouse: name,

@@ -3,10 +3,10 @@ import ./helpers { example_json }
 test "a warehouse is a source only where it has transit days" {
   shop = Shop.from_json(example_json())
   stock = Stock.unlimited()
-  expect shop.sources("standard", "orkney", stock).map(source => source.warehouse)
+  expect shop.sources("standard", "orkney", none, stock).map(source => source.warehouse)
     == ["leeds", "venlo"]
-  expect shop.sources("express", "london", stock).map(source => source.warehouse) == ["leeds"]
-  expect shop.sources("express", "orkney", stock).is_empty()
+  expect shop.sources("express", "london", none, stock).map(source => source.warehouse) == ["leeds"]
+  expect shop.sources("express", "orkney", none, stock).is_empty()
   expect shop.sells("kettle") and not shop.sells("sofa")
 }
 

@@ -1,4 +1,5 @@
 // Follows a parcel from the day that it's collected to the day that it's delivered.
+import time
 import ./clock { Day, Minute, WallClock, first_day, last_day }
 import ./days { WorkingDays }
 
@@ -8,6 +9,7 @@ pub data Transit {
   days: Size,
   destination: read WorkingDays,
   destination_clock: read WallClock,
+  not_before: time.DayNumber = first_day,  // The carrier holds a parcel until this day.
 }
 
 // Returns the day that a parcel counts as collected on. That's the pickup's `day` at the warehouse,
@@ -18,8 +20,11 @@ pub fn Transit.collection_day(self, day: Day, at: Minute) -> Int {
   max(day, @destination_clock.read(at).day - @days)
 }
 
-// A delivery needs both a carrier that's working and a destination that takes deliveries.
-pub fn Transit.delivers_on(self, day: Int) -> Bool { @carrier.has(day) and @destination.has(day) }
+// A delivery needs a customer who wants it, a carrier that's working and a destination that takes
+// deliveries.
+pub fn Transit.delivers_on(self, day: Int) -> Bool {
+  @not_before <= day and @carrier.has(day) and @destination.has(day)
+}
 
 // Whether a parcel that's collected on one day can be delivered on another.
 pub spec fn Transit.connects(self, collected: Int, delivered: Int) -> Bool {
@@ -32,7 +37,7 @@ pub spec fn Transit.delivers_by(self, collected: Int, deadline: Int) -> Bool {
   any delivered in first_day..=deadline { @connects(collected, delivered) }
 }
 
-// A parcel reaches the destination's area, and may then wait for a delivery day.
+// A parcel reaches the destination's area, and may then be held, or wait for a delivery day.
 pub data Trip { reached: Day, delivered: Day }
 
 // Whether transit ends on its last counted day, and delivery is on the first day that it can be.
@@ -55,7 +60,7 @@ pub fn Transit.trip(self, collected: Day) -> Trip? {
   }
 
   reached = try @carrier.count_forward(collected, @days)
-  for day in reached..last_day + 1 {
+  for day in max(reached, @not_before)..last_day + 1 {
     if @delivers_on(day) { return Trip { reached, delivered: day } }
   }
 

@@ -7,7 +7,9 @@ const now = minute("2027-01-06 14:00")
 // Leeds takes two working days to London, and Venlo four.
 fn with_sources(check: fn([Source])) {
   calendars = Shop.from_json(example_json())
-  check(calendars.sources("standard", "london", Stock.from_json(calendars, example_stock_json())))
+  check(
+    calendars.sources("standard", "london", none, Stock.from_json(calendars, example_stock_json()))
+  )
 }
 
 fn mugs(count: Count) -> Need { Need { item: "mug", count } }
