@@ -373,3 +373,111 @@ test "a thousand mugs that are on hand are quoted as they are with no stock" wit
     expect counted == run_command("shop.json {mugs(1000)} --to london --at 2027-01-06T14:00:00Z")
   })
 }
+
+// Quotes the example shop for a customer who doesn't want the basket until a date.
+fn run_held(
+  basket: Str,
+  not_before: Str,
+  to: Str = "london",
+  at: Str = "01-06T14:00",
+) -> CommandResult {
+  run_command("shop.json {basket} --to {to} --at 2027-{at}:00Z --not-before {not_before}")
+}
+
+test "a held parcel is packed and collected as usual, and can be ordered for longer"
+    with scenarios {
+  expected = """
+    standard
+      In one shipment: order within 144 h 30 min (by Tue 12 Jan 14:30 GMT) for Thu 14 Jan 2027
+        mug from leeds
+          started     Wed 6 Jan 14:00 GMT, needing 30 min of packing hours for mug
+          packed      Wed 6 Jan 14:30 GMT
+          picked up   Wed 6 Jan 15:00 GMT
+          in transit  for 2 working days, until Fri 8 Jan 2027
+          delivered   Thu 14 Jan 2027, held for the customer
+    express
+      In one shipment: order within 170 h (by Wed 13 Jan 16:00 GMT) for Thu 14 Jan 2027
+
+    """
+  with_tool(() => {
+    expect run_held("mug --steps", "2027-01-14").stdout.starts_with(expected)
+  })
+}
+
+test "an order at a held parcel's cutoff needs no wait, and one after it is later" with scenarios {
+  with_tool(() => {
+    last = run_held("mug --steps", "2027-01-14", at: "01-12T14:30").stdout
+    expect last.lines()[1]
+      == "  In one shipment: order now (by Tue 12 Jan 14:30 GMT) for Thu 14 Jan 2027"
+    expect last.contains("delivered   Thu 14 Jan 2027\nexpress\n")
+    late = run_held("mug", "2027-01-14", at: "01-12T14:31").stdout
+    expect late.lines()[1].ends_with("(by Wed 13 Jan 14:30 GMT) for Fri 15 Jan 2027")
+  })
+}
+
+test "holding may save a shipment" with scenarios {
+  expected = """
+    standard
+      In one shipment: order within 18 h (by Thu 7 Jan 08:00 GMT) for Tue 12 Jan 2027
+        mug, engraved-tray from leeds
+      As items are ready: order within 18 h (by Thu 7 Jan 08:00 GMT) to have it all by Tue 12 Jan 2027
+        mug from leeds: order within 24 h 30 min (by Thu 7 Jan 14:30 GMT) for Mon 11 Jan 2027
+        engraved-tray from leeds: order within 18 h (by Thu 7 Jan 08:00 GMT) for Tue 12 Jan 2027
+    express
+      In one shipment: order within 23 h (by Thu 7 Jan 13:00 GMT) for Mon 11 Jan 2027
+        mug, engraved-tray from leeds
+
+    """
+  with_tool(() => {
+    expect run_held("mug engraved-tray", "2027-01-11") == CommandResult { stdout: expected }
+  })
+}
+
+test "a parcel is said to be held just if its transit ends before the date" with scenarios {
+  ending = """
+          in transit  for 4 working days, until Thu 14 Jan 2027
+          delivered   Tue 19 Jan 2027, held for the customer
+    express
+      Can't send mug, engraved-tray to orkney.
+
+    """
+  with_tool(() => {
+    printed = run_held("mug engraved-tray --steps", "2027-01-19", "orkney").stdout
+    expect printed.lines()[1].ends_with("(by Tue 12 Jan 08:00 GMT) for Tue 19 Jan 2027")
+    expect printed.ends_with(ending) and not printed.contains("As items are ready")
+
+    // Orkney takes deliveries on Tuesdays and Fridays.
+    for (not_before, delivered) in [
+      ("2027-01-14", "Fri 15 Jan 2027, the next delivery day"),
+      ("2027-01-15", "Fri 15 Jan 2027, held for the customer"),
+      ("2027-01-16", "Tue 19 Jan 2027, held for the customer"),
+    ] {
+      steps = run_held("engraved-tray --steps", not_before, "orkney").stdout
+      expect steps.contains("until Thu 14 Jan 2027\n      delivered   {delivered}\n")
+    }
+  })
+}
+
+test "a date that has passed changes neither the report nor the JSON" with scenarios {
+  with_tool(() => {
+    for basket in ["mug", "mug --steps", "mug --json"] {
+      expect run_held(basket, "2026-12-01")
+        == run_command("shop.json {basket} --to london --at 2027-01-06T14:00:00Z")
+    }
+  })
+}
+
+test "a bad date exits with 2, and one after 9998 with 1" with scenarios {
+  with_tool(() => {
+    for bad in "2027-02-30 tomorrow 2027-1-14 20270114 2027-01-14T00:00:00Z 10000-01-01".words() {
+      refused = run_held("mug", bad)
+      expect refused.exit_code == 2 and refused.stdout == ""
+      expect refused.stderr.contains("--not-before")
+    }
+
+    expect run_held("mug", "9999-06-01") == CommandResult {
+      exit_code: 1,
+      stderr: "arrive-by: the order or its arrival is outside the years 1 to 9998\n",
+    }
+  })
+}

@@ -82,7 +82,14 @@ fn Page.add_steps(edit self, shipment: Shipment) {
   @add_step("picked up", local.format(time_format, steps.picked_up))
   transit = steps.transit_days.with_noun("working day", "working days")
   @add_step("in transit", "for {transit}, until {day(steps.transit_ends)}")
-  wait = if steps.transit_ends < steps.delivered { ", the next delivery day" } else { "" }
+  wait = if @order.not_before is some(wanted) and steps.transit_ends < wanted {
+    ", held for the customer"
+  } else if steps.transit_ends < steps.delivered {
+    ", the next delivery day"
+  } else {
+    ""
+  }
+
   @add_step("delivered", "{day(steps.delivered)}{wait}")
 }
 

@@ -1,6 +1,6 @@
 #!/bin/sh
 # Another project adds the library and uses it: it loads one shop, builds one in code, gives stock
-# both ways, reads every kind of answer and catches every kind of refusal.
+# both ways, holds a delivery, reads every kind of answer and catches every kind of refusal.
 set -eu
 
 project=$(cd "$(dirname "$0")/.." && pwd)
@@ -8,6 +8,7 @@ stet new storefront tool empty > /dev/null
 cd storefront
 cp "$project/examples/shop.json" src/
 cat > src/main.stet <<'END'
+import time
 import shop/arrive_by {
   DestinationSettings, HourAndMinute, MethodSettings, Offer, Order, OrderError, PickupSettings, Plan,
   Promise, ShiftSettings, Shipment, ShippingSettings, Shop, ShopError, ShopSettings, Steps,
@@ -89,6 +90,8 @@ fn main() {
   }
 
   print_with_stock(Shop.from_json(example), order)
+  held = Order { ..order, not_before: time.Date.of(2027, 1, 14) }
+  Console.print(describe(quote(Shop.from_json(example), held)[0]))
 }
 END
 
@@ -105,4 +108,5 @@ the basket is empty
 short: mug 2 3
 short: mug 0 3
 no warehouse: york
+standard 2027-01-14 mug leeds
 END
