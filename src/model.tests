@@ -58,7 +58,13 @@ fn pickup_time(local: zone.Zone, date: time.Date, minutes: Int) -> Moment {
 }
 
 // One of a shop's methods, going to one of its destinations.
-pub data Model { shop: read ShopSettings, stock: read StockSettings, method: Str, destination: Str }
+pub data Model {
+  shop: read ShopSettings,
+  stock: read StockSettings,
+  method: Str,
+  destination: Str,
+  not_before: time.Date?,
+}
 
 // Returns the first minute, from the order's on, at which a warehouse has so many of an item.
 fn Model.ready(self, name: Str, item: Str, count: Int, placed: Moment) -> Moment? {
@@ -120,7 +126,9 @@ pub fn Model.steps_from(
     if is_listed(carrier.working_days, carrier.holidays, date) { days_left -= 1 }
   }
 
+  // The carrier holds a parcel that's early, and still needs a day that it can deliver on.
   var delivered = date
+  while @not_before is some(wanted) and delivered < wanted { delivered = next_day(delivered) }
   while not is_listed(carrier.working_days, carrier.holidays, delivered)
       or not is_listed(home.delivery_days, home.holidays, delivered) {
     delivered = next_day(delivered)

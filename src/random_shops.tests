@@ -151,6 +151,7 @@ fn check_shipments(slow: Model, order: Order, plan: Plan) {
   for each in plan.shipments {
     expect customer.to_local(each.steps.picked_up).date <= each.promise.arrives
     expect each.steps.delivered == each.promise.arrives
+    if order.not_before is some(wanted) { expect wanted <= each.promise.arrives }
     expect order.placed
       <= each.steps.preparation_starts
       <= each.steps.packed
@@ -236,6 +237,7 @@ fn check_a_quote(given: ShopSettings, entries: StockSettings, order: Order) {
       stock: entries,
       method: offer.method,
       destination: order.destination,
+      not_before: order.not_before,
     }
 
     check_offer(slow, order, offer)
@@ -260,6 +262,30 @@ test "quotes with stock agree with the model" (season: Season, seed: u32, has_se
     entries = dice.stock(given)
     check_a_quote(given, entries, dice.order(has_seconds, most_units: 7))
   }
+}
+
+// The date may have passed, fall among the arrivals or follow them all, and may have no deliveries.
+test "held quotes agree with the model" (season: Season, seed: u32, has_stock: Bool) {
+  set_time_limit(120s)
+  var dice = Dice { rng: random.new(seed), season }
+  for _ in 0..6 {
+    given = dice.shop()
+    entries = if has_stock { dice.stock(given) } else { StockSettings() }
+    order = dice.order(false, most_units: 5)
+    not_before = time.date(order.placed + 24h * (dice.rng.below(16) - 2))
+    check_a_quote(given, entries, Order { ..order, not_before })
+  }
+}
+
+test "a date that's over at the destination changes nothing" (season: Season, seed: u32) {
+  var dice = Dice { rng: random.new(seed), season }
+  given = dice.shop()
+  calendars = Shop.new(given)
+  order = dice.order(false)
+  usual = quote(calendars, order, no_stock) catch quote.OrderError(_) { return }
+  customer = tzdata.load(given.destinations[order.destination].time_zone) else panic("no zone")
+  yesterday = try customer.to_local(order.placed).date.plus_days(-1)
+  expect quote(calendars, Order { ..order, not_before: yesterday }, no_stock) == usual
 }
 
 // This fails by running out of time, if any part of a quote follows the slow warehouse to the end.
