@@ -209,6 +209,16 @@ test "items that are packed at the same minute tie, and the first in the basket 
   }
 }
 
+test "of equally slow items, a split's shipment names the one that comes first in it" {
+  // The teapot and the second mug are both packed at 10:45 on Monday.
+  stock = `{"venlo": {"mug": {"on_hand": 0}}, "leeds": {`
+    + `"mug": {"on_hand": 1, "due": [{"quantity": 1, "at": "2027-01-11T10:15:00Z"}]},`
+    + `"teapot": {"on_hand": 0, "due": [{"quantity": 1, "at": "2027-01-11T10:00:00Z"}]}}}`
+  plan = try with_stock(["mug", "teapot", "mug"], stock).several_shipments
+  expect plan.shipments.map(each => each.items.join("+")) == ["mug", "teapot+mug"]
+  expect plan.shipments[1].steps.slowest_item == "teapot"
+}
+
 test "stock that's due in the order's own minute isn't waited for" {
   for (at, in_stock) in [("14:00", none), ("14:01", some(moment("2027-01-06 14:01")))] {
     offer = with_stock(["teapot"], teapot_due("2027-01-06T{at}"))
