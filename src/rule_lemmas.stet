@@ -78,6 +78,41 @@ proof fn shipment_keeps_its_date(
   }
 }
 
+spec fn hold_until(sources: [Source], wanted: time.Date) -> Bool {
+  every source in sources { source.route.transit.not_before == wanted.day_number() }
+}
+
+proof fn promise_is_held(
+  sources: [Source],
+  items: [Text],
+  grouping: Grouping,
+  placed: Moment,
+  made: Promise,
+  wanted: time.Date,
+) {
+  require hold_until(sources, wanted) and items.size > 0
+  require is_exact(made, sources, items, grouping, placed)
+  claim wanted <= made.arrives
+
+  if minute_from(placed) is some(now)
+      and Day.of(made.arrives.day_number()) is some(day)
+      and day < wanted.day_number() {
+    prove every source in sources { source.units_by(items[0], now, day) == 0 }
+    prove not arrive_by(sources, items, grouping, now, day)
+  }
+}
+
+proof fn shipment_is_held(
+  sent: Shipment,
+  earlier: [Shipment],
+  sources: [Source],
+  placed: Moment,
+  wanted: time.Date,
+) {
+  require hold_until(sources, wanted) and sent.is_explained(sources, earlier, placed)
+  claim wanted <= sent.promise.arrives
+}
+
 spec fn source_has_units(sent: Shipment, earlier: [Shipment], source: Source) -> Bool {
   source.warehouse == sent.warehouse and any packed: Minute {
     sent.steps.packed == moment_of(packed) and every item in sent.items {

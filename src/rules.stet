@@ -229,6 +229,33 @@ pub proof fn never_promises_a_past_day(
   }
 }
 
+// Nor is any plan or shipment promised for a day before the date that the customer gave.
+pub proof fn never_comes_too_soon(
+  shop: Shop,
+  order: Order,
+  stock: Stock,
+  at: Int,
+  grouping: Grouping,
+) {
+  claim if quote(shop, order, stock) returns offers
+      and plan_of(offers, at, grouping) is some(plan)
+      and order.not_before is some(wanted) {
+    wanted <= plan.promise.arrives
+      and every sent in plan.shipments { wanted <= sent.promise.arrives }
+  }
+
+  if quote(shop, order, stock) returns offers
+      and plan_of(offers, at, grouping) is some(plan)
+      and order.not_before is some(wanted) {
+    if shop.sources(offers[at].method, order.destination, order.not_before, stock) returns sources {
+      promise_is_held(sources, order.items, grouping, order.placed, plan.promise, wanted)
+      prove every index, sent in plan.shipments { wanted <= sent.promise.arrives } by {
+        shipment_is_held(sent, plan.shipments[..index], sources, order.placed, wanted)
+      }
+    }
+  }
+}
+
 pub spec fn is_still_possible(sent: Shipment, placed: Moment, customer: WallClock) -> Bool {
   opaque
   placed <= sent.steps.picked_up
