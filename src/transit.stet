@@ -20,15 +20,13 @@ pub fn Transit.collection_day(self, day: Day, at: Minute) -> Int {
   max(day, @destination_clock.read(at).day - @days)
 }
 
-// A delivery needs a customer who wants it, a carrier that's working and a destination that takes
-// deliveries.
-pub fn Transit.delivers_on(self, day: Int) -> Bool {
-  @not_before <= day and @carrier.has(day) and @destination.has(day)
-}
+// A delivery needs both a carrier that's working and a destination that takes deliveries.
+pub fn Transit.delivers_on(self, day: Int) -> Bool { @carrier.has(day) and @destination.has(day) }
 
 // Whether a parcel that's collected on one day can be delivered on another.
 pub spec fn Transit.connects(self, collected: Int, delivered: Int) -> Bool {
   collected <= delivered
+    and @not_before <= delivered
     and @carrier.total_by(delivered) - @carrier.total_by(collected) >= @days
     and @delivers_on(delivered)
 }
@@ -44,7 +42,7 @@ pub data Trip { reached: Day, delivered: Day }
 pub spec fn Transit.is_quickest(self, collected: Day, trip: Trip) -> Bool {
   (every day in collected..=last_day {
     (@carrier.total_by(day) - @carrier.total_by(collected) >= @days) == (trip.reached <= day)
-  }) and every day in trip.reached..trip.delivered { not @delivers_on(day) }
+  }) and every day in trip.reached..trip.delivered { day < @not_before or not @delivers_on(day) }
 }
 
 // Returns the quickest trip, or none if the calendar ends first.
@@ -73,7 +71,7 @@ pub fn Transit.last_collection(self, deadline: Day) -> Day? {
     @delivers_by(collected, deadline) == (result is some(last) and collected <= last)
   }
 
-  for day in reverse first_day..deadline + 1 {
+  for day in reverse max(first_day, @not_before)..deadline + 1 {
     if @delivers_on(day) { return @carrier.count_back(day, @days) }
   }
 
