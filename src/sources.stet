@@ -69,6 +69,14 @@ pub proof fn Source.more_time_is_no_worse(
 ) {
   require now <= later and day <= deadline
   claim @units_by(item, later, day) <= @units_by(item, now, deadline)
+
+  if @preparation.get(item) is some(work) {
+    prove every start: Minute {
+      if @route.arrives_by(start, work, day) { @route.arrives_by(start, work, deadline) }
+    }
+
+    prove if @route.arrives_by(later, work, day) { @route.arrives_by(now, work, day) }
+  }
 }
 
 // The preparation of one item: when it can start, and how many packing minutes it takes.
