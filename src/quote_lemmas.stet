@@ -171,11 +171,4 @@ proof fn stays_soonest(
   }
 
   claim are_soonest(earlier + [sent], after, sources, now)
-
-  prove every item: Text {
-    every deadline: Day {
-      arrived_by(earlier + [sent], item, deadline)
-        == min(after.sent(item), units_by(sources, item, now, deadline))
-    }
-  }
 }

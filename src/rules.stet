@@ -133,7 +133,6 @@ pub proof fn a_shipments_cutoff_is_exact(
         order.not_before,
         stock,
       ) returns sources {
-        prove again.sends_apart(sources, order.items, later)
         prove every sent in plan.shipments { keeps_its_date(sent, plan, later, again) } by {
           shipment_keeps_its_date(sources, order.items, sent, plan, order.placed, later, again)
         }

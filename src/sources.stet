@@ -74,8 +74,6 @@ pub proof fn Source.more_time_is_no_worse(
     prove every start: Minute {
       if @route.arrives_by(start, work, day) { @route.arrives_by(start, work, deadline) }
     }
-
-    prove if @route.arrives_by(later, work, day) { @route.arrives_by(now, work, day) }
   }
 }
 

@@ -91,7 +91,6 @@ fn fullest_source(lines: Map<Text, Line>, sources: [Source], day: Day, now: Minu
 
   var loads = List.filled(sources.size, i128(0))
   for _, line in lines {
-    invariant loads.size == sources.size
     invariant every load in loads { 0 <= load <= (lines.size - _rest.size()) * Size.largest() }
     invariant every at, load in loads {
       load + _rest.entry_list().sum(entry => entry.value.spare(day, at)) == load_of(lines, day, at)
