@@ -31,6 +31,11 @@ grep -qF '(by Thu 7 Jan 08:50 CET) to have it all by Wed 13 Jan 2027' out
 [ "$(grep -oE '\bi[0-9]+' out | wc -l)" -eq 2000 ]
 [ "$(grep -oE '\bi[0-9]+' out | sort -u | wc -l)" -eq 2000 ]
 
+# Once they're held, one warehouse can send all but the item that it lacks.
+ask $(seq -f 'i%g' 0 1999) --not-before 2027-01-20 > out
+grep -qF '(by Thu 14 Jan 08:50 CET) to have it all by Wed 20 Jan 2027' out
+[ "$(grep -c ' from w.* for Wed 20 Jan 2027$' out)" -eq 2 ]
+
 # Prints a shop that packs for one minute each weekday, and needs $1 of them for i0.
 make_slow_shop() {
   make_shop 1 2 | sed -e 's/"to":"16:00"/"to":"08:01"/' -e "s/\"i0\":60/\"i0\":$1/"
@@ -83,3 +88,7 @@ grep -qF '(by Mon 6 Jan 15:00 CET) to have it all by Wed 8 Jan 2127' out
 [ "$(grep -c '^    i0 from w49:' out)" -eq 100 ]
 [ "$(grep -c '^    i0 from' out)" -eq 5000 ]
 ask $(yes i0 | head -5001) --stock stock.json | grep -qF 'Not enough i0: 5000 of 5001.'
+
+# Held for as long as they can be, they take one shipment from each warehouse.
+ask $(yes i0 | head -5000) --stock stock.json --not-before 9998-12-31 > out
+[ "$(grep -c '^    100 x i0 from .*(by Tue 29 Dec 15:00 CET) for Thu 31 Dec 9998$' out)" -eq 50 ]
