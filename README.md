@@ -19,10 +19,10 @@ Build it with `stet build`, and ask about the sample shop:
     express
       Can't send mug, engraved-tray to orkney.
 
-Without `--at`, the order is placed now. `--stock FILE` gives the [stock](#stock), `--steps` shows the
-steps behind each date, and `--json` prints the library's whole answer. It exits with 1 for an order
-that can't be quoted, with 2 for a bad shop file, stock file or command line, and with 3 if output was
-lost.
+Without `--at`, the order is placed now. `--not-before DATE` [holds the delivery](#holding-a-delivery),
+`--stock FILE` gives the [stock](#stock), `--steps` shows the steps behind each date, and `--json` prints
+the library's whole answer. It exits with 1 for an order that can't be quoted, with 2 for a bad shop
+file, stock file or command line, and with 3 if output was lost.
 
 In the report and in error messages, a name's control characters are shown as `\x0a`, `\x1b` and so on.
 The library's answer and `--json` have the exact names.
@@ -71,6 +71,7 @@ JSON or built in code. The `ShopError` is `preparation_too_long(warehouse, item)
 **A shop that's within the limits can still be very slow to quote.** Preparation counts in packing
 minutes, so a warehouse that packs for two minutes a week can need thousands of years. If a plan can
 only come from there, its quote can take a minute, and if it's past 9998 the whole quote is refused.
+It can also slow down a plan from elsewhere that's held, or waits for stock, for many months.
 Even with ordinary hours, many items near the limit in many warehouses take seconds.
 
 Preparation only goes on during packing hours. The parcel takes the first pickup once it's ready.
@@ -115,10 +116,42 @@ the records in [src/stock.stet](src/stock.stet). Both check the stock against th
 loaded again, and fail with a `StockError` for an unknown warehouse, an item that its warehouse doesn't
 list, or a time outside the years 1 to 9998. Use a `Stock` with the shop that it was checked against.
 
+## Holding a delivery
+An order may give the first date on which it's wanted, written YYYY-MM-DD. It's a date at the
+destination, and applies to every method and shipment:
+
+    $ tmp/main examples/shop.json mug --to london --at 2027-01-06T14:00:00Z \
+        --not-before 2027-01-14 --steps
+    standard
+      In one shipment: order within 144 h 30 min (by Tue 12 Jan 14:30 GMT) for Thu 14 Jan 2027
+        mug from leeds
+          started     Wed 6 Jan 14:00 GMT, needing 30 min of packing hours for mug
+          packed      Wed 6 Jan 14:30 GMT
+          picked up   Wed 6 Jan 15:00 GMT
+          in transit  for 2 working days, until Fri 8 Jan 2027
+          delivered   Thu 14 Jan 2027, held for the customer
+    express
+      ...
+
+A parcel that would arrive sooner is packed and collected as usual, and the carrier holds it until that
+date. Any other parcel keeps its date, so a date that has passed changes nothing. A held parcel can be
+ordered for as long as it still gets its date, and units that are held until the same day may share a
+shipment.
+
+**If the carrier doesn't work on that date, or the destination takes no deliveries, the parcel comes on
+the first day after it that suits both.** So show the customer the promise's date, and not the one that
+they gave. If that would be after 9998, the order is refused.
+
+In a program, give the order a `not_before`, as in
+`Order { ..order, not_before: time.Date.of(2027, 1, 14) }`. `Date.of` and `Date.parse` return none for a
+date that doesn't exist, and none means no hold, so check a customer's date first. A shipment is held if
+its `steps.transit_ends` is before that date.
+
 ## What's proved, and what's only tested
 These are proved of `quote`, for any shop, stock and order, and each method. The first four compare two
-quotes with the same stock, and hold whenever neither is refused. [src/rules.stet](src/rules.stet) states those, and
-[src/quote_terms.stet](src/quote_terms.stet) says what a right offer is.
+quotes with the same stock and not-before date, and hold whenever neither is refused.
+[src/rules.stet](src/rules.stet) states those, and [src/quote_terms.stet](src/quote_terms.stet) says what
+a right offer is.
 - An order at any time from now until a plan's cutoff gets the same date and the same cutoff, and one
   after it gets a later date.
 - Until the cutoff of a split's shipment, an order gets as many units of each of its items by its date,
@@ -126,8 +159,9 @@ quotes with the same stock, and hold whenever neither is refused. [src/rules.ste
 - Ordering later never gives an earlier arrival.
 - A combined shipment never arrives before one of its items would have alone.
 - Each date is the earliest that the stock, packing hours, pickups, transit days and delivery days
-  allow. Those are the calendars of the offer's own method, the order's destination, and the
-  warehouses that serve both.
+  allow, on or after any not-before date. Those are the calendars of the offer's own method, the
+  order's destination, and the warehouses that serve both.
+- No plan or shipment is promised for a day before the order's not-before date.
 - No shipment is promised for a holiday or a weekday on which, by the shop's settings, its carrier
   doesn't work or its destination takes no deliveries.
 - No shipment is promised for a day that's already over, on the destination's clock, when it's
@@ -167,9 +201,10 @@ tested. So are:
 - that an item with no entry in the stock is never short
 - which of a day's units share a shipment, which units go first, the order of the shipments, and which
   item is named when several are equally slow
+- that a not-before date that has passed changes nothing
 - that `short_items` is in the basket's order, and has each item once
-- the command: its words, how it escapes names, its JSON, its exit codes, when it shows a split, and
-  whose clock it uses
+- the command: how it reads a date, its words, how it escapes names, its JSON, its exit codes, when it
+  shows a split or says that a parcel is held, and whose clock it uses
 
 The main tests compare whole quotes with a minute-by-minute model, on random shops with two methods
-and two destinations, around clock changes, with and without stock.
+and two destinations, around clock changes, with and without stock and a not-before date.
