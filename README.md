@@ -148,37 +148,57 @@ date that doesn't exist, and none means no hold, so check a customer's date firs
 its `steps.transit_ends` is before that date.
 
 ## What's proved, and what's only tested
-These are proved of `quote`, for any shop, stock and order, and each method. The first four compare two
-quotes with the same stock and not-before date, and hold whenever neither is refused.
-[src/rules.stet](src/rules.stet) states those, and [src/quote_terms.stet](src/quote_terms.stet) says what
-a right offer is.
+The proofs start from three things that are only tested. A mistake in one of them could make a date or a
+cutoff wrong, with every rule below still proved:
+- what a clock shows in a time zone. The zones' rules are built into the program, so a country's new rules
+  need a build with a newer Stet.
+- which minutes a warehouse is open, and when its pickups are, given its shifts, weekdays and holidays
+- which day a parcel's transit days count from. It's proved that this is never before the pickup's date,
+  but not that it's as early as it could be.
+
+Given those, the following are proved of `quote`, for any shop, stock and order, and each method. A plan
+is either the single shipment or the split, and a method's warehouses are those that ship by it to the
+order's destination. [src/rules.stet](src/rules.stet) and [src/quote_terms.stet](src/quote_terms.stet)
+have the exact statements.
+
+Comparing two quotes with the same stock and not-before date, if neither is refused:
 - An order at any time from now until a plan's cutoff gets the same date and the same cutoff, and one
   after it gets a later date.
-- Until the cutoff of a split's shipment, an order gets as many units of each of its items by its date,
-  counting the whole plan. After it, an order gets fewer of at least one.
+- Each shipment of a split has its own cutoff. Until then, an order gets as many of each of that
+  shipment's items by its date, though perhaps in other parcels. After it, fewer of at least one arrive
+  by that date.
 - Ordering later never gives an earlier arrival.
 - A combined shipment never arrives before one of its items would have alone.
+
+Dates:
 - Each date is the earliest that the stock, packing hours, pickups, transit days and delivery days
-  allow, on or after any not-before date. Those are the calendars of the offer's own method, the
-  order's destination, and the warehouses that serve both.
+  allow, on or after any not-before date. It goes by the calendars of the right method, destination and
+  warehouses.
 - No plan or shipment is promised for a day before the order's not-before date.
-- No shipment is promised for a holiday or a weekday on which, by the shop's settings, its carrier
-  doesn't work or its destination takes no deliveries.
+- No shipment is promised for a day when, by the shop's settings, its carrier doesn't work or its
+  destination takes no deliveries.
 - No shipment is promised for a day that's already over, on the destination's clock, when it's
   collected.
-- By the time that a shipment is packed, its warehouse has had the units for it and for the plan's
-  earlier shipments from there. Each item gets its whole preparation time after those units are in.
-- Every method has an offer. It lacks the single shipment only if none of its warehouses ever has enough
-  of every item, and the split only if they have too few of some item between them. It names exactly the
-  items that none lists, and those that are short, with how many are wanted and available.
+
+Shipments:
+- A plan never counts on a unit that the given stock doesn't have, or on the same unit twice. Each item
+  gets its whole preparation time after its units are in.
 - A split loses no unit and sends none twice, and by every date as many have arrived as could.
-- A shipment's steps are those of an item that's packed last, from the first warehouse in the settings
-  that makes the date with what earlier shipments leave. They say when that item is in stock just if it's
-  after the order's minute. Each step is allowed by its calendar and waits no longer than it has to, and
-  the last is on the promised date.
-- An order is refused exactly when its basket is empty, it has an unknown item or destination, or it,
-  its pickup or its arrival by some method would be outside the years 1 to 9998 (in UTC, for a time).
-  `quote` always ends, and never panics.
+- A shipment leaves from the first warehouse in the settings that can send it by its date, with the stock
+  that the plan's earlier shipments leave.
+- Its steps follow an item that's packed last. Each step is allowed by its calendar and waits no longer
+  than it has to, and the last is on the promised date. If that item's units come in after the order's
+  minute, the steps say when, and otherwise they don't.
+
+Offers and refusals:
+- Every method has an offer. It lacks the single shipment only if none of its warehouses ever has enough
+  of every item, and the split only if they have too few of some item between them.
+- An offer names exactly the items that none of its warehouses lists. It also names exactly those that
+  are short, with how many are wanted and available.
+- An order is refused exactly when its basket is empty, it has an unknown item or destination, or its
+  time, a pickup or an arrival would be outside the years 1 to 9998 (in UTC, for a time). One such plan,
+  by any method, refuses the whole quote.
+- `quote` always ends, and never panics.
 
 These are proved of `Shop.new`:
 - It accepts a shop exactly when it has a method, every preparation and transit time is within its
@@ -193,9 +213,7 @@ These are proved of `Stock.new`:
 - Stock that it accepts has just the entries that were given, and each unit counts from the first whole
   minute at or after it's due.
 
-The proofs take as given which minutes a warehouse is open and when its pickups are. They also take
-as given what a clock shows. Working those out from shifts, weekdays, holidays and time zones is only
-tested. So are:
+These are only tested too:
 - reading the shop's and the stock's JSON, which files are refused as they're read, and the reason that
   any refusal gives
 - that an item with no entry in the stock is never short
