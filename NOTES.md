@@ -1,9 +1,7 @@
 # Notes
 
 ## Open questions
-- **What if there's no delivery on the date that I give?** The ticket says that a held parcel comes "on
-  that date", but rule 5 forbids a day when the carrier doesn't work or the destination takes no
-  deliveries. So it comes on the first day after that suits both, and its steps still say that it's held.
+None.
 
 ## Rules that must always hold
 Those that compare two orders are for the same stock and the same not-before date.
@@ -46,7 +44,8 @@ Those that compare two orders are for the same stock and the same not-before dat
   pickup that's listed, however late.
 - A not-before date is a date at the destination, for every method and shipment. A parcel that would
   arrive sooner is packed and collected as usual, and its transit ends when it did. The carrier holds
-  it until the first delivery day on or after that date. Any other parcel keeps its date.
+  it until the first day, on or after that date, that suits both it and the destination. Any other
+  parcel keeps its date.
 - A held parcel can be ordered for as long as it still gets its date. Held units are grouped, and their
   warehouse is chosen, like any others that arrive on the same day.
 - The steps say `held for the customer`, in place of `the next delivery day`, whenever transit ends
