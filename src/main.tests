@@ -481,3 +481,58 @@ test "a bad date exits with 2, and one after 9998 with 1" with scenarios {
     }
   })
 }
+
+// Returns a method's lines for a mug that needs no preparation at Leeds, which packs from 08:00 to
+// 17:00. Express collects at `pickup` on weekdays.
+fn instant_mug(method: Str, at: Str, pickup: Str = "20:00", stock_json: Str = "\{}") -> List<Text> {
+  write_file("shop.json", example_json().replace(`"mug": 30`, `"mug": 0`).replace("16:30", pickup))
+  write_file("stock.json", stock_json)
+  line = "shop.json mug --to london --at 2027-01-06T{at}:00Z --stock stock.json --steps"
+  printed = run_command(line).stdout
+  lines = printed.cut_text("{method}\n").1 else panic("no offer")
+  lines.lines().map(each => "{each.trim()}")
+}
+
+test "an item with no preparation time is packed at once, until closing time" with scenarios {
+  with_tool(() => {
+    expect instant_mug("express", "14:00")[..4] == [
+      "In one shipment: order within 2 h 59 min (by Wed 6 Jan 16:59 GMT) for Thu 7 Jan 2027",
+      "mug from leeds",
+      "started     Wed 6 Jan 14:00 GMT, needing 0 min of packing hours for mug",
+      "packed      Wed 6 Jan 14:00 GMT",
+    ]
+    expect instant_mug("standard", "14:00")[0]
+      == "In one shipment: order within 1 h (by Wed 6 Jan 15:00 GMT) for Fri 8 Jan 2027"
+    expect instant_mug("express", "16:59")[0]
+      == "In one shipment: order now (by Wed 6 Jan 16:59 GMT) for Thu 7 Jan 2027"
+  })
+}
+
+test "an item with no preparation time waits for the warehouse to open" with scenarios {
+  with_tool(() => {
+    for at in ["17:00", "19:59"] {
+      for (pickup, cutoff) in [("20:00", "16:59"), ("08:00", "08:00")] {
+        lines = instant_mug("express", at, pickup)
+        expect lines[0].ends_with("(by Thu 7 Jan {cutoff} GMT) for Fri 8 Jan 2027")
+        expect lines[2..5] == [
+          "started     Thu 7 Jan 08:00 GMT, needing 0 min of packing hours for mug",
+          "packed      Thu 7 Jan 08:00 GMT",
+          "picked up   Thu 7 Jan {pickup} GMT",
+        ]
+      }
+    }
+  })
+}
+
+test "a unit that comes in after closing time waits for the morning" with scenarios {
+  due = `{"leeds": {"mug": {"on_hand": 0, "due": [{"quantity": 1, "at": "2027-01-06T18:00:00Z"}]}}}`
+  with_tool(() => {
+    expect instant_mug("express", "14:00", stock_json: due)[..5] == [
+      "In one shipment: order within 26 h 59 min (by Thu 7 Jan 16:59 GMT) for Fri 8 Jan 2027",
+      "mug from leeds",
+      "in stock    Wed 6 Jan 18:00 GMT",
+      "started     Thu 7 Jan 08:00 GMT, needing 0 min of packing hours for mug",
+      "packed      Thu 7 Jan 08:00 GMT",
+    ]
+  })
+}
