@@ -16,6 +16,14 @@ fn next_day(date: time.Date) -> time.Date { date.plus_days(1) else panic("tests 
 
 fn zone_of(name: Str) -> zone.Zone { tzdata.load(name) else panic("not a time zone") }
 
+pub fn is_open(warehouse: WarehouseSettings, local: zone.Zone, now: Moment) -> Bool {
+  wall = local.to_local(now)
+  warehouse.packing_hours.any(shift => {
+    shift.from.minutes <= wall.time.hour * 60 + wall.time.minute < shift.to.minutes
+      and is_listed(shift.days, warehouse.holidays, wall.date)
+  })
+}
+
 // One item's preparation, from the minute at which both the order and the units are there.
 data Packing { item: Text, minutes: Int, ready: Moment, started: Moment, packed: Moment }
 
@@ -24,13 +32,7 @@ fn pack(warehouse: WarehouseSettings, item: Text, ready: Moment) -> Packing? {
   local = zone_of(warehouse.time_zone)
   var now = ready, started = now, spent = 0
   while spent < minutes {
-    wall = local.to_local(now)
-    is_open = warehouse.packing_hours.any(shift => {
-      shift.from.minutes <= wall.time.hour * 60 + wall.time.minute < shift.to.minutes
-        and is_listed(shift.days, warehouse.holidays, wall.date)
-    })
-
-    if is_open {
+    if is_open(warehouse, local, now) {
       if spent == 0 { started = now }
       spent += 1
     }

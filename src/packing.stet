@@ -30,6 +30,9 @@ pub spec fn PackingHours.total_before(self, minute: Minute) -> Int {
 
 // Whether an order that's placed at `start` gets `work` minutes of packing time by `deadline`.
 pub spec fn PackingHours.packs_by(self, start: Minute, work: Int, deadline: Minute) -> Bool {
+  // However little work it is, somebody has to be there to do it.
+  claim if result { any minute: Minute { start <= minute <= deadline and @is_open(minute) } }
+
   start <= deadline and @total_before(deadline) - @total_before(start) >= work
 }
 

@@ -4,9 +4,9 @@ import time
 import tzdata
 import ./days { Weekday }
 import ./helpers { moment, no_stock }
-import ./model { Load, Model, units_of }
+import ./model { Load, Model, is_open, units_of }
 import ./promise { Promise }
-import ./quote { Offer, Order, Plan, quote }
+import ./quote { Offer, Order, Plan, Steps, quote }
 import ./settings {
   DestinationSettings, HourAndMinute, MethodSettings, PickupSettings, ShiftSettings,
   ShippingSettings, ShopSettings, WarehouseSettings,
@@ -156,9 +156,17 @@ fn check_shipments(slow: Model, order: Order, plan: Plan) {
       <= each.steps.preparation_starts
       <= each.steps.packed
       <= each.steps.picked_up
+    check_open(slow.shop.warehouses[each.warehouse], each.steps)
   }
 
   check_stock(slow.stock, plan)
+}
+
+// Whatever the model says, somebody is there for the first and the last minute of the work.
+fn check_open(warehouse: WarehouseSettings, steps: Steps) {
+  local = tzdata.load(warehouse.time_zone) else panic("no zone")
+  last = if steps.preparation_minutes == 0 { steps.packed } else { steps.packed - 1m }
+  expect is_open(warehouse, local, steps.preparation_starts) and is_open(warehouse, local, last)
 }
 
 // Whatever the model says, nothing is packed until its warehouse has had that many units.

@@ -5,6 +5,7 @@ import time
 import ./basket { Needs }
 import ./clock { Day, Minute, WallClock, minute_from, moment_of }
 import ./days { Weekday, WorkingDays }
+import ./packing { PackingHours }
 import ./promise { Grouping, Promise, arrive_by, earlier_is_no_worse, fewer_units_are_no_worse }
 import ./quote { Offer, Order, Plan, Shipment, Steps, arrived_by, is_exact, quote, taken_from }
 import ./settings { ShopSettings }
@@ -253,6 +254,36 @@ pub proof fn never_comes_too_soon(
       }
     }
   }
+}
+
+// Nor is anything packed while its warehouse is closed, however short its preparation.
+pub proof fn never_packs_while_closed(
+  shop: Shop,
+  order: Order,
+  stock: Stock,
+  at: Int,
+  grouping: Grouping,
+) {
+  claim if quote(shop, order, stock) returns offers
+      and plan_of(offers, at, grouping) is some(plan) {
+    every sent in plan.shipments {
+      shop.warehouses.get(sent.warehouse) is some(sender)
+        and is_packed_while_open(sent.steps, sender.hours)
+    }
+  }
+}
+
+// Work that takes any time may end just as the warehouse closes.
+pub spec fn is_packed_while_open(steps: Steps, hours: PackingHours) -> Bool {
+  opaque
+  minute_from(steps.preparation_starts) is some(started)
+    and hours.is_open(started)
+    and minute_from(steps.packed) is some(packed)
+    and if steps.preparation_minutes == 0 {
+      packed == started
+    } else {
+      started < packed and hours.is_open(packed - 1)
+    }
 }
 
 pub spec fn is_still_possible(sent: Shipment, placed: Moment, customer: WallClock) -> Bool {
