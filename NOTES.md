@@ -10,8 +10,8 @@ Those that compare two orders are for the same stock and the same not-before dat
 3. Ordering later never gets me an earlier arrival.
 4. A combined shipment waits for its slowest item.
 5. I'm never promised a date that the calendars can't keep: nothing is packed while the warehouse
-   is closed, collected before it's packed, or delivered on a day with no deliveries or one that was
-   over before it was collected.
+   is closed, however short its preparation, collected before it's packed, or delivered on a day with
+   no deliveries or one that was over before it was collected.
 6. I'm promised the earliest date that they can keep, counting from my not-before date if I gave one.
 7. Every unit in my basket is in exactly one shipment.
 8. No shop that's accepted has a preparation time over 525,600 minutes, or a transit time over 365
@@ -31,7 +31,9 @@ Those that compare two orders are for the same stock and the same not-before dat
   and more units take no longer.
 - An item's preparation can start once the order is placed and the warehouse has the units for this
   shipment and for the plan's earlier ones from there. What was due in the past has arrived.
-- An item with no preparation time is ready at once, even while the warehouse is closed.
+- An item with no preparation time is started and packed at the first minute at which its warehouse is
+  open, once it's ordered and its units are in. A shift from 08:00 to 17:00 is open at 08:00 and 16:59,
+  but not at 17:00. Work that takes any time may still end at 17:00.
 - A holiday lasts from midnight to midnight. So a night shift is written as two, split at 24:00.
 - A listed pickup happens even outside packing hours or the carrier's working days, but never on a
   holiday of the warehouse or the carrier.

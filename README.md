@@ -74,9 +74,10 @@ only come from there, its quote can take a minute, and if it's past 9998 the who
 It can also slow down a plan from elsewhere that's held, or waits for stock, for many months.
 Even with ordinary hours, many items near the limit in many warehouses take seconds.
 
-Preparation only goes on during packing hours. The parcel takes the first pickup once it's ready.
-Transit days are the carrier's working days after that, and then it's delivered on the first day that
-suits both the carrier and the destination. [NOTES.md](NOTES.md) has the finer rules.
+Preparation only goes on during packing hours, and even an item that takes 0 minutes waits for them. The
+parcel takes the first pickup once it's ready. Transit days are the carrier's working days after that,
+and then it's delivered on the first day that suits both the carrier and the destination.
+[NOTES.md](NOTES.md) has the finer rules.
 
 There's no last delivery time: no transit days means that the carrier delivers on the day from every
 pickup that's listed. So for a same-day method, list only the pickups that it really delivers that day.

@@ -30,13 +30,11 @@ data Packing { item: Text, minutes: Int, ready: Moment, started: Moment, packed:
 fn pack(warehouse: WarehouseSettings, item: Text, ready: Moment) -> Packing? {
   minutes: Int = try warehouse.preparation_minutes.get(item)
   local = zone_of(warehouse.time_zone)
-  var now = ready, started = now, spent = 0
+  var started = ready
+  while not is_open(warehouse, local, started) { started += 1m }
+  var now = started, spent = 0
   while spent < minutes {
-    if is_open(warehouse, local, now) {
-      if spent == 0 { started = now }
-      spent += 1
-    }
-
+    if is_open(warehouse, local, now) { spent += 1 }
     now += 1m
   }
 

@@ -29,11 +29,16 @@ pub spec fn PackingHours.total_before(self, minute: Minute) -> Int {
 }
 
 // Whether an order that's placed at `start` gets `work` minutes of packing time by `deadline`.
+// Work that takes no time still needs an open minute, which may be the deadline's own.
 pub spec fn PackingHours.packs_by(self, start: Minute, work: Int, deadline: Minute) -> Bool {
   // However little work it is, somebody has to be there to do it.
-  claim if result { any minute: Minute { start <= minute <= deadline and @is_open(minute) } }
+  claim if result {
+    any minute: Minute { start <= minute <= deadline and @is_open(minute) }
+  }
 
-  start <= deadline and @total_before(deadline) - @total_before(start) >= work
+  start <= deadline
+    and (@total_before(deadline) - @total_before(start) >= max(work, 1)
+      or work <= 0 and @is_open(deadline))
 }
 
 // Returns the next minute at which the warehouse may open or close, or `limit` if that's sooner.
@@ -83,10 +88,10 @@ pub fn PackingHours.finish(self, start: Minute, work: Size) -> Minute? {
     @packs_by(start, work, deadline) == (result is some(done) and done <= deadline)
   }
 
-  if work == 0 { return start }
   var now: Minute = start, left = work
   while now < last_minute {
-    invariant start <= now and 0 < left == work - (@total_before(now) - @total_before(start))
+    invariant start <= now and min(work, 1) <= left
+    invariant left == work - (@total_before(now) - @total_before(start))
 
     change = @next_change(now, last_minute)
     proof counts_evenly(self, now, change)
@@ -98,7 +103,7 @@ pub fn PackingHours.finish(self, start: Minute, work: Size) -> Minute? {
     now = change
   }
 
-  none
+  if work == 0 and @is_open(now) { now } else { none }
 }
 
 // Returns the packing time from `start` to `end`.
@@ -131,14 +136,15 @@ pub fn PackingHours.last_start(self, now: Minute, work: Size, deadline: Minute) 
   }
 
   if deadline < now { return none }
-  if work == 0 { return deadline }
+  if work == 0 and @is_open(deadline) { return deadline }
 
   // This goes back a week at a time, since the deadline may be years from now.
-  var from: Minute = deadline, spare: Int = -work
+  needed = max(work, 1)
+  var from: Minute = deadline, spare: Int = -needed
   while spare < 0 {
     decreases from - now
     invariant now <= from <= deadline and spare < deadline - from
-    invariant spare == @total_before(deadline) - @total_before(from) - work
+    invariant spare == @total_before(deadline) - @total_before(from) - needed
 
     if from == now { return none }
     earlier: Minute = max(now, from - 7 * minutes_per_day)

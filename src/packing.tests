@@ -26,10 +26,20 @@ test "the last start may be weeks before a deadline that's thousands of years aw
   expect office_hours().last_start(now, 3 * 35 * 60 + 1, deadline) == minute("9000-01-03 16:59")
 }
 
-test "an item that needs no preparation is ready at once, even at night" {
+test "an item that needs no preparation is ready at the first open minute" {
+  hours = office_hours(["2027-01-11"])
+  expect hours.finish(minute("2027-01-06 03:00"), 0) == minute("2027-01-06 09:00")
+  expect hours.finish(minute("2027-01-06 11:59"), 0) == minute("2027-01-06 11:59")
+  expect hours.finish(minute("2027-01-06 12:00"), 0) == minute("2027-01-06 13:00")
+  expect hours.finish(minute("2027-01-08 17:00"), 0) == minute("2027-01-12 09:00")
+}
+
+test "an item that needs no preparation can be ordered until the last open minute" {
+  hours = office_hours()
   night = minute("2027-01-06 03:00")
-  expect office_hours().finish(night, 0) == night
-  expect office_hours().last_start(night, 0, night + 5) == night + 5
+  expect hours.last_start(night, 0, minute("2027-01-06 08:59")) is none
+  expect hours.last_start(night, 0, minute("2027-01-06 09:00")) == minute("2027-01-06 09:00")
+  expect hours.last_start(night, 0, minute("2027-01-06 17:00")) == minute("2027-01-06 16:59")
 }
 
 test "overlapping shifts count once, and a night shift follows the clock changes" {
