@@ -536,3 +536,25 @@ test "a unit that comes in after closing time waits for the morning" with scenar
     ]
   })
 }
+
+test "an option that's given twice is refused, even with the same value" with scenarios {
+  with_tool(() => {
+    write_file("leeds.json", `{"leeds": {"mug": {"on_hand": 0}}}`)
+    write_file("venlo.json", `{"venlo": {"mug": {"on_hand": 0}}}`)
+    for (option, one, other) in [
+      ("--stock", "leeds.json", "venlo.json"),
+      ("--not-before", "2027-01-20", "2027-01-14"),
+      ("--at", "2027-01-06T14:00:00Z", "2027-01-07T14:00:00Z"),
+      ("--to", "london", "orkney"),
+    ] {
+      to = if option == "--to" { "" } else { " --to london" }
+      for second in ["{option} {one}", "{option} {other}", "{option}={other}"] {
+        refused = run_command("{option} {one} shop.json mug{to} {second}")
+        expect refused.exit_code == 2 and refused.stdout == ""
+        expect refused.stderr.starts_with("arrive-by: {option} ")
+      }
+    }
+
+    expect run_command("shop.json mug mug --to london").stdout.contains("2 x mug from leeds")
+  })
+}
