@@ -21,8 +21,9 @@ Build it with `stet build`, and ask about the sample shop:
 
 Without `--at`, the order is placed now. `--not-before DATE` [holds the delivery](#holding-a-delivery),
 `--stock FILE` gives the [stock](#stock), `--steps` shows the steps behind each date, and `--json` prints
-the library's whole answer. It exits with 1 for an order that can't be quoted, with 2 for a bad shop
-file, stock file or command line, and with 3 if output was lost.
+the library's whole answer. An option that takes a value can only be given once. It exits with 1 for an
+order that can't be quoted, with 2 for a bad shop file, stock file or command line, and with 3 if output
+was lost.
 
 In the report and in error messages, a name's control characters are shown as `\x0a`, `\x1b` and so on.
 The library's answer and `--json` have the exact names.

@@ -40,7 +40,7 @@ fn read_stock(calendars: Shop, file: cli.File?) -> Stock {
 }
 
 fn main() -> u8 {
-  options = cli.read<Options>("arrive-by") catch e { return cli.report(e) }
+  options = cli.read<Options>("arrive-by", reject_repeats: true) catch e { return cli.report(e) }
   calendars = Shop.from_json(io.read(options.shop.path())) catch e { return complain(2, "{e}") }
   stock = read_stock(calendars, options.stock) catch e { return complain(2, "bad stock: {e}") }
   placed = options.at?.moment() else Clock.now()
