@@ -234,6 +234,28 @@ test "stock may be due thousands of years from now, but has to arrive by 9998" {
   expect with_stock(["teapot"], teapot_due("9998-12-31T09:00")) fails OrderError.out_of_range
 }
 
+// Loads stock in which Leeds has no mugs, and quotes one from a shop that has changed since.
+fn after_change(usual: Str, changed: Str) -> List<Offer> {
+  stock = Stock.from_json(Shop.from_json(example_json()), `{"leeds": {"mug": {"on_hand": 0}}}`)
+  order = Order { items: ["mug"], destination: "london", placed: moment("2027-01-06 14:00") }
+  quote(Shop.from_json(example_json().replace(usual, changed)), order, stock)
+}
+
+test "stock is refused once its warehouse is renamed" {
+  expect after_change("leeds", "Leeds") fails OrderError(_)
+}
+
+test "stock still counts in a shop that has changed in another way" {
+  [standard, express] =
+    after_change(`"2027-04-27"`, `"2027-04-27", "2027-01-06"`) else panic("two methods")
+  expect split_of(standard) == ["mug from venlo: 2027-01-13 by 2027-01-07 18:45"]
+  expect express.short_items == [ShortItem { item: "mug", wanted: 1, available: 0 }]
+
+  // The stock doesn't name Venlo, and an item that Leeds no longer lists can't come from there.
+  expect after_change("venlo", "Venlo")[1] == express
+  expect after_change(`"mug": 30,`, "")[1].unavailable_items == ["mug"]
+}
+
 // Quotes an order that's placed at 14:00 on Wednesday, January 6, and isn't wanted until a date.
 fn held(
   items: List<Text>,
