@@ -300,21 +300,22 @@ pub spec fn is_listed(date: time.Date, weekdays: [Weekday], holidays: [time.Date
 
 // Nor does a plan count on a unit that isn't there. In terms of the stock as it's given: by the
 // time that a shipment is packed, its warehouse has had the units for it and for the plan's earlier
-// ones.
+// ones. The stock may have been checked against an `older` shop.
 pub proof fn never_takes_too_many(
-  shop: Shop,
+  older: Shop,
   given: StockSettings,
+  shop: Shop,
   order: Order,
   at: Int,
   grouping: Grouping,
 ) {
-  claim if Stock.new(shop, given) returns stock and quote(shop, order, stock) returns offers {
+  claim if Stock.new(older, given) returns stock and quote(shop, order, stock) returns offers {
     if plan_of(offers, at, grouping) is some(plan) {
       every index, sent in plan.shipments { is_in_stock(sent, plan.shipments[..index], given) }
     }
   }
 
-  if Stock.new(shop, given) returns stock and quote(shop, order, stock) returns offers {
+  if Stock.new(older, given) returns stock and quote(shop, order, stock) returns offers {
     if plan_of(offers, at, grouping) is some(plan) {
       if shop.sources(
         offers[at].method,
@@ -340,5 +341,17 @@ pub spec fn is_in_stock(sent: Shipment, earlier: [Shipment], given: StockSetting
       taken_from(earlier, sent.warehouse, item) + sent.items.count_of(item)
         <= entry.units_at(sent.steps.packed)
     }
+  }
+}
+
+// Nor is a warehouse's stock passed over because the shop now has another name for it.
+pub proof fn never_forgets_a_warehouses_stock(
+  older: Shop,
+  given: StockSettings,
+  shop: Shop,
+  order: Order,
+) {
+  claim if Stock.new(older, given) returns stock and quote(shop, order, stock) returns _ {
+    every name, _ in given { shop.warehouses.has(name) }
   }
 }
