@@ -90,6 +90,9 @@ Those that compare two orders are for the same stock and the same not-before dat
   `on_hand`, a count that's negative or not whole, an item that its warehouse doesn't list, or a time
   that's outside the years 1 to 9998 once it's rounded up. A count is written without a point or an
   exponent, like the shop's numbers, so `2.0` is refused. It may be 0.
+- A quote whose stock names a warehouse that its shop doesn't have is refused, whatever is ordered, and
+  even if the stock lists nothing there. The refusal names the first. Stock is matched by name alone, so
+  a renamed item, or two warehouses that swap names, aren't noticed.
 - The report escapes a name as error messages do: line breaks, other control characters and marks that
   change the direction of text are shown as bytes, such as `\x0a`. Tabs and backslashes are left alone.
 - The command's countdown is rounded down, and it leaves out a split that gains nothing.

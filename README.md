@@ -116,7 +116,11 @@ If a shipment's slowest item has to wait for its units, `in_stock` in its steps 
 In a program, call `quote(calendars, order, Stock.from_json(calendars, stock_json))`, or pass `Stock.new`
 the records in [src/stock.stet](src/stock.stet). Both check the stock against the shop, which needn't be
 loaded again, and fail with a `StockError` for an unknown warehouse, an item that its warehouse doesn't
-list, or a time outside the years 1 to 9998. Use a `Stock` with the shop that it was checked against.
+list, or a time outside the years 1 to 9998.
+
+A `Stock` still works after its shop is loaded again. But if it names a warehouse that the shop no longer
+has, `quote` fails with `OrderError.unknown_warehouse(name)`. **A renamed item isn't noticed.** It has no
+entry under its new name, so it's never short until you give stock that uses that name.
 
 ## Holding a delivery
 An order may give the first date on which it's wanted, written YYYY-MM-DD. It's a date at the
@@ -197,9 +201,9 @@ Offers and refusals:
   of every item, and the split only if they have too few of some item between them.
 - An offer names exactly the items that none of its warehouses lists. It also names exactly those that
   are short, with how many are wanted and available.
-- An order is refused exactly when its basket is empty, it has an unknown item or destination, or its
-  time, a pickup or an arrival would be outside the years 1 to 9998 (in UTC, for a time). One such plan,
-  by any method, refuses the whole quote.
+- An order is refused exactly when its basket is empty, it has an unknown item or destination, its stock
+  names a warehouse that the shop doesn't have, or its time, a pickup or an arrival would be outside the
+  years 1 to 9998 (in UTC, for a time). One such plan, by any method, refuses the whole quote.
 - `quote` always ends, and never panics.
 
 These are proved of `Shop.new`:

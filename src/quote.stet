@@ -50,7 +50,12 @@ pub data Steps {
   delivered: time.Date,
 }
 
-pub type OrderError = empty_basket | unknown_item(Text) | unknown_destination(Text) | out_of_range
+pub type OrderError =
+  | empty_basket
+  | unknown_item(Text)
+  | unknown_destination(Text)
+  | out_of_range
+  | unknown_warehouse(Text)  // The stock names it, but the shop doesn't have it.
 
 pub OrderError is Shown {
   fn text(self) -> Text {
@@ -59,6 +64,7 @@ pub OrderError is Shown {
       :unknown_item(item) => "no warehouse has \"{item}\""
       :unknown_destination(name) => "there's no destination called \"{name}\""
       :out_of_range => "the order or its arrival is outside the years 1 to 9998"
+      :unknown_warehouse(name) => "the stock names \"{name}\", which isn't a warehouse"
     }
   }
 }
@@ -83,13 +89,19 @@ pub fn quote(shop: Shop, order: Order, stock: Stock) -> List<Offer> {
 
   // An order is only refused if it's invalid, or would arrive after the calendar ends.
   claim fails
-    == (not is_valid(shop, order) or any method, _ in shop.carriers {
+    == (not is_valid(shop, order, stock) or any method, _ in shop.carriers {
       is_out_of_range(
         shop.sources(method, order.destination, order.not_before, stock),
         order.items,
         order.placed,
       )
     })
+
+  // The shop may have been loaded again since the stock was, and a renamed warehouse would never be
+  // short.
+  for name, _ in stock.warehouses {
+    if not shop.warehouses.has(name) { fail OrderError.unknown_warehouse(name) }
+  }
 
   basket = Parcel.of(copy order.items) else fail OrderError.empty_basket
   if basket.first_where(item => not shop.sells(item)) is some(item) {

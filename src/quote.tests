@@ -242,7 +242,16 @@ fn after_change(usual: Str, changed: Str) -> List<Offer> {
 }
 
 test "stock is refused once its warehouse is renamed" {
-  expect after_change("leeds", "Leeds") fails OrderError(_)
+  expect after_change("leeds", "Leeds") fails OrderError.unknown_warehouse("leeds")
+}
+
+test "each warehouse that the stock names is checked, whatever is ordered" {
+  stock = Stock.from_json(Shop.from_json(example_json()), `{"leeds": {}, "venlo": {}}`)
+  gone = each("leeds", "venlo")
+  var given = json.decode<ShopSettings>(example_json())
+  _ = given.warehouses.swap_remove(gone)
+  order = Order { items: ["teapot"], destination: "london", placed: moment("2027-01-06 14:00") }
+  expect quote(Shop.new(given), order, stock) fails OrderError.unknown_warehouse(gone)
 }
 
 test "stock still counts in a shop that has changed in another way" {

@@ -1,10 +1,11 @@
 // What it means for a quote to be right. Only claims use these.
 part of quote
 
-pub spec fn is_valid(shop: Shop, order: Order) -> Bool {
+pub spec fn is_valid(shop: Shop, order: Order, stock: Stock) -> Bool {
   order.items.size > 0
     and shop.destinations.has(order.destination)
     and minute_from(order.placed) is not none
+    and (every name, _ in stock.warehouses { shop.warehouses.has(name) })
     and every item in order.items {
       any _, warehouse in shop.warehouses { warehouse.preparation.has(item) }
     }

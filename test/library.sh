@@ -63,6 +63,11 @@ fn print_with_stock(calendars: Shop, order: Order) {
   _ = Stock.from_json(calendars, `{"york": {}}`) catch StockError.unknown_warehouse(name) {
     Console.print("no warehouse: {name}")
   }
+
+  renamed = Shop.from_json(example.replace("leeds", "Leeds"))
+  _ = quote(renamed, order, sold_out) catch OrderError(e) {
+    if e is :unknown_warehouse(name) { Console.print("renamed {name}: {e}") }
+  }
 }
 
 fn main() {
@@ -108,5 +113,6 @@ the basket is empty
 short: mug 2 3
 short: mug 0 3
 no warehouse: york
+renamed leeds: the stock names "leeds", which isn't a warehouse
 standard 2027-01-14 mug leeds
 END
