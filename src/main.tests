@@ -558,3 +558,43 @@ test "an option that's given twice is refused, even with the same value" with sc
     expect run_command("shop.json mug mug --to london").stdout.contains("2 x mug from leeds")
   })
 }
+
+fn expect_refusal(refused: CommandResult, names: Str) {
+  expect refused.exit_code == 2 and refused.stdout == "" and not refused.stderr.has('*')
+  for name in names.words() { expect refused.stderr.contains(name) }
+}
+
+test "a refusal says which entry of the stock is bad" with scenarios {
+  with_tool(() => {
+    for (stock, names) in [
+      (`{"leeds": {"mug": {"on_hand": 1}, "teapot": {"due": []}}}`, "leeds teapot on_hand"),
+      (
+        `{"venlo": {"kettle": {"on_hand": 1, "due": [{"quantity": 1, "at": "soon"}]}}}`,
+        "venlo kettle due",
+      ),
+      (`{"leeds": {"mug": {"on_hand": 1, "dew": []}}}`, "leeds mug dew"),
+      (`{"leeds": {"mug": {"on_hand": 1}, "mug": {"on_hand": 2}}}`, "leeds mug"),
+    ] {
+      expect_refusal(run_with_stock(stock, "mug"), names)
+    }
+  })
+}
+
+test "a refusal says which entry of the shop is bad" with scenarios {
+  with_tool(() => {
+    expect_refusal(run_with(`"kettle": 60`, `"kettle": -5`), "venlo preparation_minutes kettle")
+    expect_refusal(run_with("20:00", "25:00"), "venlo standard pickups")
+    expect_refusal(run_with(`"2027-03-26"]`, `"2027-02-30"]`), "orkney holidays")
+    expect_refusal(run_with("Europe/Amsterdam", "Mars"), "venlo time_zone Mars")
+    expect_refusal(run_with(`"orkney": 6`, `"paris": 6`), "venlo standard transit_days paris")
+  })
+}
+
+test "a refusal escapes names as other messages do, and keeps its line number" with scenarios {
+  with_tool(() => {
+    stock = `{"leeds": {` + "\n" + `"12\" Z\u00fcrich\u001b[2J\u009b": {"on_hand": -1}}}`
+    path = `"leeds.12" Zürich\x1b[2J\xc2\x9b.on_hand, line 2"`
+    expect run_with_stock(stock, "mug").stderr
+      == "arrive-by: bad stock: {path}: can't be negative\n"
+  })
+}
