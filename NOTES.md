@@ -90,6 +90,9 @@ Those that compare two orders are for the same stock and the same not-before dat
   `on_hand`, a count that's negative or not whole, an item that its warehouse doesn't list, or a time
   that's outside the years 1 to 9998 once it's rounded up. A count is written without a point or an
   exponent, like the shop's numbers, so `2.0` is refused. It may be 0.
+- A refusal of a field, name or value gives the names and fields that it's under, in full, with dots
+  between them and a list's positions counted from 0. A file that isn't JSON in UTF-8 has no entry to
+  name, so its refusal gives at most a position.
 - A quote whose stock names a warehouse that its shop doesn't have is refused, whatever is ordered, and
   even if the stock lists nothing there. The refusal names the first. Stock is matched by name alone, so
   a renamed item, or two warehouses that swap names, aren't noticed.

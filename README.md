@@ -50,6 +50,11 @@ pub fn print_countdowns(shop_json: [u8], now: Moment) {
 types of the answer. To build a shop in code, pass `Shop.new` the records in
 [src/settings.stet](src/settings.stet).
 
+A refusal of a shop or of stock says which entry is bad, as in `"leeds.teapot.on_hand": is needed`.
+`from_json` fails with a `ShopError` or a `StockError` for those, and with a `json.Error` if the text isn't
+a JSON object at all. Printing a `ShopError`, `StockError` or `OrderError` gives its exact names, so escape
+it before it goes to a terminal.
+
 Quote again when the order is placed, and ship by that quote. The date holds until the cutoff, but the
 warehouse, the steps and the number of parcels may change before then.
 

@@ -4,6 +4,7 @@ pub module
 
 import ./src/clock
 import ./src/days
+import ./src/entries
 import ./src/promise
 import ./src/quote as quotes
 import ./src/settings
@@ -13,6 +14,9 @@ import ./src/supply
 
 pub type Shop = shops.Shop
 pub type ShopError = shops.ShopError
+
+// An entry that was refused in a shop's or a stock's JSON.
+pub type BadEntry = entries.BadEntry
 
 // What `Shop.new` takes, to build a shop in code.
 pub type ShopSettings = settings.ShopSettings

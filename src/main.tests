@@ -115,7 +115,7 @@ test "a bad order exits with 1, and a bad shop or command line with 2" with scen
 
     expect run_command("bad.json mug --to london") == CommandResult {
       exit_code: 2,
-      stderr: "arrive-by: there's no time zone called \"Venlo\"\n",
+      stderr: "arrive-by: \"warehouses.venlo.time_zone\": there's no time zone called \"Venlo\"\n",
     }
 
     expect run_command("missing.json mug --to london").exit_code == 2
@@ -134,7 +134,8 @@ test "a shop with too long a preparation time is refused, whatever is ordered" w
     for minutes in [525_601, 999_999_999] {
       expect run_with(`"mug": 30`, `"mug": 30, "kettle": ` + "{minutes}") == CommandResult {
         exit_code: 2,
-        stderr: "arrive-by: leeds takes more than the limit of 525600 minutes to prepare \"kettle\"\n",
+        stderr: "arrive-by: \"warehouses.leeds.preparation_minutes.kettle\": "
+          + "leeds takes more than the limit of 525600 minutes to prepare \"kettle\"\n",
       }
     }
   })
@@ -144,7 +145,8 @@ test "a shop with too long a transit time is refused, whatever is ordered" with 
   with_tool(() => {
     expect run_with(`"orkney": 4`, `"orkney": 366`) == CommandResult {
       exit_code: 2,
-      stderr: "arrive-by: leeds takes more than the limit of 365 transit days by standard to orkney\n",
+      stderr: "arrive-by: \"warehouses.leeds.shipping.standard.transit_days.orkney\": "
+        + "leeds takes more than the limit of 365 transit days by standard to orkney\n",
     }
   })
 }
@@ -173,8 +175,10 @@ test "a shop needs a shipping method, but no warehouse has to use it" with scena
 
     given.methods.clear()
     write_file("shop.json", json.encode(given))
-    expect run_command(mug)
-      == CommandResult { exit_code: 2, stderr: "arrive-by: the shop has no shipping method\n" }
+    expect run_command(mug) == CommandResult {
+      exit_code: 2,
+      stderr: "arrive-by: \"methods\": the shop has no shipping method\n",
+    }
   })
 }
 

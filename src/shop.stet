@@ -6,6 +6,7 @@ import time
 import tzdata
 import ./clock { WallClock, first_day }
 import ./days { Weekday, WorkingDays }
+import ./entries { BadEntry }
 import ./packing { PackingHours, Shift }
 import ./pickups { Pickups, WeeklyPickup }
 import ./route { Route }
@@ -38,37 +39,60 @@ pub data Service { pickups: List<WeeklyPickup>, transit_days: Map<Text, Size> }
 
 pub type ShopError =
   | no_shipping_method
-  | unknown_time_zone(name: Text)
+  | unknown_time_zone(under: Text, name: Text)  // It's under a path such as warehouses.leeds.
   | unknown_method(warehouse: Text, method: Text)
-  | unknown_destination(warehouse: Text, destination: Text)
+  | unknown_destination(warehouse: Text, method: Text, destination: Text)
   | no_delivery_day(method: Text, destination: Text)
   | preparation_too_long(warehouse: Text, item: Text)
   | transit_too_long(warehouse: Text, method: Text, destination: Text)
+  | bad_entry(BadEntry)  // Only JSON has these.
 
 pub ShopError is Shown {
   fn text(self) -> Text {
-    match self {
-      :no_shipping_method => "the shop has no shipping method"
-      :unknown_time_zone(name) => "there's no time zone called \"{name}\""
-      :unknown_method(warehouse, method) =>
-        "{warehouse} ships by \"{method}\", which isn't a method"
-      :unknown_destination(warehouse, destination) =>
-        "{warehouse} ships to \"{destination}\", which isn't a destination"
-      :no_delivery_day(method, destination) =>
-        "{method} works on none of the delivery days of {destination}"
-      :preparation_too_long(warehouse, item) =>
+    (path, reason) = match self {
+      :no_shipping_method => ("methods", "the shop has no shipping method")
+      :unknown_time_zone(under, name) =>
+        ("{under}.time_zone", "there's no time zone called \"{name}\"")
+      :unknown_method(warehouse, method) => (
+        "warehouses.{warehouse}.shipping.{method}",
+        "{warehouse} ships by \"{method}\", which isn't a method",
+      )
+      :unknown_destination(warehouse, method, destination) => (
+        transit_path(warehouse, method, destination),
+        "{warehouse} ships to \"{destination}\", which isn't a destination",
+      )
+      :no_delivery_day(method, destination) => (
+        "destinations.{destination}.delivery_days",
+        "{method} works on none of the delivery days of {destination}",
+      )
+      :preparation_too_long(warehouse, item) => (
+        "warehouses.{warehouse}.preparation_minutes.{item}",
         "{warehouse} takes more than the limit of {max_preparation_minutes} minutes "
-          + "to prepare \"{item}\""
-      :transit_too_long(warehouse, method, destination) =>
+          + "to prepare \"{item}\"",
+      )
+      :transit_too_long(warehouse, method, destination) => (
+        transit_path(warehouse, method, destination),
         "{warehouse} takes more than the limit of {max_transit_days} transit days "
-          + "by {method} to {destination}"
+          + "by {method} to {destination}",
+      )
+      :bad_entry(entry) => return "{entry}"
     }
+
+    "{BadEntry { path, reason }}"
   }
+}
+
+fn transit_path(warehouse: Str, method: Str, destination: Str) -> Text {
+  "warehouses.{warehouse}.shipping.{method}.transit_days.{destination}"
 }
 
 // Unknown fields are refused, since a misspelled "holidays" would otherwise promise too much.
 pub fn Shop.from_json(source: [u8]) -> Shop fails ShopError | json.Error {
-  Shop.new(json.decode_strict<ShopSettings>(source))
+  given = json.decode_strict<ShopSettings>(source) catch e {
+    fail ShopError.bad_entry(BadEntry.find(source, e) else fail e)
+  }
+
+  Shop.new(given)
 }
 
 pub fn Shop.new(given: ShopSettings) -> Shop fails ShopError {
@@ -111,7 +135,7 @@ fn check_shipping(name: Str, warehouse: WarehouseSettings, given: ShopSettings) 
     carrier = given.methods.get(method) else fail ShopError.unknown_method(name, method)
     for destination, _ in shipping.transit_days {
       place = given.destinations.get(destination)
-        else fail ShopError.unknown_destination(name, destination)
+        else fail ShopError.unknown_destination(name, method, destination)
       if not carrier.working_days.any(weekday => place.delivery_days.has(weekday)) {
         fail ShopError.no_delivery_day(method, destination)
       }
@@ -142,7 +166,7 @@ fn destinations_of(given: Map<Text, DestinationSettings>) -> Map<Text, Destinati
   }
 
   var destinations = Map<Text, Destination>()
-  for name, place in given { destinations[name] = Destination.new(place) }
+  for name, place in given { destinations[name] = Destination.new(name, place) }
   destinations
 }
 
@@ -156,21 +180,21 @@ fn warehouses_of(given: Map<Text, WarehouseSettings>) -> Map<Text, Warehouse> {
   }
 
   var warehouses = Map<Text, Warehouse>()
-  for name, warehouse in given { warehouses[name] = Warehouse.new(warehouse) }
+  for name, warehouse in given { warehouses[name] = Warehouse.new(name, warehouse) }
   warehouses
 }
 
-fn Destination.new(given: DestinationSettings) -> Destination {
+fn Destination.new(name: Str, given: DestinationSettings) -> Destination {
   claim succeeds == is_time_zone(given.time_zone)
   claim if succeeds { result.follows(given) }
 
   Destination {
-    clock: clock_in(given.time_zone),
+    clock: clock_in(given.time_zone, "destinations.{name}"),
     days: calendar_of(given.delivery_days, given.holidays),
   }
 }
 
-fn Warehouse.new(given: WarehouseSettings) -> Warehouse {
+fn Warehouse.new(name: Str, given: WarehouseSettings) -> Warehouse {
   claim succeeds == is_time_zone(given.time_zone)
   claim if succeeds { result.follows(given) }
 
@@ -183,7 +207,7 @@ fn Warehouse.new(given: WarehouseSettings) -> Warehouse {
 
   Warehouse {
     hours: PackingHours {
-      clock: clock_in(given.time_zone),
+      clock: clock_in(given.time_zone, "warehouses.{name}"),
       shifts,
       holidays: day_numbers(given.holidays),
     },
@@ -211,8 +235,8 @@ fn day_numbers(dates: [time.Date]) -> Set<Int> {
   Set.of(dates.map(date => Int(date.day_number())))
 }
 
-fn clock_in(name: Str) -> WallClock {
-  WallClock { zone: tzdata.load(name) else fail ShopError.unknown_time_zone(name) }
+fn clock_in(name: Str, under: Str) -> WallClock {
+  WallClock { zone: tzdata.load(name) else fail ShopError.unknown_time_zone(under, name) }
 }
 
 internal fn Shop.sells(self, item: Str) -> Bool {

@@ -17,21 +17,25 @@ fn error_with(good: Str, bad: Str) -> Text {
 }
 
 test "names have to refer to something" {
-  expect error_with("Europe/Amsterdam", "Venlo") == `there's no time zone called "Venlo"`
+  expect error_with("Europe/Amsterdam", "Venlo")
+    == `"warehouses.venlo.time_zone": there's no time zone called "Venlo"`
   expect error_with(`"london": 1`, `"paris": 1`)
-    == `leeds ships to "paris", which isn't a destination`
+    == `"warehouses.leeds.shipping.express.transit_days.paris": `
+      + `leeds ships to "paris", which isn't a destination`
   expect error_with(`        "express"`, `"drone"`)
-    == `leeds ships by "drone", which isn't a method`
+    == `"warehouses.leeds.shipping.drone": leeds ships by "drone", which isn't a method`
 }
 
 test "every warehouse is checked, and not just the first" {
   expect error_with(`"orkney": 6`, `"paris": 6`)
-    == `venlo ships to "paris", which isn't a destination`
+    == `"warehouses.venlo.shipping.standard.transit_days.paris": `
+      + `venlo ships to "paris", which isn't a destination`
 }
 
 test "a calendar that could never deliver is refused" {
   expect error_with(`["tue", "fri"]`, `["sun"]`)
-    == "standard works on none of the delivery days of orkney"
+    == `"destinations.orkney.delivery_days": `
+      + "standard works on none of the delivery days of orkney"
   expect error_with(`["tue", "fri"]`, "[]").ends_with("must have at least one day")
   expect error_with(`[{ "days": ["mon", "tue", "wed", "thu", "fri"], "at": "20:00" }]`, "[]")
     .ends_with("must have at least one pickup")

@@ -1,6 +1,7 @@
 // What a shop's warehouses have on hand and due in. examples/stock.json is a sample.
 import json { Json }
 import ./clock { Minute, minute_from, moment_of }
+import ./entries { BadEntry }
 import ./shop { Shop }
 import ./supply { Quantity, Restock, Supply }
 
@@ -18,6 +19,7 @@ pub type StockError =
   | unknown_warehouse(name: Text)
   | unlisted_item(warehouse: Text, item: Text)
   | out_of_range(warehouse: Text, item: Text)
+  | bad_entry(BadEntry)  // Only JSON has these.
 
 pub StockError is Shown {
   fn text(self) -> Text {
@@ -26,6 +28,7 @@ pub StockError is Shown {
       :unlisted_item(warehouse, item) => "{warehouse} doesn't list \"{item}\""
       :out_of_range(warehouse, item) =>
         "\"{item}\" is due at {warehouse} outside the years 1 to 9998"
+      :bad_entry(entry) => "{entry}"
     }
   }
 }
@@ -35,7 +38,11 @@ pub fn Stock.unlimited() -> Stock { Stock { warehouses: Map() } }
 
 // Unknown fields are refused, since a misspelled "due" would otherwise hide what's coming.
 pub fn Stock.from_json(shop: Shop, source: [u8]) -> Stock fails StockError | json.Error {
-  Stock.new(shop, json.decode_strict<StockSettings>(source))
+  given = json.decode_strict<StockSettings>(source) catch e {
+    fail StockError.bad_entry(BadEntry.find(source, e) else fail e)
+  }
+
+  Stock.new(shop, given)
 }
 
 // An unknown name is refused, since the item that was meant would otherwise never be short.

@@ -39,6 +39,23 @@ test "a field or a name can't be unknown, repeated or missing" {
   expect error_with(`"quantity": 10,`, "").contains("quantity")
 }
 
+test "a refusal keeps its line number, and a text that isn't JSON has no entry to name" {
+  expect error_with(`"on_hand": 1`, `"dew": []`)
+    == `"venlo.mug.dew": line 6: the name at column 14 isn't allowed here`
+
+  // For a repeated or missing name, the json module gives the line of what follows the value.
+  expect error_with("venlo", `l\u0065eds`) == `"leeds, line 8": appears twice`
+  expect error_with("venlo", `\ud800`) == "\"\u{fffd}\": has half of a surrogate pair"
+  expect stock_with(`"on_hand": 1`, "") fails StockError.bad_entry(BadEntry {
+    path: "venlo.mug.on_hand",
+    line: 7,
+    reason: "is needed",
+  })
+
+  expect stock_with(`"on_hand": 1`, "x") fails json.Error { cause: :not_json, .. }
+  expect stock_with(example_stock_json(), "[]") fails json.Error { cause: :invalid, .. }
+}
+
 test "a count has to be whole, and can't be negative" {
   for field in [`"on_hand": 2`, `"quantity": 10`] {
     name = field.cut(':').0

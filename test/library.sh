@@ -13,7 +13,7 @@ import shop/arrive_by {
   DestinationSettings, HourAndMinute, MethodSettings, Offer, Order, OrderError, PickupSettings, Plan,
   Promise, ShiftSettings, Shipment, ShippingSettings, Shop, ShopError, ShopSettings, Steps,
   WarehouseSettings, Weekday, quote,
-  DueStock, ItemStock, ShortItem, Stock, StockError, StockSettings,
+  BadEntry, DueStock, ItemStock, ShortItem, Stock, StockError, StockSettings,
 }
 
 const example: [u8] = embed "shop.json"
@@ -64,6 +64,12 @@ fn print_with_stock(calendars: Shop, order: Order) {
     Console.print("no warehouse: {name}")
   }
 
+  _ = Stock.from_json(calendars, `{"leeds": {"mug": {}}}`) catch e { Console.print("{e}") }
+  _ = Shop.from_json(example.replace("960", "-1")) catch ShopError.bad_entry(found) {
+    entry: BadEntry = found
+    Console.print("bad entry: {entry.path}")
+  }
+
   renamed = Shop.from_json(example.replace("leeds", "Leeds"))
   _ = quote(renamed, order, sold_out) catch OrderError(e) {
     if e is :unknown_warehouse(name) { Console.print("renamed {name}: {e}") }
@@ -106,13 +112,15 @@ diff ../out - <<'END'
 standard 2027-01-08 mug leeds
 express 2027-01-07 mug leeds
 post 2027-01-08 mug shed
-there's no time zone called "Mars"
+"destinations.london.time_zone": there's no time zone called "Mars"
 too slow: shed post london
 too slow: shed mug
 the basket is empty
 short: mug 2 3
 short: mug 0 3
 no warehouse: york
+"leeds.mug.on_hand": is needed
+bad entry: warehouses.leeds.preparation_minutes.engraved-tray
 renamed leeds: the stock names "leeds", which isn't a warehouse
 standard 2027-01-14 mug leeds
 END
