@@ -602,3 +602,13 @@ test "a refusal escapes names as other messages do, and keeps its line number" w
       == "arrive-by: bad stock: {path}: can't be negative\n"
   })
 }
+
+test "the JSON escapes what could control a terminal, and leaves other letters" with scenarios {
+  with_tool(() => {
+    odd = `"Zürich\u009b2J\u007f\u202e"`
+    printed = run_with(`"leeds"`, odd, "mug --to london --json").stdout
+    expect printed.contains(`"warehouse": ` + odd)
+    plan = json.decode<List<Offer>>(printed)[0].one_shipment else panic("no plan")
+    expect plan.shipments[0].warehouse == "Zürich\u{9b}2J\u{7f}\u{202e}"
+  })
+}
