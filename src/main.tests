@@ -612,3 +612,43 @@ test "the JSON escapes what could control a terminal, and leaves other letters" 
     expect plan.shipments[0].warehouse == "Zürich\u{9b}2J\u{7f}\u{202e}"
   })
 }
+
+fn is_safe(printed: Str) -> Bool {
+  printed.char_list().all(c => c is '\n' | '\t' or not c.is_unsafe_to_print())
+}
+
+// Gives a warehouse a name, tries each kind of output that shows it, and returns the JSON.
+fn check_outputs(name: Str) -> Text {
+  written = json.quote(name)
+  for basket in ["mug", "mug --steps"] {
+    expect is_safe(run_with(`"leeds"`, written, "{basket} --to london").stdout)
+  }
+
+  for (usual, bad) in [(`"leeds"`, "{written}: 0, \"leeds\""), (`"Europe/London"`, written)] {
+    refused = run_with(usual, bad)
+    expect refused.exit_code == 2 and is_safe(refused.stderr)
+  }
+
+  printed = run_with(`"leeds"`, written, "mug --to london --json").stdout
+  expect is_safe(printed)
+  plan = json.decode<List<Offer>>(printed)[0].one_shipment else panic("no plan")
+  expect plan.shipments[0].warehouse == name
+  printed
+}
+
+test "no character can control the terminal in any output, and the JSON escapes no others"
+    with scenarios {
+  set_time_limit(120s)
+  var unsafe = "", safe = ""
+  for code in 0..=0x10ffff {
+    c = Char.of(u32(code)) else continue
+    if c.is_unsafe_to_print() { unsafe.push_char(c) } else { safe.push_char(c) }
+  }
+
+  with_tool(() => {
+    expect check_outputs(safe).contains(json.quote(safe))
+    for between in ["", "é", `\`, `"`] {
+      _ = check_outputs(unsafe.char_list().map(c => "{c}").join(between))
+    }
+  })
+}
