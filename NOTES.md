@@ -17,7 +17,7 @@ Those that compare two orders are for the same stock and the same not-before dat
 8. No shop that's accepted has a preparation time over 525,600 minutes, or a transit time over 365
    days.
 9. I get an offer or a refusal, and never an empty answer.
-10. No name can break a line of the report, or control my terminal.
+10. No name can break a line of the report, or control my terminal in any output.
 11. No plan takes more of an item from a warehouse than it has, counts on a unit twice, or prepares
     one before it's there.
 12. Nothing is promised for a day before the date that I gave.

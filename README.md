@@ -26,7 +26,8 @@ order that can't be quoted, with 2 for a bad shop file, stock file or command li
 was lost.
 
 In the report and in error messages, a name's control characters are shown as `\x0a`, `\x1b` and so on.
-The library's answer and `--json` have the exact names.
+`--json` writes the same characters as JSON escapes, such as `\u009b`, so it reads back with the exact
+names. The library's answer has the exact names too.
 
 ## The library
 Load a `Shop` once, and call `quote` for each basket. It reads no clock or file. In your own

@@ -1,11 +1,10 @@
 // arrive-by SHOP ITEM... --to DESTINATION
 import cli
 import io
-import json
 import system
 import time
 import ./quote { Order, quote }
-import ./report { report }
+import ./report { json_report, report }
 import ./shop { Shop }
 import ./stock { Stock }
 
@@ -54,7 +53,7 @@ fn main() -> u8 {
   offers = quote(calendars, order, stock) catch e { return complain(1, "{e}") }
 
   output = if options.json {
-    "{json.pretty(json.encode(offers))}\n"
+    json_report(offers)
   } else {
     report(calendars, order, offers, options.steps)
   }

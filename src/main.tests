@@ -1,4 +1,5 @@
 // These tests run the real main on a simulated machine.
+import json
 import server/scenarios { CommandResult, run_command, write_file }
 import ./helpers { example_json, example_stock_json, moment, no_stock }
 import ./quote { Offer }

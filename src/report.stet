@@ -1,5 +1,6 @@
-// Words a quote for people. Cutoffs are shown on the customer's clock, and steps on the
-// warehouse's.
+// Words a quote for people, or writes it as JSON. For people, cutoffs are shown on the customer's
+// clock, and steps on the warehouse's.
+import json
 import system
 import time
 import zone
@@ -13,6 +14,22 @@ pub fn report(shop: Shop, order: Order, offers: [Offer], shows_steps: Bool) -> T
   var page = Page { shop, order, shows_steps }
   for offer in offers { page.add_offer(offer) }
   page.text
+}
+
+// JSON itself only escapes the characters below U+0020, and others can control a terminal too.
+// They can only be inside a string, where an escape means the same.
+pub fn json_report(offers: List<Offer>) -> Text {
+  written = json.pretty(json.encode(offers))
+  var text = ""
+  for c in written.chars {
+    if c != '\n' and c.is_unsafe_to_print() {
+      for unit in "{c}".to_utf16() { text.add("\\u{unit.hex(4)}") }
+    } else {
+      text.push_char(c)
+    }
+  }
+
+  text + "\n"
 }
 
 type Page { shop: read Shop, order: read Order, shows_steps: Bool, text: Text = "" }
