@@ -8,6 +8,7 @@ import ./days { Weekday, WorkingDays }
 import ./packing { PackingHours }
 import ./promise { Grouping, Promise, arrive_by, earlier_is_no_worse, fewer_units_are_no_worse }
 import ./quote { Offer, Order, Plan, Shipment, Steps, arrived_by, is_exact, quote, taken_from }
+import ./route { Journey, Route }
 import ./settings { ShopSettings }
 import ./shop { Shop, is_calendar_of }
 import ./sources { Source, Task }
@@ -269,6 +270,17 @@ pub proof fn never_packs_while_closed(
     every sent in plan.shipments {
       shop.warehouses.get(sent.warehouse) is some(sender)
         and is_packed_while_open(sent.steps, sender.hours)
+    }
+  }
+
+  if quote(shop, order, stock) returns offers and plan_of(offers, at, grouping) is some(plan) {
+    if shop.sources(offers[at].method, order.destination, order.not_before, stock) returns sources {
+      prove every index, sent in plan.shipments {
+        shop.warehouses.get(sent.warehouse) is some(sender)
+          and is_packed_while_open(sent.steps, sender.hours)
+      } by {
+        shipment_keeps_its_hours(sent, plan.shipments[..index], sources, order.placed)
+      }
     }
   }
 }
