@@ -131,51 +131,7 @@ proof fn shipment_keeps_its_hours(
           is_packed_while_open(sent.steps, source.route.hours)
         }
       }
-    } by {
-      if sent.steps.follow(source, needs, now) {
-        steps_keep_their_hours(sent.steps, source, needs, now)
-      }
     }
-  }
-}
-
-proof fn steps_keep_their_hours(steps: Steps, source: Source, needs: Needs, now: Minute) {
-  require steps.follow(source, needs, now)
-  claim is_packed_while_open(steps, source.route.hours)
-
-  prove every task: Task {
-    every journey: Journey {
-      if source.route.is_prompt(task.start, task.work, journey) {
-        is_worked_while_open(source.route.hours, task.work, journey)
-      }
-    }
-  } by {
-    if source.route.is_prompt(task.start, task.work, journey) {
-      prompt_work_is_in_hours(source.route, task, journey)
-    }
-  }
-}
-
-spec fn is_worked_while_open(hours: PackingHours, work: Size, journey: Journey) -> Bool {
-  hours.is_open(journey.started)
-    and if work == 0 {
-      journey.packed == journey.started
-    } else {
-      journey.started < journey.packed and hours.is_open(journey.packed - 1)
-    }
-}
-
-// If its first or its last minute were closed, the work could start later or end sooner.
-proof fn prompt_work_is_in_hours(route: Route, task: Task, journey: Journey) {
-  require route.is_prompt(task.start, task.work, journey)
-  claim is_worked_while_open(route.hours, task.work, journey)
-
-  Journey { started, packed, .. } = journey
-  prove route.hours.packs_by(task.start, task.work, packed)
-  prove task.start <= started and route.hours.packs_by(started, task.work, packed)
-  if started < packed {
-    prove not route.hours.packs_by(started + 1, task.work, packed)
-    prove not route.hours.packs_by(task.start, task.work, packed - 1)
   }
 }
 

@@ -8,7 +8,6 @@ import ./days { Weekday, WorkingDays }
 import ./packing { PackingHours }
 import ./promise { Grouping, Promise, arrive_by, earlier_is_no_worse, fewer_units_are_no_worse }
 import ./quote { Offer, Order, Plan, Shipment, Steps, arrived_by, is_exact, quote, taken_from }
-import ./route { Journey, Route }
 import ./settings { ShopSettings }
 import ./shop { Shop, is_calendar_of }
 import ./sources { Source, Task }
