@@ -195,6 +195,8 @@ Dates:
 Shipments:
 - A plan never counts on a unit that the given stock doesn't have, or on the same unit twice. Each item
   gets its whole preparation time after its units are in.
+- Nothing is packed while its warehouse is closed. A shipment's first and last minutes of work are in its
+  packing hours, and an item that takes no time is started and packed at one open minute.
 - A split loses no unit and sends none twice, and by every date as many have arrived as could.
 - A shipment leaves from the first warehouse in the settings that can send it by its date, with the stock
   that the plan's earlier shipments leave.
@@ -226,15 +228,15 @@ These are proved of `Stock.new`:
   minute at or after it's due.
 
 These are only tested too:
-- reading the shop's and the stock's JSON, which files are refused as they're read, and the reason that
-  any refusal gives
+- reading the shop's and the stock's JSON, which files are refused as they're read, and the reason and
+  the names that any refusal gives
 - that an item with no entry in the stock is never short
 - which of a day's units share a shipment, which units go first, the order of the shipments, and which
   item is named when several are equally slow
 - that a not-before date that has passed changes nothing
 - that `short_items` is in the basket's order, and has each item once
-- the command: how it reads a date, its words, how it escapes names, its JSON, its exit codes, when it
-  shows a split or says that a parcel is held, and whose clock it uses
+- the command: how it reads a date, that it refuses a repeated option, its words, how it escapes names,
+  its JSON, its exit codes, when it shows a split or says that a parcel is held, and whose clock it uses
 
 The main tests compare whole quotes with a minute-by-minute model, on random shops with two methods
 and two destinations, around clock changes, with and without stock and a not-before date.
