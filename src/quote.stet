@@ -256,6 +256,10 @@ fn shipment(source: Source, items: Parcel, needs: Needs, made: Promise, now: Min
   slowest = source.slowest(needs, now) else panic("the warehouse keeps the promise")
   Task { start, work } = slowest.task
   journey = source.route.journey(start, work) else panic("the warehouse keeps the promise")
+
+  // The journey and the promise are both for the first day that the warehouse can make.
+  prove source.sends_by(needs, now, journey.trip.delivered)
+    and journey.trip.delivered == made.arrives.day_number()
   steps = Steps {
     slowest_item: slowest.need.item,
     preparation_minutes: work,
