@@ -195,8 +195,8 @@ Dates:
 Shipments:
 - A plan never counts on a unit that the given stock doesn't have, or on the same unit twice. Each item
   gets its whole preparation time after its units are in.
-- Nothing is packed while its warehouse is closed. A shipment's first and last minutes of work are in its
-  packing hours, and an item that takes no time is started and packed at one open minute.
+- Nothing is packed while its warehouse is closed. The first and last minutes of work in a shipment's
+  steps are in its packing hours, and even an item that takes no time waits for an open minute.
 - A split loses no unit and sends none twice, and by every date as many have arrived as could.
 - A shipment leaves from the first warehouse in the settings that can send it by its date, with the stock
   that the plan's earlier shipments leave.
