@@ -5,23 +5,21 @@ None.
 
 ## Rules that must always hold
 Those that compare two orders are for the same stock and the same not-before date.
-1. If I order at any time up to the stated cutoff, I get the promised date.
-2. If I order a minute after the cutoff, I get a later date.
-3. Ordering later never gets me an earlier arrival.
-4. A combined shipment waits for its slowest item.
-5. I'm never promised a date that the calendars can't keep: nothing is packed while the warehouse
+1. If I order at any time up to the stated cutoff, I get the promised date. A minute after it, I get a
+   later one.
+2. Ordering later never gets me an earlier arrival.
+3. A combined shipment waits for its slowest item.
+4. I'm never promised a date that the calendars can't keep: nothing is packed while the warehouse
    is closed, however short its preparation, collected before it's packed, or delivered on a day with
    no deliveries or one that was over before it was collected.
-6. I'm promised the earliest date that they can keep, counting from my not-before date if I gave one.
-7. Every unit in my basket is in exactly one shipment.
+5. I'm promised the earliest date that they can keep, and never one before my not-before date.
+6. Every unit in my basket is in exactly one shipment.
+7. No plan takes more of an item from a warehouse than it has, counts on a unit twice, or prepares
+   one before it's there.
 8. No shop that's accepted has a preparation time over 525,600 minutes, or a transit time over 365
    days.
 9. I get an offer or a refusal, and never an empty answer.
 10. No name can break a line of the report, or control my terminal in any output.
-11. No plan takes more of an item from a warehouse than it has, counts on a unit twice, or prepares
-    one before it's there.
-12. Nothing is promised for a day before the date that I gave.
-13. If I give no date, holding changes no answer, and makes none slower.
 
 ## Other rules
 - Time goes in whole minutes. An order at 14:00:01 counts as 14:01, so the cutoff is exact. So does
