@@ -79,22 +79,14 @@ pub fn quote(shop: Shop, order: Order, stock: Stock) -> List<Offer> {
   claim if succeeds { result.map(each => each.method) == shop.carriers.keys() }
   claim if succeeds {
     every each in result {
-      each.answers(
-        shop.sources(each.method, order.destination, order.not_before, stock),
-        order.items,
-        order.placed,
-      )
+      each.answers(sources_for(shop, order, stock, each.method), order.items, order.placed)
     }
   }
 
   // An order is only refused if it's invalid, or would arrive after the calendar ends.
   claim fails
     == (not is_valid(shop, order, stock) or any method, _ in shop.carriers {
-      is_out_of_range(
-        shop.sources(method, order.destination, order.not_before, stock),
-        order.items,
-        order.placed,
-      )
+      is_out_of_range(sources_for(shop, order, stock, method), order.items, order.placed)
     })
 
   // The shop may have been loaded again since the stock was, and a renamed warehouse would never be
@@ -115,14 +107,8 @@ pub fn quote(shop: Shop, order: Order, stock: Stock) -> List<Offer> {
   if minute_from(order.placed) is none { fail OrderError.out_of_range }
   var offers = List<Offer>()
   for method, _ in shop.carriers {
-    offers.push(
-      offer(
-        method,
-        shop.sources(method, order.destination, order.not_before, stock),
-        basket,
-        order.placed,
-      )
-    )
+    sources = shop.sources(method, order.destination, order.not_before, stock)
+    offers.push(offer(method, sources, basket, order.placed))
   }
 
   offers

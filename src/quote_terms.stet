@@ -11,6 +11,11 @@ pub spec fn is_valid(shop: Shop, order: Order, stock: Stock) -> Bool {
     }
 }
 
+// The warehouses that could send an order by a method, with their stock and calendars.
+pub spec fn sources_for(shop: Shop, order: Order, stock: Stock, method: Str) -> [Source] {
+  shop.sources(method, order.destination, order.not_before, stock)
+}
+
 // Whether the warehouses ever have enough of the items, however long they take.
 pub spec fn have_enough(sources: [Source], items: [Text], grouping: Grouping) -> Bool {
   match grouping {

@@ -1,45 +1,68 @@
 // Steps toward the rules in rules.stet. Nothing else relies on these.
 part of rules
 
+// The warehouses behind a quote's offer at a position.
+spec fn sources_at(shop: Shop, order: Order, stock: Stock, at: Int) -> [Source] {
+  method = shop.carriers.keys().get(at) else return []
+  sources_for(shop, order, stock, method)
+}
+
+// What `quote` claims of each plan that it offers, whichever its grouping.
+spec fn is_plan_for(plan: Plan, sources: [Source], order: Order) -> Bool {
+  plan.sends_together(sources, order.items, order.placed)
+    or plan.sends_apart(sources, order.items, order.placed)
+}
+
 // Whether a promise for a later order keeps the spec's rules, given the one that was made first.
 spec fn keeps_to(made: Promise, later: Moment, next: Promise) -> Bool {
   if later <= made.order_by { next == made } else { made.arrives < next.arrives }
 }
 
-proof fn exact_promises_agree(
-  sources: [Source],
-  items: [Text],
-  grouping: Grouping,
-  placed: Moment,
-  made: Promise,
-  later: Moment,
-  next: Promise,
-) {
-  require placed <= later
-  require is_exact(made, sources, items, grouping, placed)
-  require is_exact(next, sources, items, grouping, later)
-  claim keeps_to(made, later, next)
+proof fn exact_promises_agree(sources: [Source], order: Order, grouping: Grouping, later: Moment) {
+  require order.placed <= later
+  claim every made: Promise {
+    every next: Promise {
+      if is_exact(made, sources, order.items, grouping, order.placed)
+          and is_exact(next, sources, order.items, grouping, later) {
+        keeps_to(made, later, next)
+      }
+    }
+  }
 
-  if minute_from(placed) is some(a) and minute_from(later) is some(b) {
-    earlier_is_no_worse(sources, items, grouping, a, b)
+  if minute_from(order.placed) is some(now) and minute_from(later) is some(then) {
+    earlier_is_no_worse(sources, order.items, grouping, now, then)
   }
 }
 
-proof fn fewer_items_are_no_later(
-  sources: [Source],
-  items: [Text],
-  whole: Promise,
-  item: Text,
-  single: Promise,
-  placed: Moment,
-) {
-  require items.has(item)
-  require is_exact(whole, sources, items, :together, placed)
-  require is_exact(single, sources, [item], :together, placed)
-  claim single.arrives <= whole.arrives
+proof fn fewer_items_are_no_later(sources: [Source], order: Order, item: Text) {
+  require order.items.has(item)
+  claim every whole: Promise {
+    every single: Promise {
+      if is_exact(whole, sources, order.items, :together, order.placed)
+          and is_exact(single, sources, [item], :together, order.placed) {
+        single.arrives <= whole.arrives
+      }
+    }
+  } by {
+    if minute_from(order.placed) is some(now) and Day.of(whole.arrives.day_number()) is some(day) {
+      fewer_units_are_no_worse(sources, order.items, [item], :together, now, day)
+    }
+  }
+}
 
-  if minute_from(placed) is some(now) and Day.of(whole.arrives.day_number()) is some(day) {
-    fewer_units_are_no_worse(sources, items, [item], :together, now, day)
+proof fn splits_agree(sources: [Source], order: Order, later: Moment) {
+  require order.placed <= later
+  claim every plan: Plan {
+    every again: Plan {
+      if plan.sends_apart(sources, order.items, order.placed)
+          and again.sends_apart(sources, order.items, later) {
+        every sent in plan.shipments { keeps_its_date(sent, plan, later, again) }
+      }
+    }
+  } by {
+    prove every sent in plan.shipments { keeps_its_date(sent, plan, later, again) } by {
+      shipment_keeps_its_date(sources, order.items, sent, plan, order.placed, later, again)
+    }
   }
 }
 
@@ -78,8 +101,96 @@ proof fn shipment_keeps_its_date(
   }
 }
 
+proof fn shipments_come_on_listed_days(
+  given: ShopSettings,
+  shop: Shop,
+  order: Order,
+  stock: Stock,
+  at: Int,
+) {
+  require shop.follows(given)
+  claim every plan: Plan {
+    if shop.carriers.keys().get(at) is some(method)
+        and is_plan_for(plan, sources_for(shop, order, stock, method), order)
+        and given.methods.get(method) is some(carrier)
+        and given.destinations.get(order.destination) is some(place) {
+      every sent in plan.shipments {
+        is_listed(sent.promise.arrives, carrier.working_days, carrier.holidays)
+          and is_listed(sent.promise.arrives, place.delivery_days, place.holidays)
+      }
+    }
+  } by {
+    method = shop.carriers.keys()[at]
+    carrier = given.methods[method]
+    place = given.destinations[order.destination]
+    prove every index, sent in plan.shipments {
+      sent.is_explained(
+        sources_for(shop, order, stock, method),
+        plan.shipments[..index],
+        order.placed,
+      )
+    }
+
+    // Both of the shop's calendars are the ones in its settings.
+    working_days_are_listed(shop.carriers[method], carrier.working_days, carrier.holidays)
+    working_days_are_listed(
+      shop.destinations[order.destination].days,
+      place.delivery_days,
+      place.holidays,
+    )
+  }
+}
+
+proof fn working_days_are_listed(
+  calendar: WorkingDays,
+  weekdays: [Weekday],
+  holidays: [time.Date],
+) {
+  require is_calendar_of(calendar, weekdays, holidays)
+  claim every date: time.Date {
+    calendar.has(date.day_number()) == is_listed(date, weekdays, holidays)
+  }
+}
+
+proof fn shipments_are_still_possible(sources: [Source], order: Order) {
+  claim every plan: Plan {
+    if is_plan_for(plan, sources, order) {
+      every sent in plan.shipments {
+        any source in sources {
+          is_still_possible(sent, order.placed, source.route.transit.destination_clock)
+        }
+      }
+    }
+  } by {
+    prove every index, sent in plan.shipments {
+      sent.is_explained(sources, plan.shipments[..index], order.placed)
+    }
+  }
+}
+
 spec fn hold_until(sources: [Source], wanted: time.Date) -> Bool {
   every source in sources { source.route.transit.not_before == wanted.day_number() }
+}
+
+proof fn plans_are_held(sources: [Source], order: Order, wanted: time.Date) {
+  require hold_until(sources, wanted) and order.items.size > 0
+  claim every plan: Plan {
+    if is_plan_for(plan, sources, order) {
+      wanted <= plan.promise.arrives
+        and every sent in plan.shipments { wanted <= sent.promise.arrives }
+    }
+  } by {
+    grouping = if plan.sends_apart(sources, order.items, order.placed) {
+      Grouping.apart
+    } else {
+      Grouping.together
+    }
+
+    promise_is_held(sources, order.items, grouping, order.placed, plan.promise, wanted)
+    prove every index, sent in plan.shipments { wanted <= sent.promise.arrives } by {
+      shipment_is_held(sent, plan.shipments[..index], sources, order.placed, wanted)
+    }
+  }
 }
 
 proof fn promise_is_held(
@@ -113,6 +224,26 @@ proof fn shipment_is_held(
   claim wanted <= sent.promise.arrives
 }
 
+spec fn source_packs_while_open(sent: Shipment, source: Source) -> Bool {
+  source.warehouse == sent.warehouse and is_packed_while_open(sent.steps, source.route.hours)
+}
+
+proof fn shipments_keep_their_hours(sources: [Source], order: Order) {
+  claim every plan: Plan {
+    if is_plan_for(plan, sources, order) {
+      every sent in plan.shipments {
+        any source in sources { source_packs_while_open(sent, source) }
+      }
+    }
+  } by {
+    prove every index, sent in plan.shipments {
+      any source in sources { source_packs_while_open(sent, source) }
+    } by {
+      shipment_keeps_its_hours(sent, plan.shipments[..index], sources, order.placed)
+    }
+  }
+}
+
 proof fn shipment_keeps_its_hours(
   sent: Shipment,
   earlier: [Shipment],
@@ -120,9 +251,7 @@ proof fn shipment_keeps_its_hours(
   placed: Moment,
 ) {
   require sent.is_explained(sources, earlier, placed)
-  claim any source in sources {
-    source.warehouse == sent.warehouse and is_packed_while_open(sent.steps, source.route.hours)
-  }
+  claim any source in sources { source_packs_while_open(sent, source) }
 
   if minute_from(placed) is some(now) {
     prove every source in sources {
@@ -131,6 +260,28 @@ proof fn shipment_keeps_its_hours(
           is_packed_while_open(sent.steps, source.route.hours)
         }
       }
+    }
+  }
+}
+
+proof fn shipments_are_in_stock(
+  sources: [Source],
+  order: Order,
+  stock: Stock,
+  given: StockSettings,
+) {
+  require stock.follows(given)
+  require every source in sources { identical(source.stock, stock.at(source.warehouse)) }
+  claim every plan: Plan {
+    if is_plan_for(plan, sources, order) {
+      every index, sent in plan.shipments { is_in_stock(sent, plan.shipments[..index], given) }
+    }
+  } by {
+    prove every index, sent in plan.shipments {
+      is_in_stock(sent, plan.shipments[..index], given)
+    } by {
+      has_its_units(sent, plan.shipments[..index], sources, order.placed)
+      given_stock_has_them(sent, plan.shipments[..index], sources, stock, given)
     }
   }
 }
@@ -192,14 +343,4 @@ proof fn given_stock_has_them(
   require every source in sources { identical(source.stock, stock.at(source.warehouse)) }
   require any source in sources { source_has_units(sent, earlier, source) }
   claim is_in_stock(sent, earlier, given)
-}
-
-proof fn working_days_are_listed(
-  calendar: WorkingDays,
-  weekdays: [Weekday],
-  holidays: [time.Date],
-  date: time.Date,
-) {
-  require is_calendar_of(calendar, weekdays, holidays)
-  claim calendar.has(date.day_number()) == is_listed(date, weekdays, holidays)
 }

@@ -1,4 +1,5 @@
-// The rules in NOTES.md, proved of `quote` as a shop calls it. `at` is a method's position.
+// The rules in NOTES.md, proved of `quote` as a shop calls it. Each rule is a `claim`, where `at`
+// is a method's position. Its `by` only cites a proof in rule_lemmas.stet, and can be skipped.
 part rule_lemmas
 
 import time
@@ -7,7 +8,9 @@ import ./clock { Day, Minute, WallClock, minute_from, moment_of }
 import ./days { Weekday, WorkingDays }
 import ./packing { PackingHours }
 import ./promise { Grouping, Promise, arrive_by, earlier_is_no_worse, fewer_units_are_no_worse }
-import ./quote { Offer, Order, Plan, Shipment, Steps, arrived_by, is_exact, quote, taken_from }
+import ./quote {
+  Offer, Order, Plan, Shipment, Steps, arrived_by, is_exact, quote, sources_for, taken_from,
+}
 import ./settings { ShopSettings }
 import ./shop { Shop, is_calendar_of }
 import ./sources { Source, Task }
@@ -53,20 +56,8 @@ pub proof fn the_cutoff_is_exact(
     } else {
       plan_of(next, at, grouping) is none
     }
-  }
-
-  if quote(shop, order, stock) returns offers
-      and quote(shop, Order { ..order, placed: later }, stock) returns next {
-    if offers.get(at) is some(offer) {
-      if shop.sources(offer.method, order.destination, order.not_before, stock) returns sources {
-        if plan_of(offers, at, grouping) is some(plan)
-            and plan_of(next, at, grouping) is some(again) {
-          exact_promises_agree(
-            sources, order.items, grouping, order.placed, plan.promise, later, again.promise,
-          )
-        }
-      }
-    }
+  } by {
+    exact_promises_agree(sources_at(shop, order, stock, at), order, grouping, later)
   }
 }
 
@@ -85,26 +76,8 @@ pub proof fn one_shipment_waits_for_each_item(
       plan_of(alone, at, :together) is some(single)
         and single.promise.arrives <= whole.promise.arrives
     }
-  }
-
-  if quote(shop, order, stock) returns offers
-      and quote(shop, Order { ..order, items: [item] }, stock) returns alone {
-    if plan_of(offers, at, :together) is some(whole) {
-      if shop.sources(
-        offers[at].method,
-        order.destination,
-        order.not_before,
-        stock,
-      ) returns sources {
-        prove offers[at].answers(sources, order.items, order.placed)
-        prove alone[at].answers(sources, [item], order.placed)
-        if plan_of(alone, at, :together) is some(single) {
-          fewer_items_are_no_later(
-            sources, order.items, whole.promise, item, single.promise, order.placed,
-          )
-        }
-      }
-    }
+  } by {
+    fewer_items_are_no_later(sources_at(shop, order, stock, at), order, item)
   }
 }
 
@@ -123,22 +96,8 @@ pub proof fn a_shipments_cutoff_is_exact(
     if plan_of(offers, at, :apart) is some(plan) and plan_of(next, at, :apart) is some(again) {
       every sent in plan.shipments { keeps_its_date(sent, plan, later, again) }
     }
-  }
-
-  if quote(shop, order, stock) returns offers
-      and quote(shop, Order { ..order, placed: later }, stock) returns next {
-    if plan_of(offers, at, :apart) is some(plan) and plan_of(next, at, :apart) is some(again) {
-      if shop.sources(
-        offers[at].method,
-        order.destination,
-        order.not_before,
-        stock,
-      ) returns sources {
-        prove every sent in plan.shipments { keeps_its_date(sent, plan, later, again) } by {
-          shipment_keeps_its_date(sources, order.items, sent, plan, order.placed, later, again)
-        }
-      }
-    }
+  } by {
+    splits_agree(sources_at(shop, order, stock, at), order, later)
   }
 }
 
@@ -157,8 +116,8 @@ pub spec fn keeps_its_date(sent: Shipment, plan: Plan, later: Moment, again: Pla
     }
 }
 
-// The harm that must never happen, in terms of the shop's own settings: a shipment is never
-// promised for a day when its carrier doesn't work or its destination takes no deliveries.
+// No shipment is promised for a day when, by the shop's own settings, its carrier doesn't work or
+// its destination takes no deliveries.
 pub proof fn never_promises_a_closed_day(
   given: ShopSettings,
   order: Order,
@@ -175,37 +134,17 @@ pub proof fn never_promises_a_closed_day(
             and is_listed(sent.promise.arrives, place.delivery_days, place.holidays)
         }
     }
-  }
-
-  if Shop.new(given) returns shop and quote(shop, order, stock) returns offers {
-    if plan_of(offers, at, grouping) is some(plan) {
-      spec method = offers[at].method
-      if shop.sources(method, order.destination, order.not_before, stock) returns sources
-          and shop.carriers.get(method) is some(carrier)
-          and shop.destinations.get(order.destination) is some(place) {
-        prove every index, sent in plan.shipments {
-          sent.is_explained(sources, plan.shipments[..index], order.placed)
-        }
-
-        if given.methods.get(method) is some(a)
-            and given.destinations.get(order.destination) is some(b) {
-          // Both of the shop's calendars are the ones in its settings.
-          prove is_calendar_of(carrier, a.working_days, a.holidays)
-          prove every sent in plan.shipments {
-            is_listed(sent.promise.arrives, a.working_days, a.holidays)
-              and is_listed(sent.promise.arrives, b.delivery_days, b.holidays)
-          } by {
-            // The shipment's last step is on a day that both calendars have.
-            working_days_are_listed(carrier, a.working_days, a.holidays, sent.promise.arrives)
-            working_days_are_listed(place.days, b.delivery_days, b.holidays, sent.promise.arrives)
-          }
-        }
-      }
-    }
+  } by {
+    shipments_come_on_listed_days(given, Shop.new(given), order, stock, at)
   }
 }
 
-// Nor is it promised for a day that's over, on the customer's clock, when the carrier collects it.
+pub spec fn is_listed(date: time.Date, weekdays: [Weekday], holidays: [time.Date]) -> Bool {
+  opaque
+  not holidays.has(date) and any weekday in weekdays { Int(weekday) + 1 == date.weekday() }
+}
+
+// No shipment is promised for a day that's over, on the customer's clock, when it's collected.
 pub proof fn never_promises_a_past_day(
   shop: Shop,
   order: Order,
@@ -217,19 +156,19 @@ pub proof fn never_promises_a_past_day(
       and plan_of(offers, at, grouping) is some(plan) {
     shop.destinations.get(order.destination) is some(place)
       and every sent in plan.shipments { is_still_possible(sent, order.placed, place.clock) }
-  }
-
-  if quote(shop, order, stock) returns offers and plan_of(offers, at, grouping) is some(plan) {
-    if shop.sources(offers[at].method, order.destination, order.not_before, stock) returns sources
-        and shop.destinations.get(order.destination) is some(place) {
-      prove every index, sent in plan.shipments {
-        sent.is_explained(sources, plan.shipments[..index], order.placed)
-      }
-    }
+  } by {
+    shipments_are_still_possible(sources_at(shop, order, stock, at), order)
   }
 }
 
-// Nor is any plan or shipment promised for a day before the date that the customer gave.
+pub spec fn is_still_possible(sent: Shipment, placed: Moment, customer: WallClock) -> Bool {
+  opaque
+  placed <= sent.steps.picked_up
+    and minute_from(sent.steps.picked_up) is some(collected)
+    and customer.read(collected).day <= sent.promise.arrives.day_number()
+}
+
+// No plan or shipment is promised for a day before the date that the customer gave.
 pub proof fn never_comes_too_soon(
   shop: Shop,
   order: Order,
@@ -242,21 +181,14 @@ pub proof fn never_comes_too_soon(
       and order.not_before is some(wanted) {
     wanted <= plan.promise.arrives
       and every sent in plan.shipments { wanted <= sent.promise.arrives }
-  }
-
-  if quote(shop, order, stock) returns offers
-      and plan_of(offers, at, grouping) is some(plan)
-      and order.not_before is some(wanted) {
-    if shop.sources(offers[at].method, order.destination, order.not_before, stock) returns sources {
-      promise_is_held(sources, order.items, grouping, order.placed, plan.promise, wanted)
-      prove every index, sent in plan.shipments { wanted <= sent.promise.arrives } by {
-        shipment_is_held(sent, plan.shipments[..index], sources, order.placed, wanted)
-      }
+  } by {
+    if order.not_before is some(wanted) {
+      plans_are_held(sources_at(shop, order, stock, at), order, wanted)
     }
   }
 }
 
-// Nor is anything packed while its warehouse is closed, however short its preparation.
+// Nothing is packed while its warehouse is closed, however short its preparation.
 pub proof fn never_packs_while_closed(
   shop: Shop,
   order: Order,
@@ -270,17 +202,8 @@ pub proof fn never_packs_while_closed(
       shop.warehouses.get(sent.warehouse) is some(sender)
         and is_packed_while_open(sent.steps, sender.hours)
     }
-  }
-
-  if quote(shop, order, stock) returns offers and plan_of(offers, at, grouping) is some(plan) {
-    if shop.sources(offers[at].method, order.destination, order.not_before, stock) returns sources {
-      prove every index, sent in plan.shipments {
-        shop.warehouses.get(sent.warehouse) is some(sender)
-          and is_packed_while_open(sent.steps, sender.hours)
-      } by {
-        shipment_keeps_its_hours(sent, plan.shipments[..index], sources, order.placed)
-      }
-    }
+  } by {
+    shipments_keep_their_hours(sources_at(shop, order, stock, at), order)
   }
 }
 
@@ -297,19 +220,7 @@ pub spec fn is_packed_while_open(steps: Steps, hours: PackingHours) -> Bool {
     }
 }
 
-pub spec fn is_still_possible(sent: Shipment, placed: Moment, customer: WallClock) -> Bool {
-  opaque
-  placed <= sent.steps.picked_up
-    and minute_from(sent.steps.picked_up) is some(collected)
-    and customer.read(collected).day <= sent.promise.arrives.day_number()
-}
-
-pub spec fn is_listed(date: time.Date, weekdays: [Weekday], holidays: [time.Date]) -> Bool {
-  opaque
-  not holidays.has(date) and any weekday in weekdays { Int(weekday) + 1 == date.weekday() }
-}
-
-// Nor does a plan count on a unit that isn't there. In terms of the stock as it's given: by the
+// No plan counts on a unit that isn't there. In terms of the stock as it's given: by the
 // time that a shipment is packed, its warehouse has had the units for it and for the plan's earlier
 // ones. The stock may have been checked against an `older` shop.
 pub proof fn never_takes_too_many(
@@ -324,24 +235,9 @@ pub proof fn never_takes_too_many(
     if plan_of(offers, at, grouping) is some(plan) {
       every index, sent in plan.shipments { is_in_stock(sent, plan.shipments[..index], given) }
     }
-  }
-
-  if Stock.new(older, given) returns stock and quote(shop, order, stock) returns offers {
-    if plan_of(offers, at, grouping) is some(plan) {
-      if shop.sources(
-        offers[at].method,
-        order.destination,
-        order.not_before,
-        stock,
-      ) returns sources {
-        prove every index, sent in plan.shipments {
-          is_in_stock(sent, plan.shipments[..index], given)
-        } by {
-          has_its_units(sent, plan.shipments[..index], sources, order.placed)
-          given_stock_has_them(sent, plan.shipments[..index], sources, stock, given)
-        }
-      }
-    }
+  } by {
+    loaded = Stock.new(older, given)
+    shipments_are_in_stock(sources_at(shop, order, loaded, at), order, loaded, given)
   }
 }
 
@@ -355,7 +251,7 @@ pub spec fn is_in_stock(sent: Shipment, earlier: [Shipment], given: StockSetting
   }
 }
 
-// Nor is a warehouse's stock passed over because the shop now has another name for it.
+// No warehouse's stock is passed over because the shop now has another name for it.
 pub proof fn never_forgets_a_warehouses_stock(
   older: Shop,
   given: StockSettings,
