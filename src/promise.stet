@@ -1,4 +1,4 @@
-// The promise that a customer sees, and the rules that it keeps.
+// Works out the promise that a customer sees. The rules that it keeps are in rules.stet.
 import time
 import ./basket { Parcel, needs_of }
 import ./clock { Day, Minute, date_of, minute_from, moment_of }
@@ -29,6 +29,30 @@ pub spec fn arrive_by(
       units_by(sources, item, ordered, deadline) >= items.count_of(item)
     }
   }
+}
+
+// A promise is for the first date that the calendars allow, and lasts as long as they allow it.
+pub spec fn is_exact(
+  made: Promise,
+  sources: [Source],
+  items: [Text],
+  grouping: Grouping,
+  placed: Moment,
+) -> Bool {
+  opaque
+  minute_from(placed) is some(now)
+    and Day.of(made.arrives.day_number()) is some(day)
+    and minute_from(made.order_by) is some(last)
+    and made.arrives == date_of(day)
+    and placed <= made.order_by == moment_of(last)
+    and (every deadline: Day {
+      arrive_by(sources, items, grouping, now, deadline) == (day <= deadline)
+    })
+    and every later: Minute {
+      if now <= later {
+        arrive_by(sources, items, grouping, later, day) == (later <= last)
+      }
+    }
 }
 
 // Returns the day on which the last unit arrives.
@@ -107,123 +131,10 @@ pub fn promise(sources: [Source], items: Parcel, grouping: Grouping, ordered: Mo
     }
   }
 
-  // The cutoff is the last minute at which they allow that date, and it hasn't already passed.
-  claim if result is some(made) {
-    minute_from(ordered) is some(now)
-      and Day.of(made.arrives.day_number()) is some(day)
-      and minute_from(made.order_by) is some(last)
-      and made.arrives == date_of(day)
-      and ordered <= made.order_by == moment_of(last)
-      and every later: Minute {
-        if now <= later {
-          arrive_by(sources, items, grouping, later, day) == (later <= last)
-        }
-      }
-  }
+  claim if result is some(made) { is_exact(made, sources, items, grouping, ordered) }
 
   now = try minute_from(ordered)
   day = try arrival(sources, items, grouping, now)
   last = cutoff(sources, items, grouping, now, day)
   Promise { arrives: date_of(day), order_by: moment_of(last) }
-}
-
-// Whatever a later order can make, an earlier one can too.
-pub proof fn earlier_is_no_worse(
-  sources: [Source],
-  items: [Text],
-  grouping: Grouping,
-  now: Minute,
-  later: Minute,
-) {
-  require now <= later
-  claim every deadline: Day {
-    if arrive_by(sources, items, grouping, later, deadline) {
-      arrive_by(sources, items, grouping, now, deadline)
-    }
-  } by {
-    prove every source in sources {
-      every item in items {
-        source.units_by(item, later, deadline) <= source.units_by(item, now, deadline)
-      }
-    }
-  }
-}
-
-pub proof fn holds_until_the_cutoff(
-  sources: [Source],
-  items: Parcel,
-  grouping: Grouping,
-  now: Moment,
-  later: Moment,
-) {
-  claim if promise(sources, items, grouping, now) is some(made) and now <= later <= made.order_by {
-    promise(sources, items, grouping, later) == made
-  }
-
-  if minute_from(now) is some(a) and minute_from(later) is some(b) and a <= b {
-    earlier_is_no_worse(sources, items, grouping, a, b)
-  }
-}
-
-pub proof fn is_later_after_the_cutoff(
-  sources: [Source],
-  items: Parcel,
-  grouping: Grouping,
-  now: Moment,
-  later: Moment,
-) {
-  claim if promise(sources, items, grouping, now) is some(made) and made.order_by < later {
-    if promise(sources, items, grouping, later) is some(next) { made.arrives < next.arrives }
-  }
-}
-
-pub proof fn later_is_never_sooner(
-  sources: [Source],
-  items: Parcel,
-  grouping: Grouping,
-  now: Moment,
-  later: Moment,
-) {
-  require moment_of(clock.first_minute) <= now <= later
-  claim if promise(sources, items, grouping, later) is some(next) {
-    promise(sources, items, grouping, now) is some(made) and made.arrives <= next.arrives
-  }
-
-  if minute_from(now) is some(a) and minute_from(later) is some(b) {
-    earlier_is_no_worse(sources, items, grouping, a, b)
-  }
-}
-
-// A combined shipment never arrives before any part of it could have, however that was split.
-pub proof fn waits_for_each_item(
-  sources: [Source],
-  whole: Parcel,
-  items: Parcel,
-  grouping: Grouping,
-  now: Moment,
-) {
-  require every item in items { items.count_of(item) <= whole.count_of(item) }
-  claim if promise(sources, whole, :together, now) is some(together) {
-    promise(sources, items, grouping, now) is some(part) and part.arrives <= together.arrives
-  }
-
-  if minute_from(now) is some(start) and promise(sources, whole, :together, now) is some(together) {
-    if Day.of(together.arrives.day_number()) is some(day) {
-      fewer_units_are_no_worse(sources, whole, items, grouping, start, day)
-    }
-  }
-}
-
-// Whatever one shipment can make, any part of it can too.
-pub proof fn fewer_units_are_no_worse(
-  sources: [Source],
-  whole: [Text],
-  items: [Text],
-  grouping: Grouping,
-  now: Minute,
-  deadline: Day,
-) {
-  require every item in items { items.count_of(item) <= whole.count_of(item) }
-  require arrive_by(sources, whole, :together, now, deadline)
-  claim arrive_by(sources, items, grouping, now, deadline)
 }

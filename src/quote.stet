@@ -5,7 +5,7 @@ import json { Json }
 import time
 import ./basket { Need, Needs, Parcel, counts_of, needs_of }
 import ./clock { Day, Minute, date_of, last_day, minute_from, moment_of }
-import ./promise { Grouping, Promise, arrive_by, promise }
+import ./promise { Grouping, Promise, arrive_by, is_exact, promise }
 import ./route { Journey }
 import ./shop { Shop }
 import ./sources { Source, Task, are_distinct, available, can_arrive_by, first_sender }

@@ -28,30 +28,6 @@ pub spec fn have_enough(sources: [Source], items: [Text], grouping: Grouping) ->
   }
 }
 
-// A promise is for the first date that the calendars allow, and lasts as long as they allow it.
-pub spec fn is_exact(
-  made: Promise,
-  sources: [Source],
-  items: [Text],
-  grouping: Grouping,
-  placed: Moment,
-) -> Bool {
-  opaque
-  minute_from(placed) is some(now)
-    and Day.of(made.arrives.day_number()) is some(day)
-    and minute_from(made.order_by) is some(last)
-    and made.arrives == date_of(day)
-    and placed <= made.order_by == moment_of(last)
-    and (every deadline: Day {
-      arrive_by(sources, items, grouping, now, deadline) == (day <= deadline)
-    })
-    and every later: Minute {
-      if now <= later {
-        arrive_by(sources, items, grouping, later, day) == (later <= last)
-      }
-    }
-}
-
 // Whether there are enough of the items, but they can't arrive before the calendar ends.
 pub spec fn outlast_calendar(
   sources: [Source],

@@ -34,20 +34,84 @@ proof fn exact_promises_agree(sources: [Source], order: Order, grouping: Groupin
   }
 }
 
-proof fn fewer_items_are_no_later(sources: [Source], order: Order, item: Text) {
-  require order.items.has(item)
-  claim every whole: Promise {
-    every single: Promise {
-      if is_exact(whole, sources, order.items, :together, order.placed)
-          and is_exact(single, sources, [item], :together, order.placed) {
-        single.arrives <= whole.arrives
+// Whatever a later order can make, an earlier one can too.
+proof fn earlier_is_no_worse(
+  sources: [Source],
+  items: [Text],
+  grouping: Grouping,
+  now: Minute,
+  later: Minute,
+) {
+  require now <= later
+  claim every deadline: Day {
+    if arrive_by(sources, items, grouping, later, deadline) {
+      arrive_by(sources, items, grouping, now, deadline)
+    }
+  } by {
+    prove every source in sources {
+      every item in items {
+        source.units_by(item, later, deadline) <= source.units_by(item, now, deadline)
       }
+    }
+  }
+}
+
+proof fn promises_last(sources: [Source], order: Order, grouping: Grouping, placed: Moment) {
+  require moment_of(first_minute) <= placed
+  claim every made: Promise {
+    if is_exact(made, sources, order.items, grouping, order.placed) and placed <= made.order_by {
+      minute_from(placed) is some(now) and arrive_by(sources, order.items, grouping, now, last_day)
+    }
+  } by {
+    if minute_from(placed) is some(now)
+        and minute_from(made.order_by) is some(last)
+        and Day.of(made.arrives.day_number()) is some(day) {
+      earlier_is_no_worse(sources, order.items, grouping, now, last)
+      prove arrive_by(sources, order.items, grouping, now, day)
+      prove every source in sources {
+        every item in order.items {
+          source.units_by(item, now, day) <= source.units_by(item, now, last_day)
+        }
+      } by {
+        source.more_time_is_no_worse(item, now, now, day, last_day)
+      }
+    }
+  }
+}
+
+proof fn parts_are_no_later(sources: [Source], order: Order, items: [Text], grouping: Grouping) {
+  require every item in items { items.count_of(item) <= order.items.count_of(item) }
+  claim every whole: Promise {
+    if is_exact(whole, sources, order.items, :together, order.placed) {
+      minute_from(order.placed) is some(now)
+        and arrive_by(sources, items, grouping, now, last_day)
+        and have_enough(sources, items, grouping)
+        and every part: Promise {
+          if is_exact(part, sources, items, grouping, order.placed) {
+            part.arrives <= whole.arrives
+          }
+        }
     }
   } by {
     if minute_from(order.placed) is some(now) and Day.of(whole.arrives.day_number()) is some(day) {
-      fewer_units_are_no_worse(sources, order.items, [item], :together, now, day)
+      fewer_units_are_no_worse(sources, order.items, items, grouping, now, day)
+      fewer_units_are_no_worse(sources, order.items, items, grouping, now, last_day)
     }
   }
+}
+
+// Whatever one shipment can make, any part of it can too.
+proof fn fewer_units_are_no_worse(
+  sources: [Source],
+  whole: [Text],
+  items: [Text],
+  grouping: Grouping,
+  now: Minute,
+  deadline: Day,
+) {
+  require every item in items { items.count_of(item) <= whole.count_of(item) }
+  require arrive_by(sources, whole, :together, now, deadline)
+  claim arrive_by(sources, items, grouping, now, deadline)
 }
 
 proof fn splits_agree(sources: [Source], order: Order, later: Moment) {

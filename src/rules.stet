@@ -4,12 +4,12 @@ part rule_lemmas
 
 import time
 import ./basket { Needs }
-import ./clock { Day, Minute, WallClock, minute_from, moment_of }
+import ./clock { Day, Minute, WallClock, first_minute, last_day, minute_from, moment_of }
 import ./days { Weekday, WorkingDays }
 import ./packing { PackingHours }
-import ./promise { Grouping, Promise, arrive_by, earlier_is_no_worse, fewer_units_are_no_worse }
+import ./promise { Grouping, Promise, arrive_by, is_exact }
 import ./quote {
-  Offer, Order, Plan, Shipment, Steps, arrived_by, is_exact, quote, sources_for, taken_from,
+  Offer, Order, Plan, Shipment, Steps, arrived_by, have_enough, quote, sources_for, taken_from,
 }
 import ./settings { ShopSettings }
 import ./shop { Shop, is_calendar_of }
@@ -61,23 +61,58 @@ pub proof fn the_cutoff_is_exact(
   }
 }
 
-// A combined shipment never arrives before one of its items would have, if ordered alone.
-pub proof fn one_shipment_waits_for_each_item(
+// A plan has a date at any time up to its cutoff, however early. So if an order at such a time is
+// refused, that's because of another plan.
+pub proof fn a_plan_lasts_until_its_cutoff(
   shop: Shop,
   order: Order,
   stock: Stock,
-  item: Text,
+  placed: Moment,
   at: Int,
+  grouping: Grouping,
 ) {
-  require order.items.has(item)
+  require moment_of(first_minute) <= placed
   claim if quote(shop, order, stock) returns offers
-      and quote(shop, Order { ..order, items: [item] }, stock) returns alone {
-    if plan_of(offers, at, :together) is some(whole) {
-      plan_of(alone, at, :together) is some(single)
-        and single.promise.arrives <= whole.promise.arrives
-    }
+      and plan_of(offers, at, grouping) is some(plan)
+      and placed <= plan.promise.order_by {
+    has_a_date(shop, Order { ..order, placed }, stock, offers[at].method, grouping)
   } by {
-    fewer_items_are_no_later(sources_at(shop, order, stock, at), order, item)
+    promises_last(sources_at(shop, order, stock, at), order, grouping, placed)
+  }
+}
+
+// Whether a plan can arrive by the end of 9998. This holds or not for each plan, while one that's
+// too late refuses the whole quote.
+pub spec fn has_a_date(
+  shop: Shop,
+  order: Order,
+  stock: Stock,
+  method: Str,
+  grouping: Grouping,
+) -> Bool {
+  minute_from(order.placed) is some(now)
+    and arrive_by(sources_for(shop, order, stock, method), order.items, grouping, now, last_day)
+}
+
+// A combined shipment never arrives before any part of it would have, if that were ordered alone,
+// whether together or split. The part always has a date.
+pub proof fn one_shipment_waits_for_each_part(
+  shop: Shop,
+  order: Order,
+  stock: Stock,
+  items: List<Text>,
+  at: Int,
+  grouping: Grouping,
+) {
+  require every item in items { items.count_of(item) <= order.items.count_of(item) }
+  claim if quote(shop, order, stock) returns offers
+      and plan_of(offers, at, :together) is some(whole) {
+    has_a_date(shop, Order { ..order, items }, stock, offers[at].method, grouping)
+      and if quote(shop, Order { ..order, items }, stock) returns alone {
+        plan_of(alone, at, grouping) is some(part) and part.promise.arrives <= whole.promise.arrives
+      }
+  } by {
+    parts_are_no_later(sources_at(shop, order, stock, at), order, items, grouping)
   }
 }
 
