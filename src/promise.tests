@@ -1,53 +1,17 @@
 import zone
-import ./days { WorkingDays }
-import ./helpers { moment, monday_to_friday, office_hours, working_days }
-import ./packing { PackingHours }
-import ./pickups { Pickups, WeeklyPickup }
-import ./route { Route }
+import ./helpers { moment, office_hours, route_from }
 import ./supply { Supply }
-import ./transit { Transit }
-
-const at_four: List<WeeklyPickup> = [WeeklyPickup { weekdays: monday_to_friday, at: 16 * 60 }]
-
-fn route_from(hours: PackingHours, weekdays: WorkingDays, days: Size) -> Route {
-  pickups = Pickups {
-    clock: hours.clock,
-    weekly: at_four,
-    warehouse_holidays: hours.holidays,
-    carrier_holidays: weekdays.holidays,
-  }
-
-  transit = Transit {
-    carrier: weekdays,
-    days,
-    destination: weekdays,
-    destination_clock: hours.clock,
-  }
-
-  Route { hours, pickups, transit }
-}
 
 // "near" is a day away, and closes for the week of January 11. "far" is three days away.
 fn promised(items: Parcel, ordered: Str, grouping: Grouping = :together) -> Text {
-  weekdays = working_days(monday_to_friday)
   near_hours = office_hours(["2027-01-11", "2027-01-12", "2027-01-13", "2027-01-14", "2027-01-15"])
   far_hours = office_hours()
   near_items = Map<Text, Size>.of_pairs([("mug", 30), ("lamp", 120), ("pen", 10)])
   far_items = Map<Text, Size>.of_pairs([("mug", 10), ("desk", 600)])
   stock = Map<Text, Supply>()
   both = [
-    Source {
-      warehouse: "near",
-      preparation: near_items,
-      stock,
-      route: route_from(near_hours, weekdays, 1),
-    },
-    Source {
-      warehouse: "far",
-      preparation: far_items,
-      stock,
-      route: route_from(far_hours, weekdays, 3),
-    },
+    Source { warehouse: "near", preparation: near_items, stock, route: route_from(near_hours, 1) },
+    Source { warehouse: "far", preparation: far_items, stock, route: route_from(far_hours, 3) },
   ]
 
   made = promise(both, items, grouping, moment(ordered)) else return "nothing"

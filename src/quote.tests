@@ -1,21 +1,36 @@
 import zone
-import ./helpers { date, day, example_json, example_stock_json, moment, no_stock }
+import ./helpers {
+  date, day, example_json, example_stock_json, moment, no_mugs_at_leeds, no_stock, one_due,
+}
 import ./settings { ShopSettings }
 
-fn offers(items: List<Text>, destination: Str, placed: Str) -> List<Offer> {
-  quote(
-    Shop.from_json(example_json()),
-    Order { items, destination, placed: moment(placed) },
-    no_stock,
-  )
+// Quotes the sample shop, or a changed copy of it. January 6, 2027 is a Wednesday. The stock is
+// loaded against the sample as it stands, so a changed shop is one that has changed since.
+fn offers(
+  items: List<Text>,
+  to: Str = "london",
+  at: Str = "2027-01-06 14:00",
+  not_before: Str? = none,
+  stock: Str = "\{}",
+  shop: Str = example_json(),
+) -> List<Offer> {
+  order = Order { items, destination: to, placed: moment(at), not_before: not_before.map(date) }
+  quote(Shop.from_json(shop), order, Stock.from_json(Shop.from_json(example_json()), stock))
 }
 
 fn summary(made: Promise?) -> Text {
   if made is some(it) { "{it.arrives} by {zone.format("%F %R", it.order_by)}" } else { "nothing" }
 }
 
+fn split_of(offer: Offer) -> List<Text> {
+  plan = offer.several_shipments else return []
+  plan.shipments.map(
+    each => "{each.items.join("+")} from {each.warehouse}: {summary(each.promise)}"
+  )
+}
+
 test "order within two hours for delivery on Thursday" {
-  [standard, express] = offers(["mug"], "london", "2027-01-06 14:00") else panic("two methods")
+  [standard, express] = offers(["mug"]) else panic("two methods")
   expect standard.method == "standard" and express.method == "express"
   expect summary(standard.one_shipment?.promise) == "2027-01-08 by 2027-01-06 14:30"
   expect summary(express.one_shipment?.promise) == "2027-01-07 by 2027-01-06 16:00"
@@ -23,13 +38,13 @@ test "order within two hours for delivery on Thursday" {
 
 test "each method goes by its own carrier's working days" {
   // Only express works on Saturdays.
-  [standard, express] = offers(["mug"], "london", "2027-01-08 14:00") else panic("two methods")
+  [standard, express] = offers(["mug"], at: "2027-01-08 14:00") else panic("two methods")
   expect summary(standard.one_shipment?.promise) == "2027-01-12 by 2027-01-08 14:30"
   expect summary(express.one_shipment?.promise) == "2027-01-09 by 2027-01-08 16:00"
 }
 
 test "the steps follow the slowest item, over a weekend and to an island" {
-  plan = try offers(["mug", "engraved-tray"], "orkney", "2027-01-07 18:00")[0].one_shipment
+  plan = try offers(["mug", "engraved-tray"], to: "orkney", at: "2027-01-07 18:00")[0].one_shipment
   expect plan.shipments.map(each => each.warehouse) == ["leeds"]
   expect plan.shipments[0].steps == Steps {
     slowest_item: "engraved-tray",
@@ -53,32 +68,21 @@ test "a second after the cutoff is too late" {
 }
 
 test "there's no single shipment unless one warehouse can send everything" {
-  expect offers(["teapot", "kettle"], "london", "2027-01-06 14:00")[0].one_shipment is none
-  expect offers(["mug"], "orkney", "2027-01-06 14:00")[1].one_shipment is none
+  expect offers(["teapot", "kettle"])[0].one_shipment is none
+  expect offers(["mug"], to: "orkney")[1].one_shipment is none
 }
 
 test "an order that can't be quoted says why" {
-  expect offers([], "london", "2027-01-06 14:00") fails OrderError.empty_basket
-  expect offers(["mug", "sofa"], "london", "2027-01-06 14:00") fails OrderError.unknown_item("sofa")
-  expect offers(["mug"], "paris", "2027-01-06 14:00") fails OrderError.unknown_destination("paris")
-  expect offers(["mug"], "london", "0000-01-06 14:00") fails OrderError.out_of_range
-  expect offers(["mug"], "london", "9998-12-30 23:00") fails OrderError.out_of_range
-  expect offers(["teapot", "kettle"], "london", "9998-12-30 23:00") fails OrderError.out_of_range
-}
-
-fn split_of(offer: Offer) -> List<Text> {
-  plan = offer.several_shipments else return []
-  plan.shipments.map(
-    each => "{each.items.join("+")} from {each.warehouse}: {summary(each.promise)}"
-  )
-}
-
-fn shipments(items: List<Text>, placed: Str) -> List<Text> {
-  split_of(offers(items, "london", placed)[0])
+  expect offers([]) fails OrderError.empty_basket
+  expect offers(["mug", "sofa"]) fails OrderError.unknown_item("sofa")
+  expect offers(["mug"], to: "paris") fails OrderError.unknown_destination("paris")
+  expect offers(["mug"], at: "0000-01-06 14:00") fails OrderError.out_of_range
+  expect offers(["mug"], at: "9998-12-30 23:00") fails OrderError.out_of_range
+  expect offers(["teapot", "kettle"], at: "9998-12-30 23:00") fails OrderError.out_of_range
 }
 
 test "several shipments let the quick items go ahead" {
-  expect shipments(["engraved-tray", "kettle", "mug", "teapot", "mug"], "2027-01-06 14:00") == [
+  expect split_of(offers(["engraved-tray", "kettle", "mug", "teapot", "mug"])[0]) == [
     "mug+teapot+mug from leeds: 2027-01-08 by 2027-01-06 14:15",
     "engraved-tray from leeds: 2027-01-12 by 2027-01-07 08:00",
     "kettle from venlo: 2027-01-12 by 2027-01-06 18:00",
@@ -86,21 +90,15 @@ test "several shipments let the quick items go ahead" {
 }
 
 test "a split order's own promise is for the day when everything is there" {
-  offer = offers(["mug", "engraved-tray"], "london", "2027-01-06 14:00")[0]
+  offer = offers(["mug", "engraved-tray"])[0]
   expect summary(offer.several_shipments?.promise) == "2027-01-12 by 2027-01-07 08:00"
   expect offer.one_shipment?.promise == offer.several_shipments?.promise
 }
 
 test "items that can arrive together from one warehouse aren't split" {
   // With the same transit time, either warehouse can send the mug, but only the second the kettle.
-  shop = Shop.from_json(example_json().replace(`"london": 4`, `"london": 2`))
-  order = Order {
-    items: ["mug", "kettle"],
-    destination: "london",
-    placed: moment("2027-01-06 10:00"),
-  }
-
-  plan = try quote(shop, order, no_stock)[0].several_shipments
+  shop = example_json().replace(`"london": 4`, `"london": 2`)
+  plan = try offers(["mug", "kettle"], at: "2027-01-06 10:00", shop: shop)[0].several_shipments
   expect plan.shipments.map(each => each.warehouse) == ["venlo"]
 }
 
@@ -122,19 +120,16 @@ test "on a tie, the steps show the first warehouse in the shop's file" {
 }
 
 test "a method names the items that it can't send" {
-  express = offers(["mug", "kettle"], "london", "2027-01-06 14:00")[1]
+  express = offers(["mug", "kettle"])[1]
   expect express.unavailable_items == ["kettle"]
   expect express.one_shipment is none and express.several_shipments is none
 }
 
 test "the last day of 9998 can be quoted like any other" {
   // It's a Thursday.
-  shop = Shop.from_json(
-    example_json().replace(`"london": 1`, `"london": 0`).replace(`"london": 2`, `"london": 0`)
-  )
+  shop = example_json().replace(`"london": 1`, `"london": 0`).replace(`"london": 2`, `"london": 0`)
   for placed in ["9998-12-30 23:00", "9998-12-31 10:00"] {
-    order = Order { items: ["mug"], destination: "london", placed: moment(placed) }
-    expect summary(quote(shop, order, no_stock)[0].one_shipment?.promise)
+    expect summary(offers(["mug"], at: placed, shop: shop)[0].one_shipment?.promise)
       == "9998-12-31 by 9998-12-31 14:30"
   }
 }
@@ -170,17 +165,10 @@ test "a parcel that goes west still counts its transit days from the warehouse's
     == "2027-01-07 by 2027-01-07 05:15"
 }
 
-// Quotes the standard method to London, at 14:00 on Wednesday, January 6.
-fn with_stock(items: List<Text>, stock_json: Str) -> Offer {
-  calendars = Shop.from_json(example_json())
-  order = Order { items, destination: "london", placed: moment("2027-01-06 14:00") }
-  quote(calendars, order, Stock.from_json(calendars, stock_json))[0]
-}
-
 test "short items are in the basket's order, each of them once" {
   stock =
     `{"leeds": {"mug": {"on_hand": 1}, "teapot": {"on_hand": 0}}, "venlo": {"mug": {"on_hand": 0}}}`
-  offer = with_stock(["teapot", "mug", "kettle", "mug", "teapot"], stock)
+  offer = offers(["teapot", "mug", "kettle", "mug", "teapot"], stock: stock)[0]
   expect offer.short_items == [
     ShortItem { item: "teapot", wanted: 2, available: 0 },
     ShortItem { item: "mug", wanted: 2, available: 1 },
@@ -189,22 +177,16 @@ test "short items are in the basket's order, each of them once" {
 }
 
 test "the units that come first in the basket go first" {
-  plan = try with_stock(
-    ["mug", "mug", "kettle", "teapot", "mug"],
-    example_stock_json(),
-  ).several_shipments
+  items: List<Text> = ["mug", "mug", "kettle", "teapot", "mug"]
+  plan = try offers(items, stock: example_stock_json())[0].several_shipments
   expect plan.shipments.map(each => each.items.join("+")) == ["mug+mug+teapot", "kettle+mug"]
-}
-
-// One teapot is due at Leeds, which has none.
-fn teapot_due(at: Str) -> Text {
-  `{"leeds": {"teapot": {"on_hand": 0, "due": [{"quantity": 1, "at": "@:00Z"}]}}}`.replace("@", at)
 }
 
 test "items that are packed at the same minute tie, and the first in the basket is named" {
   // The tray is packed at noon on Friday.
   for items in [["teapot", "engraved-tray"], ["engraved-tray", "teapot"]] {
-    offer = with_stock(items.map(item => "{item}"), teapot_due("2027-01-08T11:15"))
+    due = one_due("leeds", "teapot", "2027-01-08T11:15:00Z")
+    offer = offers(items.map(item => "{item}"), stock: due)[0]
     expect (try offer.one_shipment).shipments[0].steps.slowest_item == items[0]
   }
 }
@@ -214,35 +196,34 @@ test "of equally slow items, a split's shipment names the one that comes first i
   stock = `{"venlo": {"mug": {"on_hand": 0}}, "leeds": {`
     + `"mug": {"on_hand": 1, "due": [{"quantity": 1, "at": "2027-01-11T10:15:00Z"}]},`
     + `"teapot": {"on_hand": 0, "due": [{"quantity": 1, "at": "2027-01-11T10:00:00Z"}]}}}`
-  plan = try with_stock(["mug", "teapot", "mug"], stock).several_shipments
+  plan = try offers(["mug", "teapot", "mug"], stock: stock)[0].several_shipments
   expect plan.shipments.map(each => each.items.join("+")) == ["mug", "teapot+mug"]
   expect plan.shipments[1].steps.slowest_item == "teapot"
 }
 
 test "stock that's due in the order's own minute isn't waited for" {
   for (at, in_stock) in [("14:00", none), ("14:01", some(moment("2027-01-06 14:01")))] {
-    offer = with_stock(["teapot"], teapot_due("2027-01-06T{at}"))
+    due = one_due("leeds", "teapot", "2027-01-06T{at}:00Z")
+    offer = offers(["teapot"], stock: due)[0]
     expect (try offer.one_shipment).shipments[0].steps.in_stock == in_stock
   }
 }
 
 // This fails by running out of time, if a quote goes through the years in between.
 test "stock may be due thousands of years from now, but has to arrive by 9998" {
-  offer = with_stock(["mug", "teapot", "engraved-tray"], teapot_due("9000-01-08T09:00"))
+  due = one_due("leeds", "teapot", "9000-01-08T09:00:00Z")
+  offer = offers(["mug", "teapot", "engraved-tray"], stock: due)[0]
   expect summary(offer.one_shipment?.promise) == "9000-01-10 by 9000-01-07 08:00"
   expect offer.several_shipments?.promise == offer.one_shipment?.promise
-  expect with_stock(["teapot"], teapot_due("9998-12-31T09:00")) fails OrderError.out_of_range
-}
-
-// Loads stock in which Leeds has no mugs, and quotes one from a shop that has changed since.
-fn after_change(usual: Str, changed: Str) -> List<Offer> {
-  stock = Stock.from_json(Shop.from_json(example_json()), `{"leeds": {"mug": {"on_hand": 0}}}`)
-  order = Order { items: ["mug"], destination: "london", placed: moment("2027-01-06 14:00") }
-  quote(Shop.from_json(example_json().replace(usual, changed)), order, stock)
+  too_late = one_due("leeds", "teapot", "9998-12-31T09:00:00Z")
+  expect offers(["teapot"], stock: too_late) fails OrderError.out_of_range
 }
 
 test "stock is refused once its warehouse is renamed" {
-  expect after_change("leeds", "Leeds") fails OrderError.unknown_warehouse("leeds")
+  shop = example_json().replace("leeds", "Leeds")
+  expect offers(["mug"], stock: no_mugs_at_leeds, shop: shop) fails OrderError.unknown_warehouse(
+    "leeds"
+  )
 }
 
 test "each warehouse that the stock names is checked, whatever is ordered" {
@@ -255,36 +236,21 @@ test "each warehouse that the stock names is checked, whatever is ordered" {
 }
 
 test "stock still counts in a shop that has changed in another way" {
-  [standard, express] =
-    after_change(`"2027-04-27"`, `"2027-04-27", "2027-01-06"`) else panic("two methods")
+  stock = no_mugs_at_leeds
+  holiday = example_json().replace(`"2027-04-27"`, `"2027-04-27", "2027-01-06"`)
+  [standard, express] = offers(["mug"], stock: stock, shop: holiday) else panic("two methods")
   expect split_of(standard) == ["mug from venlo: 2027-01-13 by 2027-01-07 18:45"]
   expect express.short_items == [ShortItem { item: "mug", wanted: 1, available: 0 }]
 
   // The stock doesn't name Venlo, and an item that Leeds no longer lists can't come from there.
-  expect after_change("venlo", "Venlo")[1] == express
-  expect after_change(`"mug": 30,`, "")[1].unavailable_items == ["mug"]
-}
-
-// Quotes an order that's placed at 14:00 on Wednesday, January 6, and isn't wanted until a date.
-fn held(
-  items: List<Text>,
-  not_before: Str,
-  destination: Str = "london",
-  stock_json: Str = "\{}",
-) -> List<Offer> {
-  calendars = Shop.from_json(example_json())
-  order = Order {
-    items,
-    destination,
-    placed: moment("2027-01-06 14:00"),
-    not_before: date(not_before),
-  }
-
-  quote(calendars, order, Stock.from_json(calendars, stock_json))
+  expect offers(["mug"], stock: stock, shop: example_json().replace("venlo", "Venlo"))[1] == express
+  unlisted = example_json().replace(`"mug": 30,`, "")
+  expect offers(["mug"], stock: stock, shop: unlisted)[1].unavailable_items == ["mug"]
 }
 
 test "a parcel that would come sooner is held, and any other keeps its date" {
-  [standard, express] = held(["mug", "engraved-tray"], "2027-01-11") else panic("two methods")
+  [standard, express] =
+    offers(["mug", "engraved-tray"], not_before: "2027-01-11") else panic("two methods")
   expect summary(standard.one_shipment?.promise) == "2027-01-12 by 2027-01-07 08:00"
   expect split_of(standard) == [
     "mug from leeds: 2027-01-11 by 2027-01-07 14:30",
@@ -296,9 +262,9 @@ test "a parcel that would come sooner is held, and any other keeps its date" {
 
 test "held units are grouped like any others that arrive on the same day" {
   mugs: List<Text> = ["mug", "mug", "mug", "mug"]
-  expect split_of(held(mugs, "2027-01-14", stock_json: example_stock_json())[0])
+  expect split_of(offers(mugs, not_before: "2027-01-14", stock: example_stock_json())[0])
     == ["mug+mug+mug+mug from leeds: 2027-01-14 by 2027-01-12 14:30"]
-  expect split_of(held(mugs, "2027-01-12", stock_json: example_stock_json())[0]) == [
+  expect split_of(offers(mugs, not_before: "2027-01-12", stock: example_stock_json())[0]) == [
     "mug+mug from leeds: 2027-01-12 by 2027-01-06 18:45",
     "mug from venlo: 2027-01-12 by 2027-01-06 18:45",
     "mug from leeds: 2027-01-13 by 2027-01-11 14:30",
@@ -307,34 +273,34 @@ test "held units are grouped like any others that arrive on the same day" {
 
 test "a parcel that's wanted on a day with no deliveries comes on the next one that has them" {
   // Only express works on Saturdays, and neither on Sundays.
-  expect held(["mug"], "2027-01-16").map(each => summary(each.one_shipment?.promise))
+  expect offers(["mug"], not_before: "2027-01-16").map(each => summary(each.one_shipment?.promise))
     == ["2027-01-18 by 2027-01-14 14:30", "2027-01-16 by 2027-01-15 16:00"]
 
   // Express works over Easter, but London takes no deliveries on the Friday or the Monday.
-  expect held(["mug"], "2027-03-26").map(each => each.one_shipment?.promise.arrives)
+  expect offers(["mug"], not_before: "2027-03-26").map(each => each.one_shipment?.promise.arrives)
     == [date("2027-03-30"), date("2027-03-27")]
 
   // Orkney takes them on Tuesdays and Fridays.
-  expect summary(held(["mug"], "2027-01-13", "orkney")[0].one_shipment?.promise)
+  expect summary(offers(["mug"], to: "orkney", not_before: "2027-01-13")[0].one_shipment?.promise)
     == "2027-01-15 by 2027-01-11 14:30"
 }
 
 test "a date that has passed changes nothing" {
-  usual = offers(["mug", "engraved-tray"], "london", "2027-01-06 14:00")
+  usual = offers(["mug", "engraved-tray"])
   for not_before in ["0000-01-01", "2026-12-01", "2027-01-06"] {
-    expect held(["mug", "engraved-tray"], not_before) == usual
+    expect offers(["mug", "engraved-tray"], not_before: not_before) == usual
   }
 }
 
 test "a parcel may be held for thousands of years, but has to arrive by 9998" {
   // The last day of 9998 is a Thursday, when Orkney takes no deliveries.
-  expect summary(held(["mug"], "9998-12-31")[0].one_shipment?.promise)
+  expect summary(offers(["mug"], not_before: "9998-12-31")[0].one_shipment?.promise)
     == "9998-12-31 by 9998-12-29 14:30"
-  expect held(["mug"], "9998-12-31", "orkney") fails OrderError.out_of_range
-  expect held(["mug"], "9999-01-01") fails OrderError.out_of_range
+  expect offers(["mug"], to: "orkney", not_before: "9998-12-31") fails OrderError.out_of_range
+  expect offers(["mug"], not_before: "9999-01-01") fails OrderError.out_of_range
 
   // With no plan, there's no arrival to refuse.
   sold_out = `{"leeds": {"teapot": {"on_hand": 0}}}`
-  expect held(["teapot"], "9999-01-01", stock_json: sold_out)
+  expect offers(["teapot"], not_before: "9999-01-01", stock: sold_out)
     .all(each => each.short_items.size == 1)
 }

@@ -1,6 +1,6 @@
 // Spoils each entry of the sample files in turn, and checks that the refusal says where it is.
 import json
-import ./helpers { example_json, example_stock_json }
+import ./helpers { example_json, example_stock_json, renamed }
 import ./shop { Shop }
 import ./stock { Stock }
 
@@ -59,15 +59,6 @@ fn object_spoilings(members: [json.Member], numbers: [Int]) -> List<Spoiled> {
   }
 
   found.map(each => Spoiled { ..each, text: "\{{each.text}}" })
-}
-
-// Puts `prefix` before every name.
-fn renamed(take source: Text, prefix: Str) -> Text {
-  for name in "standard express london orkney leeds venlo mug teapot engraved-tray kettle".words() {
-    source = source.replace(json.quote(name), json.quote("{prefix}{name}"))
-  }
-
-  source
 }
 
 fn check_refusals(source: Str, numbers: [Int], message: fn(Str) -> Text) {

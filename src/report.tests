@@ -1,5 +1,5 @@
 import json
-import ./helpers { example_json, example_stock_json, moment, no_stock }
+import ./helpers { example_json, example_stock_json, moment, no_stock, one_due, renamed }
 import ./quote { quote }
 import ./settings { ShopSettings }
 import ./stock { Stock }
@@ -47,8 +47,7 @@ test "steps stay on the warehouse's clock, and only mention a wait if there is o
 
 test "a wait for stock is on the warehouse's clock" {
   calendars = Shop.new(example())
-  due =
-    `{"venlo": {"kettle": {"on_hand": 0, "due": [{"quantity": 1, "at": "2027-01-07T02:00:00Z"}]}}}`
+  due = one_due("venlo", "kettle", "2027-01-07T02:00:00Z")
   order = on_wednesday(["kettle"], "london")
   offers = quote(calendars, order, Stock.from_json(calendars, due))
   expect report(calendars, order, offers, true).lines()[3..5] == [
@@ -95,13 +94,8 @@ test "a repeated item is shown once, where it first comes" {
 
 // Returns reports that have every kind of line, for the example with `prefix` before every name.
 fn reports_with(prefix: Str, shows_steps: Bool) -> Text {
-  var source = example_json(), stock_source = example_stock_json(), text = ""
-  for name in "standard express london orkney leeds venlo mug teapot engraved-tray kettle".words() {
-    source = source.replace(json.encode("{name}"), json.encode("{prefix}{name}"))
-    stock_source = stock_source.replace(json.encode("{name}"), json.encode("{prefix}{name}"))
-  }
-
-  calendars = Shop.from_json(source)
+  calendars = Shop.from_json(renamed(example_json(), prefix))
+  var text = ""
   baskets: List<List<Text>> = [["mug", "engraved-tray"], ["teapot", "kettle"]]
   for basket in baskets {
     order = on_wednesday(basket.map(item => "{prefix}{item}"), "{prefix}orkney")
@@ -109,7 +103,7 @@ fn reports_with(prefix: Str, shows_steps: Bool) -> Text {
   }
 
   // There are enough mugs for the first of these once more come in, and too few for the second.
-  stock = Stock.from_json(calendars, stock_source)
+  stock = Stock.from_json(calendars, renamed(example_stock_json(), prefix))
   for count in [4, 14] {
     order = on_wednesday(List.filled(count, "{prefix}mug"), "{prefix}orkney")
     text.add(report(calendars, order, quote(calendars, order, stock), shows_steps))
