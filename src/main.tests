@@ -1,7 +1,7 @@
 // These tests run the real main on a simulated machine.
 import json
 import server/scenarios { CommandResult, run_command, write_file }
-import ./helpers { example_json, example_stock_json, moment, no_stock }
+import ./helpers { example_json, example_stock_json, moment, no_mugs_at_leeds, no_stock, one_due }
 import ./quote { Offer }
 import ./settings { ShopSettings }
 
@@ -11,6 +11,35 @@ fn with_tool(scene: fn()) {
     scene()
   })
 }
+
+// Asks about the sample shop, or a changed copy of it. `words` is the basket and any other options.
+// January 6, 2027 is a Wednesday.
+fn ask(
+  words: Str,
+  to: Str = "london",
+  at: Str = "2027-01-06 14:00",
+  not_before: Str? = none,
+  stock: Str? = none,
+  shop: Str = example_json(),
+) -> CommandResult {
+  write_file("asked.json", shop)
+  var line = "asked.json {words} --to {to} --at {moment(at)}"
+  if not_before is some(date) { line.add(" --not-before {date}") }
+  if stock is some(given) {
+    write_file("stock.json", given)
+    line.add(" --stock stock.json")
+  }
+
+  run_command(line)
+}
+
+// Returns a method's lines and those that follow, without their indents.
+fn lines_from(method: Str, answer: CommandResult) -> List<Text> {
+  printed = answer.stdout.cut_text("{method}\n").1 else panic("no offer")
+  printed.lines().map(line => "{line.trim()}")
+}
+
+fn mugs(count: Size) -> Text { "{"mug ".repeat(count).trim()}" }
 
 test "a basket gets a date and a countdown for each method" with scenarios {
   expected = """
@@ -68,7 +97,7 @@ test "steps are on each warehouse's clock, and cutoffs on the customer's" with s
 
     """
   with_tool(() => {
-    expect run_command("shop.json teapot kettle --to orkney --at 2027-03-24T09:00:00Z --steps")
+    expect ask("teapot kettle --steps", to: "orkney", at: "2027-03-24 09:00")
       == CommandResult { stdout: expected }
   })
 }
@@ -124,16 +153,11 @@ test "a bad order exits with 1, and a bad shop or command line with 2" with scen
   })
 }
 
-// Quotes the example shop with one piece of its text replaced.
-fn run_with(usual: Str, changed: Str, basket: Str = "mug --to london") -> CommandResult {
-  write_file("changed.json", example_json().replace(usual, changed))
-  run_command("changed.json {basket} --at 2027-01-06T14:00:00Z")
-}
-
 test "a shop with too long a preparation time is refused, whatever is ordered" with scenarios {
   with_tool(() => {
     for minutes in [525_601, 999_999_999] {
-      expect run_with(`"mug": 30`, `"mug": 30, "kettle": ` + "{minutes}") == CommandResult {
+      shop = example_json().replace(`"mug": 30`, `"mug": 30, "kettle": ` + "{minutes}")
+      expect ask("mug", shop: shop) == CommandResult {
         exit_code: 2,
         stderr: "arrive-by: \"warehouses.leeds.preparation_minutes.kettle\": "
           + "leeds takes more than the limit of 525600 minutes to prepare \"kettle\"\n",
@@ -144,22 +168,25 @@ test "a shop with too long a preparation time is refused, whatever is ordered" w
 
 test "a shop with too long a transit time is refused, whatever is ordered" with scenarios {
   with_tool(() => {
-    expect run_with(`"orkney": 4`, `"orkney": 366`) == CommandResult {
-      exit_code: 2,
-      stderr: "arrive-by: \"warehouses.leeds.shipping.standard.transit_days.orkney\": "
-        + "leeds takes more than the limit of 365 transit days by standard to orkney\n",
-    }
+    expect ask("mug", shop: example_json().replace(`"orkney": 4`, `"orkney": 366`))
+      == CommandResult {
+        exit_code: 2,
+        stderr: "arrive-by: \"warehouses.leeds.shipping.standard.transit_days.orkney\": "
+          + "leeds takes more than the limit of 365 transit days by standard to orkney\n",
+      }
   })
 }
 
 test "the longest preparation and transit times are quoted" with scenarios {
   with_tool(() => {
-    kettle = run_with(`"mug": 30`, `"mug": 30, "kettle": 525600`, "teapot kettle --to london")
+    slow = example_json().replace(`"mug": 30`, `"mug": 30, "kettle": 525600`)
+    kettle = ask("teapot kettle", shop: slow)
     [_, together, contents, apart, ..] = kettle.stdout.lines() else panic("too few lines")
     expect together.ends_with("(by Thu 7 Jan 12:00 GMT) for Fri 12 Jul 2030")
     expect contents == "    teapot, kettle from leeds"
     expect apart.ends_with("to have it all by Tue 12 Jan 2027")
-    expect run_with(`"orkney": 4`, `"orkney": 365`, "teapot --to orkney").stdout.lines()[1]
+    far = example_json().replace(`"orkney": 4`, `"orkney": 365`)
+    expect ask("teapot", to: "orkney", shop: far).stdout.lines()[1]
       == "  In one shipment: order within 15 min (by Wed 6 Jan 14:15 GMT) for Fri 2 Jun 2028"
   })
 }
@@ -168,15 +195,12 @@ test "a shop needs a shipping method, but no warehouse has to use it" with scena
   with_tool(() => {
     var given = json.decode<ShopSettings>(example_json())
     for name in given.warehouses.keys() { given.warehouses[name].shipping.clear() }
-    write_file("shop.json", json.encode(given))
-    mug = "shop.json mug --to london --at 2027-01-06T14:00:00Z"
-    expect run_command(mug) == CommandResult {
+    expect ask("mug", shop: json.encode(given)) == CommandResult {
       stdout: "standard\n  Can't send mug to london.\nexpress\n  Can't send mug to london.\n",
     }
 
     given.methods.clear()
-    write_file("shop.json", json.encode(given))
-    expect run_command(mug) == CommandResult {
+    expect ask("mug", shop: json.encode(given)) == CommandResult {
       exit_code: 2,
       stderr: "arrive-by: \"methods\": the shop has no shipping method\n",
     }
@@ -185,34 +209,21 @@ test "a shop needs a shipping method, but no warehouse has to use it" with scena
 
 test "a name's control characters are escaped in the report, and kept in the JSON" with scenarios {
   with_tool(() => {
-    odd = `"le\neds\u001b[2J"`
-    lines = run_with(`"leeds"`, odd).stdout.lines().map(line => "{line}")
+    shop = example_json().replace(`"leeds"`, `"le\neds\u001b[2J"`)
+    lines = ask("mug", shop: shop).stdout.lines().map(line => "{line}")
     expect lines.size == 6 and lines[2] == `    mug from le\x0aeds\x1b[2J`
-    offers = json.decode<List<Offer>>(run_with(`"leeds"`, odd, "mug --to london --json").stdout)
+    offers = json.decode<List<Offer>>(ask("mug --json", shop: shop).stdout)
     expect (try offers[0].one_shipment).shipments[0].warehouse == "le\neds\u{1b}[2J"
   })
 }
 
-// Quotes the example shop with some stock. January 6, 2027 is a Wednesday.
-fn run_with_stock(
-  stock_json: Str,
-  basket: Str,
-  to: Str = "london",
-  at: Str = "01-06T14",
-) -> CommandResult {
-  write_file("stock.json", stock_json)
-  run_command("shop.json {basket} --to {to} --at 2027-{at}:00:00Z --stock stock.json")
-}
-
-fn mugs(count: Size) -> Text { "{"mug ".repeat(count).trim()}" }
-
 test "a method with too few of an item says how many it has" with scenarios {
   with_tool(() => {
-    expect run_with_stock(example_stock_json(), mugs(14)) == CommandResult {
+    expect ask(mugs(14), stock: example_stock_json()) == CommandResult {
       stdout: "standard\n  Not enough mug: 13 of 14.\nexpress\n  Not enough mug: 12 of 14.\n",
     }
 
-    printed = run_with_stock(example_stock_json(), "{mugs(14)} --json").stdout
+    printed = ask("{mugs(14)} --json", stock: example_stock_json()).stdout
     expect json.parse(printed).root().item(0).at("short_items").tree()
       == json.parse(`[{"item": "mug", "wanted": 14, "available": 13}]`).root().tree()
     expect run_command("shop.json mug --to london --json").stdout.count(`"short_items": []`) == 2
@@ -228,7 +239,7 @@ test "bad stock exits with 2, whatever is ordered" with scenarios {
       (`"on_hand": 2`, `"onhand": 2`, "Did you mean on_hand?"),
       ("2027-01-11T10", "9999-12-31T00", "outside the years 1 to 9998"),
     ] {
-      refused = run_with_stock(example_stock_json().replace(good, bad), "teapot")
+      refused = ask("teapot", stock: example_stock_json().replace(good, bad))
       expect refused.exit_code == 2 and refused.stdout == ""
       expect refused.stderr.starts_with("arrive-by: bad stock: ")
       expect refused.stderr.ends_with("{reason}\n")
@@ -251,8 +262,8 @@ test "four mugs wait for the restock, or come as they're ready" with scenarios {
 
     """
   with_tool(() => {
-    expect run_with_stock(example_stock_json(), mugs(4)).stdout.starts_with(expected)
-    steps = run_with_stock(example_stock_json(), "{mugs(4)} --steps").stdout.cut_text("express").0
+    expect ask(mugs(4), stock: example_stock_json()).stdout.starts_with(expected)
+    steps = ask("{mugs(4)} --steps", stock: example_stock_json()).stdout.cut_text("express").0
     waits = """
       in stock    Mon 11 Jan 10:00 GMT
             started     Mon 11 Jan 10:00 GMT, needing 30 min of packing hours for mug
@@ -262,7 +273,7 @@ test "four mugs wait for the restock, or come as they're ready" with scenarios {
     expect steps.contains("4 x mug from leeds\n      {waits}")
     expect steps.contains("for Wed 13 Jan 2027\n      {waits}")
 
-    printed = run_with_stock(example_stock_json(), "{mugs(4)} --json").stdout
+    printed = ask("{mugs(4)} --json", stock: example_stock_json()).stdout
     split = json.decode<List<Offer>>(printed)[0].several_shipments else panic("no split")
     expect split.shipments.map(each => each.steps.in_stock)
       == [none, none, moment("2027-01-11 10:00")]
@@ -283,13 +294,13 @@ test "thirteen mugs need every warehouse, so the first cutoff ends the countdown
 
     """
   with_tool(() => {
-    expect run_with_stock(example_stock_json(), mugs(13)) == CommandResult { stdout: expected }
+    expect ask(mugs(13), stock: example_stock_json()) == CommandResult { stdout: expected }
   })
 }
 
 test "what was due in the past has arrived" with scenarios {
   with_tool(() => {
-    printed = run_with_stock(example_stock_json(), "{mugs(12)} --steps", at: "01-12T09").stdout
+    printed = ask("{mugs(12)} --steps", at: "2027-01-12 09:00", stock: example_stock_json()).stdout
     expect printed.lines()[1..3] == [
       "  In one shipment: order within 5 h 30 min (by Tue 12 Jan 14:30 GMT) for Thu 14 Jan 2027",
       "    12 x mug from leeds",
@@ -298,29 +309,27 @@ test "what was due in the past has arrived" with scenarios {
   })
 }
 
-// Returns the single shipment's lines, for a teapot that's due on Friday and a tray that's there.
-fn with_teapot_due(at: Str) -> List<Text> {
-  stock = `{"leeds": {"teapot": {"on_hand": 0, "due": [{"quantity": 1, "at": "2027-01-08T@Z"}]}}}`
-  printed = run_with_stock(stock.replace("@", at), "teapot engraved-tray --steps").stdout
-  printed.lines()[1..6].map(line => "{line.trim()}")
-}
-
 test "the slowest item is the one that's packed last" with scenarios {
   with_tool(() => {
+    [late, early, too_late] = ["14:15:00", "11:00:00", "14:15:01"].map(at => {
+      due = one_due("leeds", "teapot", "2027-01-08T{at}Z")
+      lines_from("standard", ask("teapot engraved-tray --steps", stock: due))
+    }) else panic("three times")
+
     tuesday = "In one shipment: order within 18 h (by Thu 7 Jan 08:00 GMT) for Tue 12 Jan 2027"
-    expect with_teapot_due("14:15:00") == [
+    expect late[..5] == [
       tuesday,
       "teapot, engraved-tray from leeds",
       "in stock    Fri 8 Jan 14:15 GMT",
       "started     Fri 8 Jan 14:15 GMT, needing 45 min of packing hours for teapot",
       "packed      Fri 8 Jan 15:00 GMT",
     ]
-    expect with_teapot_due("11:00:00")[..3] == [
+    expect early[..3] == [
       tuesday,
       "teapot, engraved-tray from leeds",
       "started     Wed 6 Jan 14:00 GMT, needing 16 h of packing hours for engraved-tray",
     ]
-    expect with_teapot_due("14:15:01")[0]
+    expect too_late[0]
       == "In one shipment: order within 45 h (by Fri 8 Jan 11:00 GMT) for Wed 13 Jan 2027"
   })
 }
@@ -338,9 +347,9 @@ test "two shipments of an item on one day share a cutoff" with scenarios {
     """
   with_tool(() => {
     stock = `{"leeds": {"mug": {"on_hand": 1}}, "venlo": {"mug": {"on_hand": 1}}}`
-    expect run_with_stock(stock, "mug mug", "orkney", "01-06T15")
+    expect ask("mug mug", to: "orkney", at: "2027-01-06 15:00", stock: stock)
       == CommandResult { stdout: expected }
-    printed = run_with_stock(stock, "mug mug --json", "orkney", "01-06T15").stdout
+    printed = ask("mug mug --json", to: "orkney", at: "2027-01-06 15:00", stock: stock).stdout
     express = json.decode<List<Offer>>(printed)[1]
     expect express.short_items == [] and express.unavailable_items == ["mug", "mug"]
   })
@@ -356,9 +365,8 @@ test "a warehouse that's sold out leaves the item to another" with scenarios {
 
     """
   with_tool(() => {
-    stock = `{"leeds": {"mug": {"on_hand": 0}}}`
-    expect run_with_stock(stock, "mug") == CommandResult { stdout: expected }
-    both = run_with_stock(stock, "mug kettle")
+    expect ask("mug", stock: no_mugs_at_leeds) == CommandResult { stdout: expected }
+    both = ask("mug kettle", stock: no_mugs_at_leeds)
     expect both.exit_code == 0
     expect both.stdout.ends_with(
       "express\n  Can't send kettle to london.\n  Not enough mug: 0 of 1.\n"
@@ -369,24 +377,14 @@ test "a warehouse that's sold out leaves the item to another" with scenarios {
 test "a thousand mugs that are on hand are quoted as they are with no stock" with scenarios {
   with_tool(() => {
     stock = `{"leeds": {"mug": {"on_hand": 1000}}, "venlo": {"mug": {"on_hand": 0}}}`
-    counted = run_with_stock(stock, mugs(1000))
+    counted = ask(mugs(1000), stock: stock)
     expect counted.stdout.lines()[1..4] == [
       "  In one shipment: order within 30 min (by Wed 6 Jan 14:30 GMT) for Fri 8 Jan 2027",
       "    1000 x mug from leeds",
       "express",
     ]
-    expect counted == run_command("shop.json {mugs(1000)} --to london --at 2027-01-06T14:00:00Z")
+    expect counted == ask(mugs(1000))
   })
-}
-
-// Quotes the example shop for a customer who doesn't want the basket until a date.
-fn run_held(
-  basket: Str,
-  not_before: Str,
-  to: Str = "london",
-  at: Str = "01-06T14:00",
-) -> CommandResult {
-  run_command("shop.json {basket} --to {to} --at 2027-{at}:00Z --not-before {not_before}")
 }
 
 test "a held parcel is packed and collected as usual, and can be ordered for longer"
@@ -405,17 +403,17 @@ test "a held parcel is packed and collected as usual, and can be ordered for lon
 
     """
   with_tool(() => {
-    expect run_held("mug --steps", "2027-01-14").stdout.starts_with(expected)
+    expect ask("mug --steps", not_before: "2027-01-14").stdout.starts_with(expected)
   })
 }
 
 test "an order at a held parcel's cutoff needs no wait, and one after it is later" with scenarios {
   with_tool(() => {
-    last = run_held("mug --steps", "2027-01-14", at: "01-12T14:30").stdout
+    last = ask("mug --steps", at: "2027-01-12 14:30", not_before: "2027-01-14").stdout
     expect last.lines()[1]
       == "  In one shipment: order now (by Tue 12 Jan 14:30 GMT) for Thu 14 Jan 2027"
     expect last.contains("delivered   Thu 14 Jan 2027\nexpress\n")
-    late = run_held("mug", "2027-01-14", at: "01-12T14:31").stdout
+    late = ask("mug", at: "2027-01-12 14:31", not_before: "2027-01-14").stdout
     expect late.lines()[1].ends_with("(by Wed 13 Jan 14:30 GMT) for Fri 15 Jan 2027")
   })
 }
@@ -434,7 +432,7 @@ test "holding may save a shipment" with scenarios {
 
     """
   with_tool(() => {
-    expect run_held("mug engraved-tray", "2027-01-11") == CommandResult { stdout: expected }
+    expect ask("mug engraved-tray", not_before: "2027-01-11") == CommandResult { stdout: expected }
   })
 }
 
@@ -447,7 +445,7 @@ test "a parcel is said to be held just if its transit ends before the date" with
 
     """
   with_tool(() => {
-    printed = run_held("mug engraved-tray --steps", "2027-01-19", "orkney").stdout
+    printed = ask("mug engraved-tray --steps", to: "orkney", not_before: "2027-01-19").stdout
     expect printed.lines()[1].ends_with("(by Tue 12 Jan 08:00 GMT) for Tue 19 Jan 2027")
     expect printed.ends_with(ending) and not printed.contains("As items are ready")
 
@@ -457,7 +455,7 @@ test "a parcel is said to be held just if its transit ends before the date" with
       ("2027-01-15", "Fri 15 Jan 2027, held for the customer"),
       ("2027-01-16", "Tue 19 Jan 2027, held for the customer"),
     ] {
-      steps = run_held("engraved-tray --steps", not_before, "orkney").stdout
+      steps = ask("engraved-tray --steps", to: "orkney", not_before: not_before).stdout
       expect steps.contains("until Thu 14 Jan 2027\n      delivered   {delivered}\n")
     }
   })
@@ -466,8 +464,7 @@ test "a parcel is said to be held just if its transit ends before the date" with
 test "a date that has passed changes neither the report nor the JSON" with scenarios {
   with_tool(() => {
     for basket in ["mug", "mug --steps", "mug --json"] {
-      expect run_held(basket, "2026-12-01")
-        == run_command("shop.json {basket} --to london --at 2027-01-06T14:00:00Z")
+      expect ask(basket, not_before: "2026-12-01") == ask(basket)
     }
   })
 }
@@ -475,40 +472,37 @@ test "a date that has passed changes neither the report nor the JSON" with scena
 test "a bad date exits with 2, and one after 9998 with 1" with scenarios {
   with_tool(() => {
     for bad in "2027-02-30 tomorrow 2027-1-14 20270114 2027-01-14T00:00:00Z 10000-01-01".words() {
-      refused = run_held("mug", bad)
+      refused = ask("mug", not_before: bad)
       expect refused.exit_code == 2 and refused.stdout == ""
       expect refused.stderr.contains("--not-before")
     }
 
-    expect run_held("mug", "9999-06-01") == CommandResult {
+    expect ask("mug", not_before: "9999-06-01") == CommandResult {
       exit_code: 1,
       stderr: "arrive-by: the order or its arrival is outside the years 1 to 9998\n",
     }
   })
 }
 
-// Returns a method's lines for a mug that needs no preparation at Leeds, which packs from 08:00 to
-// 17:00. Express collects at `pickup` on weekdays.
-fn instant_mug(method: Str, at: Str, pickup: Str = "20:00", stock_json: Str = "\{}") -> List<Text> {
-  write_file("shop.json", example_json().replace(`"mug": 30`, `"mug": 0`).replace("16:30", pickup))
-  write_file("stock.json", stock_json)
-  line = "shop.json mug --to london --at 2027-01-06T{at}:00Z --stock stock.json --steps"
-  printed = run_command(line).stdout
-  lines = printed.cut_text("{method}\n").1 else panic("no offer")
-  lines.lines().map(each => "{each.trim()}")
+// A shop whose mugs need no preparation at Leeds, which packs from 08:00 to 17:00. Express collects
+// at `pickup` on weekdays.
+fn instant_mugs(pickup: Str = "20:00") -> Text {
+  example_json().replace(`"mug": 30`, `"mug": 0`).replace("16:30", pickup)
 }
 
 test "an item with no preparation time is packed at once, until closing time" with scenarios {
   with_tool(() => {
-    expect instant_mug("express", "14:00")[..4] == [
+    afternoon = ask("mug --steps", shop: instant_mugs())
+    expect lines_from("express", afternoon)[..4] == [
       "In one shipment: order within 2 h 59 min (by Wed 6 Jan 16:59 GMT) for Thu 7 Jan 2027",
       "mug from leeds",
       "started     Wed 6 Jan 14:00 GMT, needing 0 min of packing hours for mug",
       "packed      Wed 6 Jan 14:00 GMT",
     ]
-    expect instant_mug("standard", "14:00")[0]
+    expect lines_from("standard", afternoon)[0]
       == "In one shipment: order within 1 h (by Wed 6 Jan 15:00 GMT) for Fri 8 Jan 2027"
-    expect instant_mug("express", "16:59")[0]
+    closing = ask("mug --steps", at: "2027-01-06 16:59", shop: instant_mugs())
+    expect lines_from("express", closing)[0]
       == "In one shipment: order now (by Wed 6 Jan 16:59 GMT) for Thu 7 Jan 2027"
   })
 }
@@ -517,7 +511,8 @@ test "an item with no preparation time waits for the warehouse to open" with sce
   with_tool(() => {
     for at in ["17:00", "19:59"] {
       for (pickup, cutoff) in [("20:00", "16:59"), ("08:00", "08:00")] {
-        lines = instant_mug("express", at, pickup)
+        answer = ask("mug --steps", at: "2027-01-06 {at}", shop: instant_mugs(pickup))
+        lines = lines_from("express", answer)
         expect lines[0].ends_with("(by Thu 7 Jan {cutoff} GMT) for Fri 8 Jan 2027")
         expect lines[2..5] == [
           "started     Thu 7 Jan 08:00 GMT, needing 0 min of packing hours for mug",
@@ -530,9 +525,9 @@ test "an item with no preparation time waits for the warehouse to open" with sce
 }
 
 test "a unit that comes in after closing time waits for the morning" with scenarios {
-  due = `{"leeds": {"mug": {"on_hand": 0, "due": [{"quantity": 1, "at": "2027-01-06T18:00:00Z"}]}}}`
+  due = one_due("leeds", "mug", "2027-01-06T18:00:00Z")
   with_tool(() => {
-    expect instant_mug("express", "14:00", stock_json: due)[..5] == [
+    expect lines_from("express", ask("mug --steps", stock: due, shop: instant_mugs()))[..5] == [
       "In one shipment: order within 26 h 59 min (by Thu 7 Jan 16:59 GMT) for Fri 8 Jan 2027",
       "mug from leeds",
       "in stock    Wed 6 Jan 18:00 GMT",
@@ -544,7 +539,7 @@ test "a unit that comes in after closing time waits for the morning" with scenar
 
 test "an option that's given twice is refused, even with the same value" with scenarios {
   with_tool(() => {
-    write_file("leeds.json", `{"leeds": {"mug": {"on_hand": 0}}}`)
+    write_file("leeds.json", no_mugs_at_leeds)
     write_file("venlo.json", `{"venlo": {"mug": {"on_hand": 0}}}`)
     for (option, one, other) in [
       ("--stock", "leeds.json", "venlo.json"),
@@ -580,18 +575,22 @@ test "a refusal says which entry of the stock is bad" with scenarios {
       (`{"leeds": {"mug": {"on_hand": 1, "dew": []}}}`, "leeds mug dew"),
       (`{"leeds": {"mug": {"on_hand": 1}, "mug": {"on_hand": 2}}}`, "leeds mug"),
     ] {
-      expect_refusal(run_with_stock(stock, "mug"), names)
+      expect_refusal(ask("mug", stock: stock), names)
     }
   })
 }
 
 test "a refusal says which entry of the shop is bad" with scenarios {
   with_tool(() => {
-    expect_refusal(run_with(`"kettle": 60`, `"kettle": -5`), "venlo preparation_minutes kettle")
-    expect_refusal(run_with("20:00", "25:00"), "venlo standard pickups")
-    expect_refusal(run_with(`"2027-03-26"]`, `"2027-02-30"]`), "orkney holidays")
-    expect_refusal(run_with("Europe/Amsterdam", "Mars"), "venlo time_zone Mars")
-    expect_refusal(run_with(`"orkney": 6`, `"paris": 6`), "venlo standard transit_days paris")
+    for (usual, bad, names) in [
+      (`"kettle": 60`, `"kettle": -5`, "venlo preparation_minutes kettle"),
+      ("20:00", "25:00", "venlo standard pickups"),
+      (`"2027-03-26"]`, `"2027-02-30"]`, "orkney holidays"),
+      ("Europe/Amsterdam", "Mars", "venlo time_zone Mars"),
+      (`"orkney": 6`, `"paris": 6`, "venlo standard transit_days paris"),
+    ] {
+      expect_refusal(ask("mug", shop: example_json().replace(usual, bad)), names)
+    }
   })
 }
 
@@ -599,15 +598,14 @@ test "a refusal escapes names as other messages do, and keeps its line number" w
   with_tool(() => {
     stock = `{"leeds": {` + "\n" + `"12\" Z\u00fcrich\u001b[2J\u009b": {"on_hand": -1}}}`
     path = `"leeds.12" Zürich\x1b[2J\xc2\x9b.on_hand, line 2"`
-    expect run_with_stock(stock, "mug").stderr
-      == "arrive-by: bad stock: {path}: can't be negative\n"
+    expect ask("mug", stock: stock).stderr == "arrive-by: bad stock: {path}: can't be negative\n"
   })
 }
 
 test "the JSON escapes what could control a terminal, and leaves other letters" with scenarios {
   with_tool(() => {
     odd = `"Zürich\u009b2J\u007f\u202e"`
-    printed = run_with(`"leeds"`, odd, "mug --to london --json").stdout
+    printed = ask("mug --json", shop: example_json().replace(`"leeds"`, odd)).stdout
     expect printed.contains(`"warehouse": ` + odd)
     plan = json.decode<List<Offer>>(printed)[0].one_shipment else panic("no plan")
     expect plan.shipments[0].warehouse == "Zürich\u{9b}2J\u{7f}\u{202e}"
@@ -621,16 +619,15 @@ fn is_safe(printed: Str) -> Bool {
 // Gives a warehouse a name, tries each kind of output that shows it, and returns the JSON.
 fn check_outputs(name: Str) -> Text {
   written = json.quote(name)
-  for basket in ["mug", "mug --steps"] {
-    expect is_safe(run_with(`"leeds"`, written, "{basket} --to london").stdout)
-  }
+  shop = example_json().replace(`"leeds"`, written)
+  for basket in ["mug", "mug --steps"] { expect is_safe(ask(basket, shop: shop).stdout) }
 
   for (usual, bad) in [(`"leeds"`, "{written}: 0, \"leeds\""), (`"Europe/London"`, written)] {
-    refused = run_with(usual, bad)
+    refused = ask("mug", shop: example_json().replace(usual, bad))
     expect refused.exit_code == 2 and is_safe(refused.stderr)
   }
 
-  printed = run_with(`"leeds"`, written, "mug --to london --json").stdout
+  printed = ask("mug --json", shop: shop).stdout
   expect is_safe(printed)
   plan = json.decode<List<Offer>>(printed)[0].one_shipment else panic("no plan")
   expect plan.shipments[0].warehouse == name
