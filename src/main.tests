@@ -41,6 +41,8 @@ fn lines_from(method: Str, answer: CommandResult) -> List<Text> {
 
 fn mugs(count: Size) -> Text { "{"mug ".repeat(count).trim()}" }
 
+// ---- The report and the JSON ----
+
 test "a basket gets a date and a countdown for each method" with scenarios {
   expected = """
     standard
@@ -124,56 +126,58 @@ test "the JSON has the library's whole answer, for the present time by default" 
   })
 }
 
-test "a bad order exits with 1, and a bad shop or command line with 2" with scenarios {
+// ---- The shortest and longest times ----
+
+// A shop whose mugs need no preparation at Leeds, which packs from 08:00 to 17:00. Express collects
+// at `pickup` on weekdays.
+fn instant_mugs(pickup: Str = "20:00") -> Text {
+  example_json().replace(`"mug": 30`, `"mug": 0`).replace("16:30", pickup)
+}
+
+test "an item with no preparation time is packed at once, until closing time" with scenarios {
   with_tool(() => {
-    write_file("bad.json", example_json().replace("Europe/Amsterdam", "Venlo"))
-    expect run_command("shop.json sofa --to london")
-      == CommandResult { exit_code: 1, stderr: "arrive-by: no warehouse has \"sofa\"\n" }
-    expect run_command("shop.json mug --to paris") == CommandResult {
-      exit_code: 1,
-      stderr: "arrive-by: there's no destination called \"paris\"\n",
-    }
-
-    expect run_command("shop.json --to london")
-      == CommandResult { exit_code: 1, stderr: "arrive-by: the basket is empty\n" }
-    for placed in ["9998-12-31T12:00:00Z", "9999-01-01T00:00:00Z"] {
-      expect run_command("shop.json mug --to london --at {placed}") == CommandResult {
-        exit_code: 1,
-        stderr: "arrive-by: the order or its arrival is outside the years 1 to 9998\n",
-      }
-    }
-
-    expect run_command("bad.json mug --to london") == CommandResult {
-      exit_code: 2,
-      stderr: "arrive-by: \"warehouses.venlo.time_zone\": there's no time zone called \"Venlo\"\n",
-    }
-
-    expect run_command("missing.json mug --to london").exit_code == 2
-    expect run_command("shop.json mug --to london --at noon").exit_code == 2
+    afternoon = ask("mug --steps", shop: instant_mugs())
+    expect lines_from("express", afternoon)[..4] == [
+      "In one shipment: order within 2 h 59 min (by Wed 6 Jan 16:59 GMT) for Thu 7 Jan 2027",
+      "mug from leeds",
+      "started     Wed 6 Jan 14:00 GMT, needing 0 min of packing hours for mug",
+      "packed      Wed 6 Jan 14:00 GMT",
+    ]
+    expect lines_from("standard", afternoon)[0]
+      == "In one shipment: order within 1 h (by Wed 6 Jan 15:00 GMT) for Fri 8 Jan 2027"
+    closing = ask("mug --steps", at: "2027-01-06 16:59", shop: instant_mugs())
+    expect lines_from("express", closing)[0]
+      == "In one shipment: order now (by Wed 6 Jan 16:59 GMT) for Thu 7 Jan 2027"
   })
 }
 
-test "a shop with too long a preparation time is refused, whatever is ordered" with scenarios {
+test "an item with no preparation time waits for the warehouse to open" with scenarios {
   with_tool(() => {
-    for minutes in [525_601, 999_999_999] {
-      shop = example_json().replace(`"mug": 30`, `"mug": 30, "kettle": ` + "{minutes}")
-      expect ask("mug", shop: shop) == CommandResult {
-        exit_code: 2,
-        stderr: "arrive-by: \"warehouses.leeds.preparation_minutes.kettle\": "
-          + "leeds takes more than the limit of 525600 minutes to prepare \"kettle\"\n",
+    for at in ["17:00", "19:59"] {
+      for (pickup, cutoff) in [("20:00", "16:59"), ("08:00", "08:00")] {
+        answer = ask("mug --steps", at: "2027-01-06 {at}", shop: instant_mugs(pickup))
+        lines = lines_from("express", answer)
+        expect lines[0].ends_with("(by Thu 7 Jan {cutoff} GMT) for Fri 8 Jan 2027")
+        expect lines[2..5] == [
+          "started     Thu 7 Jan 08:00 GMT, needing 0 min of packing hours for mug",
+          "packed      Thu 7 Jan 08:00 GMT",
+          "picked up   Thu 7 Jan {pickup} GMT",
+        ]
       }
     }
   })
 }
 
-test "a shop with too long a transit time is refused, whatever is ordered" with scenarios {
+test "a unit that comes in after closing time waits for the morning" with scenarios {
+  due = one_due("leeds", "mug", "2027-01-06T18:00:00Z")
   with_tool(() => {
-    expect ask("mug", shop: example_json().replace(`"orkney": 4`, `"orkney": 366`))
-      == CommandResult {
-        exit_code: 2,
-        stderr: "arrive-by: \"warehouses.leeds.shipping.standard.transit_days.orkney\": "
-          + "leeds takes more than the limit of 365 transit days by standard to orkney\n",
-      }
+    expect lines_from("express", ask("mug --steps", stock: due, shop: instant_mugs()))[..5] == [
+      "In one shipment: order within 26 h 59 min (by Thu 7 Jan 16:59 GMT) for Fri 8 Jan 2027",
+      "mug from leeds",
+      "in stock    Wed 6 Jan 18:00 GMT",
+      "started     Thu 7 Jan 08:00 GMT, needing 0 min of packing hours for mug",
+      "packed      Thu 7 Jan 08:00 GMT",
+    ]
   })
 }
 
@@ -191,63 +195,7 @@ test "the longest preparation and transit times are quoted" with scenarios {
   })
 }
 
-test "a shop needs a shipping method, but no warehouse has to use it" with scenarios {
-  with_tool(() => {
-    var given = json.decode<ShopSettings>(example_json())
-    for name in given.warehouses.keys() { given.warehouses[name].shipping.clear() }
-    expect ask("mug", shop: json.encode(given)) == CommandResult {
-      stdout: "standard\n  Can't send mug to london.\nexpress\n  Can't send mug to london.\n",
-    }
-
-    given.methods.clear()
-    expect ask("mug", shop: json.encode(given)) == CommandResult {
-      exit_code: 2,
-      stderr: "arrive-by: \"methods\": the shop has no shipping method\n",
-    }
-  })
-}
-
-test "a name's control characters are escaped in the report, and kept in the JSON" with scenarios {
-  with_tool(() => {
-    shop = example_json().replace(`"leeds"`, `"le\neds\u001b[2J"`)
-    lines = ask("mug", shop: shop).stdout.lines().map(line => "{line}")
-    expect lines.size == 6 and lines[2] == `    mug from le\x0aeds\x1b[2J`
-    offers = json.decode<List<Offer>>(ask("mug --json", shop: shop).stdout)
-    expect (try offers[0].one_shipment).shipments[0].warehouse == "le\neds\u{1b}[2J"
-  })
-}
-
-test "a method with too few of an item says how many it has" with scenarios {
-  with_tool(() => {
-    expect ask(mugs(14), stock: example_stock_json()) == CommandResult {
-      stdout: "standard\n  Not enough mug: 13 of 14.\nexpress\n  Not enough mug: 12 of 14.\n",
-    }
-
-    printed = ask("{mugs(14)} --json", stock: example_stock_json()).stdout
-    expect json.parse(printed).root().item(0).at("short_items").tree()
-      == json.parse(`[{"item": "mug", "wanted": 14, "available": 13}]`).root().tree()
-    expect run_command("shop.json mug --to london --json").stdout.count(`"short_items": []`) == 2
-  })
-}
-
-test "bad stock exits with 2, whatever is ordered" with scenarios {
-  with_tool(() => {
-    for (good, bad, reason) in [
-      ("venlo", "york", `there's no warehouse called "york"`),
-      ("mug", "kettle", `leeds doesn't list "kettle"`),
-      (`"on_hand": 2`, `"on_hand": -1`, "can't be negative"),
-      (`"on_hand": 2`, `"onhand": 2`, "Did you mean on_hand?"),
-      ("2027-01-11T10", "9999-12-31T00", "outside the years 1 to 9998"),
-    ] {
-      refused = ask("teapot", stock: example_stock_json().replace(good, bad))
-      expect refused.exit_code == 2 and refused.stdout == ""
-      expect refused.stderr.starts_with("arrive-by: bad stock: ")
-      expect refused.stderr.ends_with("{reason}\n")
-    }
-
-    expect run_command("shop.json mug --to london --stock missing.json").exit_code == 2
-  })
-}
+// ---- Stock ----
 
 test "four mugs wait for the restock, or come as they're ready" with scenarios {
   expected = """
@@ -295,6 +243,38 @@ test "thirteen mugs need every warehouse, so the first cutoff ends the countdown
     """
   with_tool(() => {
     expect ask(mugs(13), stock: example_stock_json()) == CommandResult { stdout: expected }
+  })
+}
+
+test "a method with too few of an item says how many it has" with scenarios {
+  with_tool(() => {
+    expect ask(mugs(14), stock: example_stock_json()) == CommandResult {
+      stdout: "standard\n  Not enough mug: 13 of 14.\nexpress\n  Not enough mug: 12 of 14.\n",
+    }
+
+    printed = ask("{mugs(14)} --json", stock: example_stock_json()).stdout
+    expect json.parse(printed).root().item(0).at("short_items").tree()
+      == json.parse(`[{"item": "mug", "wanted": 14, "available": 13}]`).root().tree()
+    expect run_command("shop.json mug --to london --json").stdout.count(`"short_items": []`) == 2
+  })
+}
+
+test "a warehouse that's sold out leaves the item to another" with scenarios {
+  expected = """
+    standard
+      In one shipment: order within 4 h 45 min (by Wed 6 Jan 18:45 GMT) for Tue 12 Jan 2027
+        mug from venlo
+    express
+      Not enough mug: 0 of 1.
+
+    """
+  with_tool(() => {
+    expect ask("mug", stock: no_mugs_at_leeds) == CommandResult { stdout: expected }
+    both = ask("mug kettle", stock: no_mugs_at_leeds)
+    expect both.exit_code == 0
+    expect both.stdout.ends_with(
+      "express\n  Can't send kettle to london.\n  Not enough mug: 0 of 1.\n"
+    )
   })
 }
 
@@ -355,25 +335,6 @@ test "two shipments of an item on one day share a cutoff" with scenarios {
   })
 }
 
-test "a warehouse that's sold out leaves the item to another" with scenarios {
-  expected = """
-    standard
-      In one shipment: order within 4 h 45 min (by Wed 6 Jan 18:45 GMT) for Tue 12 Jan 2027
-        mug from venlo
-    express
-      Not enough mug: 0 of 1.
-
-    """
-  with_tool(() => {
-    expect ask("mug", stock: no_mugs_at_leeds) == CommandResult { stdout: expected }
-    both = ask("mug kettle", stock: no_mugs_at_leeds)
-    expect both.exit_code == 0
-    expect both.stdout.ends_with(
-      "express\n  Can't send kettle to london.\n  Not enough mug: 0 of 1.\n"
-    )
-  })
-}
-
 test "a thousand mugs that are on hand are quoted as they are with no stock" with scenarios {
   with_tool(() => {
     stock = `{"leeds": {"mug": {"on_hand": 1000}}, "venlo": {"mug": {"on_hand": 0}}}`
@@ -386,6 +347,8 @@ test "a thousand mugs that are on hand are quoted as they are with no stock" wit
     expect counted == ask(mugs(1000))
   })
 }
+
+// ---- Holding a delivery ----
 
 test "a held parcel is packed and collected as usual, and can be ordered for longer"
     with scenarios {
@@ -469,6 +432,37 @@ test "a date that has passed changes neither the report nor the JSON" with scena
   })
 }
 
+// ---- Refusals of an order or a command line ----
+
+test "a bad order exits with 1, and a bad shop or command line with 2" with scenarios {
+  with_tool(() => {
+    write_file("bad.json", example_json().replace("Europe/Amsterdam", "Venlo"))
+    expect run_command("shop.json sofa --to london")
+      == CommandResult { exit_code: 1, stderr: "arrive-by: no warehouse has \"sofa\"\n" }
+    expect run_command("shop.json mug --to paris") == CommandResult {
+      exit_code: 1,
+      stderr: "arrive-by: there's no destination called \"paris\"\n",
+    }
+
+    expect run_command("shop.json --to london")
+      == CommandResult { exit_code: 1, stderr: "arrive-by: the basket is empty\n" }
+    for placed in ["9998-12-31T12:00:00Z", "9999-01-01T00:00:00Z"] {
+      expect run_command("shop.json mug --to london --at {placed}") == CommandResult {
+        exit_code: 1,
+        stderr: "arrive-by: the order or its arrival is outside the years 1 to 9998\n",
+      }
+    }
+
+    expect run_command("bad.json mug --to london") == CommandResult {
+      exit_code: 2,
+      stderr: "arrive-by: \"warehouses.venlo.time_zone\": there's no time zone called \"Venlo\"\n",
+    }
+
+    expect run_command("missing.json mug --to london").exit_code == 2
+    expect run_command("shop.json mug --to london --at noon").exit_code == 2
+  })
+}
+
 test "a bad date exits with 2, and one after 9998 with 1" with scenarios {
   with_tool(() => {
     for bad in "2027-02-30 tomorrow 2027-1-14 20270114 2027-01-14T00:00:00Z 10000-01-01".words() {
@@ -481,59 +475,6 @@ test "a bad date exits with 2, and one after 9998 with 1" with scenarios {
       exit_code: 1,
       stderr: "arrive-by: the order or its arrival is outside the years 1 to 9998\n",
     }
-  })
-}
-
-// A shop whose mugs need no preparation at Leeds, which packs from 08:00 to 17:00. Express collects
-// at `pickup` on weekdays.
-fn instant_mugs(pickup: Str = "20:00") -> Text {
-  example_json().replace(`"mug": 30`, `"mug": 0`).replace("16:30", pickup)
-}
-
-test "an item with no preparation time is packed at once, until closing time" with scenarios {
-  with_tool(() => {
-    afternoon = ask("mug --steps", shop: instant_mugs())
-    expect lines_from("express", afternoon)[..4] == [
-      "In one shipment: order within 2 h 59 min (by Wed 6 Jan 16:59 GMT) for Thu 7 Jan 2027",
-      "mug from leeds",
-      "started     Wed 6 Jan 14:00 GMT, needing 0 min of packing hours for mug",
-      "packed      Wed 6 Jan 14:00 GMT",
-    ]
-    expect lines_from("standard", afternoon)[0]
-      == "In one shipment: order within 1 h (by Wed 6 Jan 15:00 GMT) for Fri 8 Jan 2027"
-    closing = ask("mug --steps", at: "2027-01-06 16:59", shop: instant_mugs())
-    expect lines_from("express", closing)[0]
-      == "In one shipment: order now (by Wed 6 Jan 16:59 GMT) for Thu 7 Jan 2027"
-  })
-}
-
-test "an item with no preparation time waits for the warehouse to open" with scenarios {
-  with_tool(() => {
-    for at in ["17:00", "19:59"] {
-      for (pickup, cutoff) in [("20:00", "16:59"), ("08:00", "08:00")] {
-        answer = ask("mug --steps", at: "2027-01-06 {at}", shop: instant_mugs(pickup))
-        lines = lines_from("express", answer)
-        expect lines[0].ends_with("(by Thu 7 Jan {cutoff} GMT) for Fri 8 Jan 2027")
-        expect lines[2..5] == [
-          "started     Thu 7 Jan 08:00 GMT, needing 0 min of packing hours for mug",
-          "packed      Thu 7 Jan 08:00 GMT",
-          "picked up   Thu 7 Jan {pickup} GMT",
-        ]
-      }
-    }
-  })
-}
-
-test "a unit that comes in after closing time waits for the morning" with scenarios {
-  due = one_due("leeds", "mug", "2027-01-06T18:00:00Z")
-  with_tool(() => {
-    expect lines_from("express", ask("mug --steps", stock: due, shop: instant_mugs()))[..5] == [
-      "In one shipment: order within 26 h 59 min (by Thu 7 Jan 16:59 GMT) for Fri 8 Jan 2027",
-      "mug from leeds",
-      "in stock    Wed 6 Jan 18:00 GMT",
-      "started     Thu 7 Jan 08:00 GMT, needing 0 min of packing hours for mug",
-      "packed      Thu 7 Jan 08:00 GMT",
-    ]
   })
 }
 
@@ -559,9 +500,65 @@ test "an option that's given twice is refused, even with the same value" with sc
   })
 }
 
+// ---- Refusals of a shop or of stock ----
+
 fn expect_refusal(refused: CommandResult, names: Str) {
   expect refused.exit_code == 2 and refused.stdout == "" and not refused.stderr.has('*')
   for name in names.words() { expect refused.stderr.contains(name) }
+}
+
+test "a refusal says which entry of the shop is bad" with scenarios {
+  with_tool(() => {
+    for (usual, bad, names) in [
+      (`"kettle": 60`, `"kettle": -5`, "venlo preparation_minutes kettle"),
+      ("20:00", "25:00", "venlo standard pickups"),
+      (`"2027-03-26"]`, `"2027-02-30"]`, "orkney holidays"),
+      ("Europe/Amsterdam", "Mars", "venlo time_zone Mars"),
+      (`"orkney": 6`, `"paris": 6`, "venlo standard transit_days paris"),
+    ] {
+      expect_refusal(ask("mug", shop: example_json().replace(usual, bad)), names)
+    }
+  })
+}
+
+test "a shop with too long a preparation time is refused, whatever is ordered" with scenarios {
+  with_tool(() => {
+    for minutes in [525_601, 999_999_999] {
+      shop = example_json().replace(`"mug": 30`, `"mug": 30, "kettle": ` + "{minutes}")
+      expect ask("mug", shop: shop) == CommandResult {
+        exit_code: 2,
+        stderr: "arrive-by: \"warehouses.leeds.preparation_minutes.kettle\": "
+          + "leeds takes more than the limit of 525600 minutes to prepare \"kettle\"\n",
+      }
+    }
+  })
+}
+
+test "a shop with too long a transit time is refused, whatever is ordered" with scenarios {
+  with_tool(() => {
+    expect ask("mug", shop: example_json().replace(`"orkney": 4`, `"orkney": 366`))
+      == CommandResult {
+        exit_code: 2,
+        stderr: "arrive-by: \"warehouses.leeds.shipping.standard.transit_days.orkney\": "
+          + "leeds takes more than the limit of 365 transit days by standard to orkney\n",
+      }
+  })
+}
+
+test "a shop needs a shipping method, but no warehouse has to use it" with scenarios {
+  with_tool(() => {
+    var given = json.decode<ShopSettings>(example_json())
+    for name in given.warehouses.keys() { given.warehouses[name].shipping.clear() }
+    expect ask("mug", shop: json.encode(given)) == CommandResult {
+      stdout: "standard\n  Can't send mug to london.\nexpress\n  Can't send mug to london.\n",
+    }
+
+    given.methods.clear()
+    expect ask("mug", shop: json.encode(given)) == CommandResult {
+      exit_code: 2,
+      stderr: "arrive-by: \"methods\": the shop has no shipping method\n",
+    }
+  })
 }
 
 test "a refusal says which entry of the stock is bad" with scenarios {
@@ -580,17 +577,34 @@ test "a refusal says which entry of the stock is bad" with scenarios {
   })
 }
 
-test "a refusal says which entry of the shop is bad" with scenarios {
+test "bad stock exits with 2, whatever is ordered" with scenarios {
   with_tool(() => {
-    for (usual, bad, names) in [
-      (`"kettle": 60`, `"kettle": -5`, "venlo preparation_minutes kettle"),
-      ("20:00", "25:00", "venlo standard pickups"),
-      (`"2027-03-26"]`, `"2027-02-30"]`, "orkney holidays"),
-      ("Europe/Amsterdam", "Mars", "venlo time_zone Mars"),
-      (`"orkney": 6`, `"paris": 6`, "venlo standard transit_days paris"),
+    for (good, bad, reason) in [
+      ("venlo", "york", `there's no warehouse called "york"`),
+      ("mug", "kettle", `leeds doesn't list "kettle"`),
+      (`"on_hand": 2`, `"on_hand": -1`, "can't be negative"),
+      (`"on_hand": 2`, `"onhand": 2`, "Did you mean on_hand?"),
+      ("2027-01-11T10", "9999-12-31T00", "outside the years 1 to 9998"),
     ] {
-      expect_refusal(ask("mug", shop: example_json().replace(usual, bad)), names)
+      refused = ask("teapot", stock: example_stock_json().replace(good, bad))
+      expect refused.exit_code == 2 and refused.stdout == ""
+      expect refused.stderr.starts_with("arrive-by: bad stock: ")
+      expect refused.stderr.ends_with("{reason}\n")
     }
+
+    expect run_command("shop.json mug --to london --stock missing.json").exit_code == 2
+  })
+}
+
+// ---- Escaping names ----
+
+test "a name's control characters are escaped in the report, and kept in the JSON" with scenarios {
+  with_tool(() => {
+    shop = example_json().replace(`"leeds"`, `"le\neds\u001b[2J"`)
+    lines = ask("mug", shop: shop).stdout.lines().map(line => "{line}")
+    expect lines.size == 6 and lines[2] == `    mug from le\x0aeds\x1b[2J`
+    offers = json.decode<List<Offer>>(ask("mug --json", shop: shop).stdout)
+    expect (try offers[0].one_shipment).shipments[0].warehouse == "le\neds\u{1b}[2J"
   })
 }
 
