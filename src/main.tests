@@ -112,6 +112,44 @@ test "the countdown never overstates the time that's left" with scenarios {
   })
 }
 
+test "a countdown runs across a clock change" with scenarios {
+  with_tool(() => {
+    answer = ask("mug", at: "2027-03-27 12:00")
+    expect lines_from("standard", answer)[0]
+      == "In one shipment: order within 73 h 30 min (by Tue 30 Mar 14:30 BST) for Thu 1 Apr 2027"
+    expect lines_from("express", answer)[0]
+      == "In one shipment: order within 75 h (by Tue 30 Mar 16:00 BST) for Wed 31 Mar 2027"
+  })
+}
+
+test "a warehouse in the time zone GMT has no summer time" with scenarios {
+  with_tool(() => {
+    at = "2027-07-07 14:00"
+    expect lines_from("standard", ask("teapot", at: at))[0]
+      .ends_with("(by Thu 8 Jul 14:15 BST) for Mon 12 Jul 2027")
+
+    var given = json.decode<ShopSettings>(example_json())
+    given.warehouses["leeds"].time_zone = "GMT"
+    expect lines_from("standard", ask("teapot", at: at, shop: json.encode(given)))[0]
+      .ends_with("(by Wed 7 Jul 15:15 BST) for Fri 9 Jul 2027")
+  })
+}
+
+test "transit counts from the day that a midnight pickup is listed for" with scenarios {
+  with_tool(() => {
+    for (pickup, arrives) in [("24:00", "Thu 7 Jan 2027"), ("00:00", "Fri 8 Jan 2027")] {
+      shop = example_json().replace("16:30", pickup)
+      lines = lines_from("express", ask("mug --steps", shop: shop))
+      expect lines[0].ends_with("(by Wed 6 Jan 16:30 GMT) for {arrives}")
+      expect lines[4..] == [
+        "picked up   Thu 7 Jan 00:00 GMT",
+        "in transit  for 1 working day, until {arrives}",
+        "delivered   {arrives}",
+      ]
+    }
+  })
+}
+
 test "the JSON has the library's whole answer, for the present time by default" with scenarios {
   with_tool(() => {
     order = Order {
@@ -123,6 +161,18 @@ test "the JSON has the library's whole answer, for the present time by default" 
     printed = run_command("shop.json mug engraved-tray --to london --json").stdout
     expect json.decode<List<Offer>>(printed)
       == quote(Shop.from_json(example_json()), order, no_stock)
+  })
+}
+
+test "--steps and --json may repeat, and --json wins" with scenarios {
+  with_tool(() => {
+    for (options, same_as) in [
+      ("--steps --steps", "--steps"),
+      ("--json --json", "--json"),
+      ("--json --steps", "--json"),
+    ] {
+      expect ask("mug {options}") == CommandResult { stdout: ask("mug {same_as}").stdout }
+    }
   })
 }
 
@@ -396,6 +446,61 @@ test "holding may save a shipment" with scenarios {
     """
   with_tool(() => {
     expect ask("mug engraved-tray", not_before: "2027-01-11") == CommandResult { stdout: expected }
+  })
+}
+
+test "holding may add a shipment" with scenarios {
+  var given = json.decode<ShopSettings>(example_json())
+  leeds = given.warehouses["leeds"]
+  given.warehouses.clear()
+  for (name, items) in [("leeds", "a b c"), ("york", "d e f"), ("hull", "a b d e")] {
+    given.warehouses[name] = leeds
+    given.warehouses[name].preparation_minutes =
+      Map<Text, Size>.of(items.words().list(), item => (item, 30))
+  }
+
+  given.warehouses["hull"].shipping["standard"].transit_days["london"] = 3
+  shop = json.encode(given)
+  with_tool(() => {
+    usual = lines_from("standard", ask("a b c d e f", shop: shop))
+    expect usual[1].ends_with("to have it all by Fri 8 Jan 2027")
+    expect usual[2..5].map(line => line.cut(':').0)
+      == ["a, b, c from leeds", "d, e, f from york", "express"]
+
+    held = lines_from("standard", ask("a b c d e f", not_before: "2027-01-14", shop: shop))
+    expect held[1].ends_with("to have it all by Thu 14 Jan 2027")
+    expect held[2..6].map(line => line.cut(':').0)
+      == ["a, b, d, e from hull", "c from leeds", "f from york", "express"]
+  })
+}
+
+test "a tie goes to the first warehouse, even if it waits for stock" with scenarios {
+  stock = `{"venlo": {"mug": {"on_hand": 100}}, "leeds": {`
+    + `"mug": {"on_hand": 0, "due": [{"quantity": 1, "at": "2027-01-12T14:30:00Z"}]}}}`
+  with_tool(() => {
+    usual = lines_from("standard", ask("mug", stock: stock))
+    expect usual[0].ends_with("(by Wed 6 Jan 18:45 GMT) for Tue 12 Jan 2027")
+    expect usual[1] == "mug from venlo"
+
+    held = lines_from("standard", ask("mug --steps", not_before: "2027-01-14", stock: stock))
+    expect held[0].ends_with("(by Tue 12 Jan 14:30 GMT) for Thu 14 Jan 2027")
+    expect held[1..6] == [
+      "mug from leeds",
+      "in stock    Tue 12 Jan 14:30 GMT",
+      "started     Tue 12 Jan 14:30 GMT, needing 30 min of packing hours for mug",
+      "packed      Tue 12 Jan 15:00 GMT",
+      "picked up   Tue 12 Jan 15:00 GMT",
+    ]
+  })
+}
+
+test "a hold can reach past the holidays that are listed" with scenarios {
+  with_tool(() => {
+    answer = ask("mug", not_before: "2027-12-25")
+    expect lines_from("standard", answer)[0]
+      .ends_with("(by Thu 23 Dec 14:30 GMT) for Mon 27 Dec 2027")
+    expect lines_from("express", answer)[0]
+      .ends_with("(by Fri 24 Dec 16:00 GMT) for Sat 25 Dec 2027")
   })
 }
 

@@ -221,9 +221,17 @@ test "stock may be due thousands of years from now, but has to arrive by 9998" {
 
 test "stock is refused once its warehouse is renamed" {
   shop = example_json().replace("leeds", "Leeds")
-  expect offers(["mug"], stock: no_mugs_at_leeds, shop: shop) fails OrderError.unknown_warehouse(
-    "leeds"
-  )
+  stock = no_mugs_at_leeds
+  expect offers(["mug"], stock: stock, shop: shop) fails OrderError.unknown_warehouse("leeds")
+}
+
+test "a sold-out item isn't short once it's renamed" {
+  cups = offers(["cup"], stock: no_mugs_at_leeds, shop: example_json().replace("mug", "cup"))
+  expect cups.map(each => each.one_shipment?.promise.arrives)
+    == [date("2027-01-08"), date("2027-01-07")]
+  for offer in cups {
+    expect (try offer.one_shipment).shipments[0].warehouse == "leeds"
+  }
 }
 
 test "each warehouse that the stock names is checked, whatever is ordered" {
