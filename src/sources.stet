@@ -1,4 +1,6 @@
 // Chooses among the warehouses that could send a parcel.
+part source_terms, source_lemmas
+
 import ./basket { Count, Need, Needs }
 import ./clock { Day, Minute, last_day }
 import ./route { Route, is_too_late }
@@ -13,21 +15,8 @@ pub data Source {
   route: Route,
 }
 
-pub spec fn are_distinct(sources: [Source]) -> Bool {
-  every later in 0..sources.size {
-    every earlier in 0..later { sources[earlier].warehouse != sources[later].warehouse }
-  }
-}
-
 // An item with no entry in the stock is never short.
 pub fn Source.supply(self, item: Str) -> read Supply { @stock.get(item) else unlimited }
-
-// The units of an item that this warehouse will ever have to send.
-pub spec fn Source.total(self, item: Str) -> Int {
-  claim result >= 0
-
-  if @preparation.has(item) { @supply(item).units_at(clock.last_minute) } else { 0 }
-}
 
 // Returns how many of the units that are wanted the warehouses have between them, counting what's
 // due.
@@ -42,39 +31,6 @@ pub fn available(sources: [Source], item: Str, wanted: Count) -> Size {
   }
 
   found
-}
-
-// How many units of an item the calendars allow this warehouse to deliver by `deadline`. A unit's
-// preparation has to wait both for the order and for the unit. Every promise is measured by this.
-pub spec fn Source.units_by(self, item: Str, ordered: Minute, deadline: Day) -> Int {
-  opaque
-
-  claim 0 <= result <= @total(item)
-
-  work = @preparation.get(item) else return 0
-  if not @route.arrives_by(ordered, work, deadline) { return 0 }
-  @supply(item).on_hand + @supply(item).due.sum(each => {
-    if @route.arrives_by(each.at, work, deadline) { each.quantity } else { 0 }
-  })
-}
-
-// An earlier order or a later deadline never gets fewer units.
-pub proof fn Source.more_time_is_no_worse(
-  self,
-  item: Str,
-  now: Minute,
-  later: Minute,
-  day: Day,
-  deadline: Day,
-) {
-  require now <= later and day <= deadline
-  claim @units_by(item, later, day) <= @units_by(item, now, deadline)
-
-  if @preparation.get(item) is some(work) {
-    prove every start: Minute {
-      if @route.arrives_by(start, work, day) { @route.arrives_by(start, work, deadline) }
-    }
-  }
 }
 
 // The preparation of one item: when it can start, and how many packing minutes it takes.
@@ -103,40 +59,6 @@ pub fn Source.task(self, item: Str, count: Count, now: Minute) -> Task? {
   Task { start, work }
 }
 
-// Enough units make a deadline just if a task that waits for them does.
-proof fn Source.counts_from_the_start(
-  self,
-  task: Task,
-  item: Str,
-  count: Count,
-  now: Minute,
-  deadline: Day,
-) {
-  require @is_task(task, item, count, now)
-  claim (@units_by(item, now, deadline) >= count)
-    == @route.arrives_by(task.start, task.work, deadline)
-
-  if @route.arrives_by(task.start, task.work, deadline) {
-    prove @units_by(item, now, deadline) >= @supply(item).units_at(task.start)
-  } else if now < task.start {
-    prove every minute: Minute {
-      if task.start <= minute { not @route.arrives_by(minute, task.work, deadline) }
-    }
-
-    prove @units_by(item, now, deadline) <= @supply(item).units_at(task.start - 1)
-  }
-}
-
-// A task can start as soon as the order is placed and the units are there.
-pub spec fn Source.is_task(self, task: Task, item: Str, count: Int, now: Minute) -> Bool {
-  opaque
-  @preparation.get(item) == task.work and now <= task.start and every minute: Minute {
-    if now <= minute {
-      (@supply(item).units_at(minute) >= count) == (task.start <= minute)
-    }
-  }
-}
-
 // Returns the day on which a task's units would arrive, or none if that's after `limit`.
 pub fn Source.arrival(self, task: Task, limit: Day) -> Day? {
   claim if result is some(day) { day <= limit }
@@ -159,20 +81,6 @@ pub fn Window.units_for(self, ordered: Minute) -> Size {
   if ordered <= @last_order { @units } else { 0 }
 }
 
-pub spec fn Source.has_window(
-  self,
-  window: Window,
-  need: Need,
-  now: Minute,
-  deadline: Day,
-) -> Bool {
-  now <= window.last_order and every ordered: Minute {
-    if now <= ordered {
-      min(need.count, @units_by(need.item, ordered, deadline)) == window.units_for(ordered)
-    }
-  }
-}
-
 // A unit makes the deadline if it comes in by the time that an order would have to.
 pub fn Source.window(self, need: Need, now: Minute, deadline: Day) -> Window {
   claim @has_window(result, need, now, deadline)
@@ -181,20 +89,6 @@ pub fn Source.window(self, need: Need, now: Minute, deadline: Day) -> Window {
   work = @preparation.get(need.item) else return closed
   last = @route.last_order(now, work, deadline) else return closed
   Window { units: @supply(need.item).available(need.count, last), last_order: last }
-}
-
-// Whether this warehouse can deliver all the units of each item by `deadline`.
-pub spec fn Source.sends_by(self, needs: [Need], ordered: Minute, deadline: Day) -> Bool {
-  every need in needs { @units_by(need.item, ordered, deadline) >= need.count }
-}
-
-pub spec fn can_arrive_by(
-  sources: [Source],
-  needs: [Need],
-  ordered: Minute,
-  deadline: Day,
-) -> Bool {
-  any source in sources { source.sends_by(needs, ordered, deadline) }
 }
 
 // Returns when all the items would be packed if packing never stopped, or none if the warehouse
@@ -215,12 +109,6 @@ pub fn Source.least_end(self, needs: Needs, now: Minute) -> Int? {
 
 pub data PackedItem { need: read Need, task: Task, packed: Minute }
 
-pub spec fn Source.is_packing(self, item: PackedItem, now: Minute) -> Bool {
-  @is_task(item.task, item.need.item, item.need.count, now) and every end: Minute {
-    @route.hours.packs_by(item.task.start, item.task.work, end) == (item.packed <= end)
-  }
-}
-
 fn Source.packed(self, need: Need, now: Minute) -> PackedItem? {
   from need
   claim if result is some(item) { item.need == need and @is_packing(item, now) }
@@ -231,15 +119,6 @@ fn Source.packed(self, need: Need, now: Minute) -> PackedItem? {
 
   task = try @task(need.item, need.count, now)
   PackedItem { need, task, packed: try @route.hours.finish(task.start, task.work) }
-}
-
-// Whether all of an item's units are there in time for it to be packed by `deadline`.
-pub spec fn Source.packs_by(self, need: Need, now: Minute, deadline: Minute) -> Bool {
-  opaque
-  any task: Task {
-    @is_task(task, need.item, need.count, now)
-      and @route.hours.packs_by(task.start, task.work, deadline)
-  }
 }
 
 // Returns the first item that's packed last, or none if some item is never packed.

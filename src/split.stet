@@ -1,5 +1,5 @@
 // Splits a basket so that by every day, as many units have arrived as possibly could.
-part split_terms
+part split_terms, split_lemmas
 
 import ./basket { Count, Need, Needs, Parcel, counts_of, needs_of }
 import ./clock { Day, Minute, last_day }

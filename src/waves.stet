@@ -1,73 +1,12 @@
 // Follows the units of one item, which may come from several warehouses and on several days.
+part wave_terms, wave_lemmas
+
 import ./basket { Count, Need }
 import ./clock { Day, Minute, last_day, last_minute }
 import ./sources { Source, Window }
 
-// How many units of an item the warehouses can deliver between them by `deadline`.
-pub spec fn units_by(sources: [Source], item: Str, ordered: Minute, deadline: Day) -> Int {
-  sources.sum(source => source.units_by(item, ordered, deadline))
-}
-
-// How many of a basket's units of an item can arrive by `deadline`.
-pub spec fn most_by(
-  sources: [Source],
-  basket: [Text],
-  item: Text,
-  ordered: Minute,
-  deadline: Day,
-) -> Int {
-  min(basket.count_of(item), units_by(sources, item, ordered, deadline))
-}
-
-// An earlier order or a later deadline never gets fewer units.
-pub proof fn more_time_is_no_worse(
-  sources: [Source],
-  item: Str,
-  now: Minute,
-  later: Minute,
-  day: Day,
-  deadline: Day,
-) {
-  require now <= later and day <= deadline
-  claim units_by(sources, item, later, day) <= units_by(sources, item, now, deadline)
-
-  prove every source in sources {
-    source.units_by(item, later, day) <= source.units_by(item, now, deadline)
-  } by {
-    source.more_time_is_no_worse(item, now, later, day, deadline)
-  }
-}
-
-// The warehouses can't deliver more between them than each of them can.
-pub proof fn compares_by_source(
-  sources: [Source],
-  item: Str,
-  now: Minute,
-  deadline: Day,
-  taken: [Size],
-) {
-  require taken.size == sources.size
-  decreases sources.size
-  claim if every at, source in sources { source.units_by(item, now, deadline) <= taken[at] } {
-    units_by(sources, item, now, deadline) <= taken.sum()
-  }
-
-  claim if every at, source in sources { source.units_by(item, now, deadline) >= taken[at] } {
-    units_by(sources, item, now, deadline) >= taken.sum()
-  }
-
-  if sources.size > 0 {
-    compares_by_source(sources[..sources.size - 1], item, now, deadline, taken[..taken.size - 1])
-  }
-}
-
 // What each warehouse can have delivered by a day, including on earlier ones.
 pub data Wave { day: Day, windows: List<Window> }
-
-pub spec fn Wave.is_right(self, sources: [Source], need: Need, now: Minute) -> Bool {
-  @windows.size == sources.size
-    and every at, source in sources { source.has_window(@windows[at], need, now, @day) }
-}
 
 pub fn wave_by(sources: [Source], need: Need, now: Minute, day: Day) -> Wave {
   claim result.day == day and result.is_right(sources, need, now)
@@ -121,46 +60,6 @@ fn Wave.last_with_as_many(self, wanted: Count, now: Minute) -> Minute {
   }
 
   low
-}
-
-proof fn windows_add_up(
-  sources: [Source],
-  windows: [Window],
-  need: Need,
-  ordered: Minute,
-  day: Day,
-) {
-  require windows.size == sources.size
-  require every at, source in sources {
-    min(need.count, source.units_by(need.item, ordered, day)) == windows[at].units_for(ordered)
-  }
-
-  decreases sources.size
-  claim units_by(sources, need.item, ordered, day) >= 0
-  claim min(need.count, windows.sum(window => window.units_for(ordered)))
-    == min(need.count, units_by(sources, need.item, ordered, day))
-
-  if sources.size > 0 {
-    windows_add_up(sources[..sources.size - 1], windows[..windows.size - 1], need, ordered, day)
-  }
-}
-
-// Whether `last` is the last minute at which an order gets as many of the units by `day` as it does
-// now.
-pub spec fn is_last_order(
-  last: Minute,
-  sources: [Source],
-  need: Need,
-  now: Minute,
-  day: Day,
-) -> Bool {
-  now <= last and every later: Minute {
-    if now <= later {
-      (later <= last)
-        == (min(need.count, units_by(sources, need.item, later, day))
-          == min(need.count, units_by(sources, need.item, now, day)))
-    }
-  }
 }
 
 // Returns the first day on which some warehouse can deliver more than has been `taken` from it.
