@@ -179,28 +179,55 @@ fn Source.last_order(self, needs: Needs, now: Minute, deadline: Day) -> Minute? 
   @route.last_order(now, work, deadline)
 }
 
+// Returns the first day on which any of the candidates arrives. `arrival` gives a candidate's day,
+// or none if that's after a limit. Following a slow one to its end can take very long, so the one
+// with the first `least_end` goes first, and sets a date for the others to beat.
+pub fn soonest_of<T>(
+  candidates: [T],
+  least_end: pure fn(T) -> Int?,
+  arrival: pure fn(T, Day) -> Day?,
+) -> Day? {
+  proved require every each in candidates {
+    every limit: Day {
+      arrival(each, limit)
+        == if arrival(each, last_day) is some(day) and day <= limit { day } else { none }
+    }
+  }
+
+  claim never panics
+  claim terminates
+  claim every deadline: Day {
+    (any each in candidates { arrival(each, last_day) is some(day) and day <= deadline })
+      == (result is some(first) and first <= deadline)
+  }
+
+  quickest = try candidates.find_min_by(each => least_end(each) else Int.max_value())
+  var first = arrival(candidates[quickest], last_day)
+  for at, each in candidates {
+    invariant every deadline: Day {
+      (any seen, one in candidates {
+        (seen < at or seen == quickest) and arrival(one, last_day) is some(day) and day <= deadline
+      }) == (first is some(soonest) and soonest <= deadline)
+    }
+
+    if at == quickest { continue }
+    first = arrival(each, first else last_day) else continue
+  }
+
+  first
+}
+
 // Returns the first day on which any warehouse can deliver all the units.
 pub fn first_arrival(sources: [Source], needs: Needs, ordered: Minute) -> Day? {
   claim every deadline: Day {
     can_arrive_by(sources, needs, ordered, deadline) == (result is some(day) and day <= deadline)
   }
 
-  // The warehouse that could be done first sets a date for the others to beat.
-  quickest =
-    try sources.find_min_by(source => source.least_end(needs, ordered) else Int.max_value())
-  var first = sources[quickest].arrival_together(needs, ordered, last_day)
-  for at, source in sources {
-    invariant every deadline: Day {
-      (sources[quickest].sends_by(needs, ordered, deadline)
-          or can_arrive_by(sources[..at], needs, ordered, deadline))
-        == (first is some(day) and day <= deadline)
-    }
-
-    if at == quickest { continue }
-    first = source.arrival_together(needs, ordered, first else last_day) else continue
-  }
-
-  first
+  soonest_of(
+    sources,
+    source => source.least_end(needs, ordered),
+    (source, limit) => source.arrival_together(needs, ordered, limit),
+  )
 }
 
 // Returns the position of the first warehouse that can deliver all the units by `day`.

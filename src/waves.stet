@@ -3,7 +3,7 @@ part wave_terms, wave_lemmas
 
 import ./basket { Count, Need }
 import ./clock { Day, Minute, last_day, last_minute }
-import ./sources { Source, Window }
+import ./sources { Source, Task, Window, soonest_of }
 
 // What each warehouse can have delivered by a day, including on earlier ones.
 pub data Wave { day: Day, windows: List<Window> }
@@ -62,6 +62,9 @@ fn Wave.last_with_as_many(self, wanted: Count, now: Minute) -> Minute {
   low
 }
 
+// The preparation of a warehouse's next unit, if it will ever have one.
+data NextUnit { source: read Source, task: Task? }
+
 // Returns the first day on which some warehouse can deliver more than has been `taken` from it.
 pub fn next_day(sources: [Source], item: Str, taken: [Size], now: Minute) -> Day? {
   proved require taken.size == sources.size and every units in taken { units < Size.largest() }
@@ -70,29 +73,23 @@ pub fn next_day(sources: [Source], item: Str, taken: [Size], now: Minute) -> Day
       == (result is some(day) and day <= deadline)
   }
 
-  // The warehouse that could be done first sets a date for the others to beat.
-  tasks = List.filled_by(sources.size, at => sources[at].task(item, taken[at] + 1, now))
-  quickest = try tasks.find_min_by(each => each.map(task => task.least_end()) else Int.max_value())
+  units = List.filled_by(sources.size, at => {
+    NextUnit { source: sources[at], task: sources[at].task(item, taken[at] + 1, now) }
+  })
+
   prove every at, source in sources {
     every deadline: Day {
       (source.units_by(item, now, deadline) > taken[at])
-        == (tasks[at] is some(task) and source.route.arrives_by(task.start, task.work, deadline))
+        == (units[at].task is some(task)
+          and source.route.arrives_by(task.start, task.work, deadline))
     }
   }
 
-  var first = sources[quickest].arrival(try tasks[quickest], last_day)
-  for at, source in sources {
-    invariant every deadline: Day {
-      (sources[quickest].units_by(item, now, deadline) > taken[quickest]
-          or any seen in 0..at { sources[seen].units_by(item, now, deadline) > taken[seen] })
-        == (first is some(day) and day <= deadline)
-    }
-
-    task = tasks[at] else continue
-    if at != quickest and source.arrival(task, first else last_day) is some(day) { first = day }
-  }
-
-  first
+  soonest_of(
+    units,
+    unit => unit.task?.least_end(),
+    (unit, limit) => unit.source.arrival(try unit.task, limit),
+  )
 }
 
 // Returns the first day by which all the units can have arrived.
