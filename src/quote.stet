@@ -211,7 +211,7 @@ fn several_shipments(sources: [Source], basket: Parcel, placed: Moment) -> Plan 
   var rest = Split.new(sources, basket, now), shipments = List<Shipment>()
   while not rest.waiting.is_empty() {
     decreases rest.waiting.size
-    invariant rest.is_right(sources, now) and has_sent(rest, shipments, sources, basket)
+    invariant rest.is_right(sources, now) and match_split(rest, shipments, sources, basket)
     invariant are_soonest(shipments, rest, sources, now)
     invariant are_sound(shipments, sources, basket, placed)
 
@@ -219,7 +219,7 @@ fn several_shipments(sources: [Source], basket: Parcel, placed: Moment) -> Plan 
     next = rest.next(sources, now)
     made = Promise { arrives: date_of(next.day), order_by: moment_of(next.last_order) }
     proof arrives_on_its_day(before, next, sources, now)
-    sent = shipment(sources[next.sender], next.items, next.needs, made, now)
+    sent = shipment(sources[next.sender], next.items, next.running_totals, made, now)
     proof cutoff_is_exact(before, shipments, next, sent, sources, basket, placed)
     proof steps_are_explained(before, shipments, next, sent, sources, basket, placed)
     proof counts_one_more(before, rest, shipments, sent, sources, basket, next.sender)
@@ -230,21 +230,28 @@ fn several_shipments(sources: [Source], basket: Parcel, placed: Moment) -> Plan 
   Plan { promise: whole, shipments }
 }
 
-// Explains a promise by the steps of the slowest item. `needs` counts these items, and any of the
-// same that the plan has already taken from this warehouse.
-fn shipment(source: Source, items: Parcel, needs: Needs, made: Promise, now: Minute) -> Shipment {
-  proved require Day.of(made.arrives.day_number()) is some(day)
-    and every deadline: Day { source.sends_by(needs, now, deadline) == (day <= deadline) }
+// Explains a promise by the steps of the slowest item. `running_totals` counts each of these items,
+// along with the units of it that the plan has already taken from this warehouse.
+fn shipment(
+  source: Source,
+  items: Parcel,
+  running_totals: Needs,
+  made: Promise,
+  now: Minute,
+) -> Shipment {
+  proved require Day.of(made.arrives.day_number()) is some(day) and every deadline: Day {
+    source.sends_by(running_totals, now, deadline) == (day <= deadline)
+  }
 
   claim result.warehouse == source.warehouse and result.items == items and result.promise == made
-  claim result.steps.follow(source, needs, now) and result.steps.delivered == made.arrives
+  claim result.steps.follow(source, running_totals, now) and result.steps.delivered == made.arrives
 
-  slowest = source.slowest(needs, now) else panic("the warehouse keeps the promise")
+  slowest = source.slowest(running_totals, now) else panic("the warehouse keeps the promise")
   Task { start, work } = slowest.task
   journey = source.route.journey(start, work) else panic("the warehouse keeps the promise")
 
   // The journey and the promise are both for the first day that the warehouse can make.
-  prove source.sends_by(needs, now, journey.trip.delivered)
+  prove source.sends_by(running_totals, now, journey.trip.delivered)
     and journey.trip.delivered == made.arrives.day_number()
   steps = Steps {
     slowest_item: slowest.need.item,

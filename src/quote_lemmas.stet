@@ -46,7 +46,7 @@ proof fn is_explained_alone(
 }
 
 // The shipments so far have just the units that the split has counted as sent.
-spec fn has_sent(rest: Split, shipments: [Shipment], sources: [Source], basket: [Text]) -> Bool {
+spec fn match_split(rest: Split, shipments: [Shipment], sources: [Source], basket: [Text]) -> Bool {
   opaque
   (every item: Text {
     shipments.sum(each => each.items.count_of(item)) == rest.sent(item)
@@ -86,7 +86,7 @@ spec fn are_sound(
 proof fn arrives_on_its_day(before: Split, next: Dispatch, sources: [Source], now: Minute) {
   require before.can_send(next, sources, now)
   claim every deadline: Day {
-    sources[next.sender].sends_by(next.needs, now, deadline) == (next.day <= deadline)
+    sources[next.sender].sends_by(next.running_totals, now, deadline) == (next.day <= deadline)
   }
 }
 
@@ -100,7 +100,7 @@ proof fn cutoff_is_exact(
   placed: Moment,
 ) {
   require minute_from(placed) is some(now) and before.can_send(next, sources, now)
-  require has_sent(before, earlier, sources, basket)
+  require match_split(before, earlier, sources, basket)
   require sent.items == next.items
   require sent.promise.arrives == date_of(next.day)
     and sent.promise.order_by == moment_of(next.last_order)
@@ -118,8 +118,8 @@ proof fn steps_are_explained(
 ) {
   require minute_from(placed) is some(now)
     and before.can_send(next, sources, now)
-    and sent.steps.follow(sources[next.sender], next.needs, now)
-  require has_sent(before, earlier, sources, basket)
+    and sent.steps.follow(sources[next.sender], next.running_totals, now)
+  require match_split(before, earlier, sources, basket)
   require sent.items == next.items and sent.warehouse == sources[next.sender].warehouse
   require sent.steps.delivered == sent.promise.arrives == date_of(next.day)
   claim sent.is_explained(sources, earlier, placed)
@@ -134,7 +134,7 @@ proof fn counts_one_more(
   basket: [Text],
   sender: Size,
 ) {
-  require has_sent(before, earlier, sources, basket) and are_distinct(sources)
+  require match_split(before, earlier, sources, basket) and are_distinct(sources)
   require sender < sources.size and sent.warehouse == sources[sender].warehouse
   require every item: Text {
     after.waiting.count_of(item) + sent.items.count_of(item) == before.waiting.count_of(item)
@@ -148,7 +148,7 @@ proof fn counts_one_more(
     }
   }
 
-  claim has_sent(after, earlier + [sent], sources, basket)
+  claim match_split(after, earlier + [sent], sources, basket)
 }
 
 proof fn stays_soonest(

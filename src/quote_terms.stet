@@ -60,10 +60,10 @@ pub spec fn arrived_by(shipments: [Shipment], item: Text, deadline: Int) -> Int 
 
 // The steps are those of the item that's packed last, and each is as soon as its stock and its
 // calendar allow.
-internal spec fn Steps.follow(self, source: Source, needs: [Need], now: Minute) -> Bool {
+internal spec fn Steps.follow(self, source: Source, running_totals: [Need], now: Minute) -> Bool {
   opaque
   @transit_days == source.route.transit.days and any task: Task {
-    (any need in needs {
+    (any need in running_totals {
       need.item == @slowest_item and source.is_task(task, need.item, need.count, now)
     })
       and @preparation_minutes == task.work
@@ -71,7 +71,7 @@ internal spec fn Steps.follow(self, source: Source, needs: [Need], now: Minute) 
       and any journey: Journey {
         source.route.allows(task.start, task.work, journey)
           and source.route.is_prompt(task.start, task.work, journey)
-          and (every need in needs { source.packs_by(need, now, journey.packed) })
+          and (every need in running_totals { source.packs_by(need, now, journey.packed) })
           and @preparation_starts == moment_of(journey.started)
           and @packed == moment_of(journey.packed)
           and @picked_up == moment_of(journey.pickup.at)
@@ -100,13 +100,13 @@ internal spec fn Shipment.is_explained(
     and @steps.delivered == @promise.arrives
     and any at, source in sources {
       source.warehouse == @warehouse
-        and (any needs: Needs {
-          @steps.follow(source, needs, now)
-            and (every need in needs {
+        and (any running_totals: Needs {
+          @steps.follow(source, running_totals, now)
+            and (every need in running_totals {
               @items.has(need.item) and need.count == @needed(earlier, @warehouse, need.item)
             })
             and every item in @items {
-              any need in needs { need.item == item }
+              any need in running_totals { need.item == item }
             }
         })
         and every other in sources[..at] {

@@ -319,8 +319,8 @@ proof fn shipment_keeps_its_hours(
 
   if minute_from(placed) is some(now) {
     prove every source in sources {
-      every needs: Needs {
-        if sent.steps.follow(source, needs, now) {
+      every running_totals: Needs {
+        if sent.steps.follow(source, running_totals, now) {
           is_packed_while_open(sent.steps, source.route.hours)
         }
       }
@@ -364,31 +364,32 @@ proof fn has_its_units(sent: Shipment, earlier: [Shipment], sources: [Source], p
 
   if minute_from(placed) is some(now) {
     prove every source in sources {
-      every needs: Needs {
-        if sent.steps.follow(source, needs, now) {
+      every running_totals: Needs {
+        if sent.steps.follow(source, running_totals, now) {
           any packed: Minute {
-            sent.steps.packed == moment_of(packed)
-              and every need in needs { need.count <= source.supply(need.item).units_at(packed) }
+            sent.steps.packed == moment_of(packed) and every need in running_totals {
+              need.count <= source.supply(need.item).units_at(packed)
+            }
           }
         }
       }
     } by {
-      if sent.steps.follow(source, needs, now) {
-        steps_have_their_units(sent.steps, source, needs, now)
+      if sent.steps.follow(source, running_totals, now) {
+        steps_have_their_units(sent.steps, source, running_totals, now)
       }
     }
   }
 }
 
-proof fn steps_have_their_units(steps: Steps, source: Source, needs: Needs, now: Minute) {
-  require steps.follow(source, needs, now)
+proof fn steps_have_their_units(steps: Steps, source: Source, running_totals: Needs, now: Minute) {
+  require steps.follow(source, running_totals, now)
   claim any packed: Minute {
     steps.packed == moment_of(packed)
-      and every need in needs { need.count <= source.supply(need.item).units_at(packed) }
+      and every need in running_totals { need.count <= source.supply(need.item).units_at(packed) }
   }
 
   prove every packed: Minute {
-    every need in needs {
+    every need in running_totals {
       if source.packs_by(need, now, packed) {
         need.count <= source.supply(need.item).units_at(packed)
       }

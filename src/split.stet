@@ -14,9 +14,15 @@ pub type Split {
   lines: Map<Text, Line>,            // by item
 }
 
-// A parcel, and the position of the source that sends it. `needs` counts its items, and any of the
-// same that earlier parcels took from that source.
-pub data Dispatch { sender: Size, items: Parcel, needs: Needs, day: Day, last_order: Minute }
+// A parcel, and the position of the source that sends it. `running_totals` counts each of its
+// items, along with the units of it that earlier parcels took from that source.
+pub data Dispatch {
+  sender: Size,
+  items: Parcel,
+  running_totals: Needs,
+  day: Day,
+  last_order: Minute,
+}
 
 // One of the basket's items, and how far it's been sent.
 data Line {
@@ -26,6 +32,13 @@ data Line {
   wave: Wave,         // The next units arrive in this.
   senders: Set<Int>,  // These sources have more to give in that wave.
 }
+
+// How many of a day's units one source can send, over all the lines. It's never really more than
+// the basket's size, but the proofs only know that there's at most a Size of lines, each with room
+// for at most a Size of units. It takes an i128 to hold the product of those.
+type Load = i128
+
+const max_load: Load = Load(Size.largest()) * Size.largest()
 
 // Every unit has to be able to arrive before the calendar ends.
 pub fn Split.new(sources: [Source], basket: Parcel, now: Minute) -> Split {
@@ -89,7 +102,7 @@ fn fullest_source(lines: Map<Text, Line>, sources: [Source], day: Day, now: Minu
     }
   }
 
-  var loads = List.filled(sources.size, i128(0))
+  var loads = List<Load>.filled(sources.size, 0)
   for _, line in lines {
     invariant every load in loads { 0 <= load <= (lines.size - _rest.size()) * Size.largest() }
     invariant every at, load in loads {
@@ -171,7 +184,7 @@ fn Split.dispatch(
 
   claim result.sender == sender and result.items == items and @can_send(result, sources, now)
 
-  own = needs_of(items)
+  needs = needs_of(items)
   prove every item in items {
     @has_room(sources, item, items.count_of(item), day, sender, now)
   } by {
@@ -194,13 +207,16 @@ fn Split.dispatch(
     }
   }
 
-  needs = own.map(need => Need { ..need, count: @lines[need.item].taken[sender] + need.count })
+  running_totals = needs.map(need => {
+    Need { ..need, count: @lines[need.item].taken[sender] + need.count }
+  })
+
   var last_order: Minute = clock.last_minute
-  for at, need in own {
+  for at, need in needs {
     invariant now <= last_order and every later: Minute {
       if now <= later {
         (later <= last_order)
-          == every seen in own[..at] { @gets_as_many(sources, seen.item, now, later, day) }
+          == every seen in needs[..at] { @gets_as_many(sources, seen.item, now, later, day) }
       }
     }
 
@@ -208,7 +224,7 @@ fn Split.dispatch(
     last_order = min(last_order, line.wave.last_order(sources, line.need, now))
   }
 
-  Dispatch { sender, items, needs, day, last_order }
+  Dispatch { sender, items, running_totals, day, last_order }
 }
 
 fn send_parcel(
@@ -223,7 +239,7 @@ fn send_parcel(
   proved require every item: Text { items.count_of(item) == room_for(lines, item, day, sender) }
   claim are_right(lines, sources, now)
   claim every item: Text {
-    has_sent(lines.get(item), (old lines).get(item), sender, items.count_of(item))
+    is_line_after(lines.get(item), (old lines).get(item), sender, items.count_of(item))
   }
 
   counts = counts_of(items)
@@ -233,7 +249,7 @@ fn send_parcel(
       if _rest.has(name) or not items.has(name) {
         identical(lines.get(name), (old lines).get(name))
       } else {
-        has_sent(lines.get(name), (old lines).get(name), sender, items.count_of(name))
+        is_line_after(lines.get(name), (old lines).get(name), sender, items.count_of(name))
       }
     }
 
@@ -265,9 +281,9 @@ fn Line.room(self, day: Day, sender: Size) -> Size {
   min(@need.count - @sent, @wave.windows[sender].units - @taken[sender])
 }
 
-fn Line.add_loads(self, edit loads: List<i128>, sources: [Source], day: Day, now: Minute) {
+fn Line.add_loads(self, edit loads: List<Load>, sources: [Source], day: Day, now: Minute) {
   proved require @is_right(sources, now) and loads.size == sources.size
-  proved require every load in loads { 0 <= load <= 1 << 120 }
+  proved require every load in loads { 0 <= load <= max_load }
   claim loads.size == sources.size
     and every at, load in loads { load == (old loads)[at] + @spare(day, at) }
 

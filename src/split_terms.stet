@@ -17,12 +17,12 @@ pub spec fn Split.taken(self, at: Int, item: Text) -> Int {
 // send it. Its cutoff is exact.
 pub spec fn Split.can_send(self, next: Dispatch, sources: [Source], now: Minute) -> Bool {
   next.sender < sources.size
-    and (every need in next.needs {
+    and (every need in next.running_totals {
       next.items.has(need.item)
         and need.count == @taken(next.sender, need.item) + next.items.count_of(need.item)
     })
     and (every item in next.items {
-      any need in next.needs { need.item == item }
+      any need in next.running_totals { need.item == item }
     })
     and (every item in next.items {
       @has_room(sources, item, next.items.count_of(item), next.day, next.sender, now)
@@ -155,7 +155,8 @@ spec fn Line.is_after(self, before: Line, sender: Int, count: Int) -> Bool {
     }
 }
 
-spec fn has_sent(after: Line?, before: Line?, sender: Int, count: Int) -> Bool {
+// Whether an item's line, if it has one, has had `count` more units taken from one source.
+spec fn is_line_after(after: Line?, before: Line?, sender: Int, count: Int) -> Bool {
   earlier = before else return after is none
   after is some(line) and line.is_after(earlier, sender, count)
 }
