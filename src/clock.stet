@@ -1,5 +1,6 @@
-// Minutes, days and a warehouse's wall clock. The calendars count in whole numbers, and only this
-// module knows about time zones.
+// Minutes, days and a warehouse's wall clock. The calendars count in whole numbers, and leave it to
+// this module to turn those into local times. shop.stet loads the time zones, and report.stet
+// prints times in them.
 import time
 import zone
 

@@ -1,5 +1,5 @@
-// A shop's calendars, checked and ready to answer any number of quotes.
-part shop_settings
+// Loads a shop's calendars, and checks them, ready to answer any number of quotes.
+part shop_errors, shop_sources, shop_terms
 
 import json
 import time
@@ -36,55 +36,6 @@ pub data Warehouse {
 }
 
 pub data Service { pickups: List<WeeklyPickup>, transit_days: Map<Text, Size> }
-
-pub type ShopError =
-  | no_shipping_method
-  | unknown_time_zone(under: Text, name: Text)  // It's under a path such as warehouses.leeds.
-  | unknown_method(warehouse: Text, method: Text)
-  | unknown_destination(warehouse: Text, method: Text, destination: Text)
-  | no_delivery_day(method: Text, destination: Text)
-  | preparation_too_long(warehouse: Text, item: Text)
-  | transit_too_long(warehouse: Text, method: Text, destination: Text)
-  | bad_entry(BadEntry)  // Only JSON has these.
-
-pub ShopError is Shown {
-  fn text(self) -> Text {
-    (path, reason) = match self {
-      :no_shipping_method => ("methods", "the shop has no shipping method")
-      :unknown_time_zone(under, name) =>
-        ("{under}.time_zone", "there's no time zone called \"{name}\"")
-      :unknown_method(warehouse, method) => (
-        "warehouses.{warehouse}.shipping.{method}",
-        "{warehouse} ships by \"{method}\", which isn't a method",
-      )
-      :unknown_destination(warehouse, method, destination) => (
-        transit_path(warehouse, method, destination),
-        "{warehouse} ships to \"{destination}\", which isn't a destination",
-      )
-      :no_delivery_day(method, destination) => (
-        "destinations.{destination}.delivery_days",
-        "{method} works on none of the delivery days of {destination}",
-      )
-      :preparation_too_long(warehouse, item) => (
-        "warehouses.{warehouse}.preparation_minutes.{item}",
-        "{warehouse} takes more than the limit of {max_preparation_minutes} minutes "
-          + "to prepare \"{item}\"",
-      )
-      :transit_too_long(warehouse, method, destination) => (
-        transit_path(warehouse, method, destination),
-        "{warehouse} takes more than the limit of {max_transit_days} transit days "
-          + "by {method} to {destination}",
-      )
-      :bad_entry(entry) => return "{entry}"
-    }
-
-    "{BadEntry { path, reason }}"
-  }
-}
-
-fn transit_path(warehouse: Str, method: Str, destination: Str) -> Text {
-  "warehouses.{warehouse}.shipping.{method}.transit_days.{destination}"
-}
 
 // Unknown fields are refused, since a misspelled "holidays" would otherwise promise too much.
 pub fn Shop.from_json(source: [u8]) -> Shop fails ShopError | json.Error {
@@ -237,90 +188,4 @@ fn day_numbers(dates: [time.Date]) -> Set<Int> {
 
 fn clock_in(name: Str, under: Str) -> WallClock {
   WallClock { zone: tzdata.load(name) else fail ShopError.unknown_time_zone(under, name) }
-}
-
-internal fn Shop.sells(self, item: Str) -> Bool {
-  @warehouses.any((_, warehouse) => warehouse.preparation.has(item))
-}
-
-// Whether a warehouse ships to a destination by a method.
-internal spec fn Shop.ships(self, warehouse: Str, method: Str, destination: Str) -> Bool {
-  @carriers.has(method)
-    and @destinations.has(destination)
-    and @warehouses.get(warehouse) is some(sender)
-    and sender.services.get(method) is some(service)
-    and service.transit_days.has(destination)
-}
-
-// Whether a source goes by the calendars of its own warehouse, this method and this destination.
-internal spec fn Shop.is_source(self, source: Source, method: Str, destination: Str) -> Bool {
-  @carriers.get(method) is some(carrier)
-    and @destinations.get(destination) is some(place)
-    and @warehouses.get(source.warehouse) is some(sender)
-    and sender.services.get(method) is some(service)
-    and identical(source.preparation, sender.preparation)
-    and identical(source.route.hours, sender.hours)
-    and identical(source.route.pickups.clock, sender.hours.clock)
-    and source.route.pickups.weekly == service.pickups
-    and identical(source.route.pickups.warehouse_holidays, sender.hours.holidays)
-    and identical(source.route.pickups.carrier_holidays, carrier.holidays)
-    and identical(source.route.transit.carrier, carrier)
-    and service.transit_days.get(destination) == source.route.transit.days
-    and identical(source.route.transit.destination, place.days)
-    and identical(source.route.transit.destination_clock, place.clock)
-}
-
-// Returns the warehouses that ship to a destination by a method, in the order of the settings.
-// None of them delivers sooner than `not_before`.
-internal fn Shop.sources(
-  self,
-  method: Str,
-  destination: Str,
-  not_before: time.Date?,
-  stock: Stock,
-) -> List<Source> {
-  from self, stock
-  claim every source in result { @is_source(source, method, destination) }
-  claim every source in result { identical(source.stock, stock.at(source.warehouse)) }
-  claim every source in result {
-    source.route.transit.not_before == (not_before?.day_number() else first_day)
-  }
-
-  claim are_distinct(result)
-  claim result.map(source => source.warehouse)
-    == @warehouses.keys().filter(name => @ships(name, method, destination))
-
-  var found = List<Source>()
-  carrier = @carriers.get(method) else return found
-  place = @destinations.get(destination) else return found
-  for name, warehouse in @warehouses {
-    invariant are_distinct(found) and every source in found { not _rest.has(source.warehouse) }
-
-    service = warehouse.services.get(method) else continue
-    days = service.transit_days.get(destination) else continue
-    pickups = Pickups {
-      clock: warehouse.hours.clock,
-      weekly: service.pickups,
-      warehouse_holidays: warehouse.hours.holidays,
-      carrier_holidays: carrier.holidays,
-    }
-
-    transit = Transit {
-      carrier,
-      days,
-      destination: place.days,
-      destination_clock: place.clock,
-      not_before: not_before?.day_number() else first_day,
-    }
-
-    route = Route { hours: warehouse.hours, pickups, transit }
-    found.push(Source {
-      warehouse: name,
-      preparation: warehouse.preparation,
-      stock: stock.at(name),
-      route,
-    })
-  }
-
-  found
 }

@@ -1,4 +1,5 @@
-// Which settings make a shop, and what it means for a shop to follow them. Only claims use these.
+// Which settings make a shop, and what it means for a shop to follow them and for a source to
+// follow its shop. Only claims use these.
 part of shop
 
 spec fn is_acceptable(given: ShopSettings) -> Bool {
@@ -97,4 +98,31 @@ pub spec fn are_days_of(days: Set<Int>, dates: [time.Date]) -> Bool {
 
 pub spec fn is_clock_of(wall: WallClock, time_zone: Str) -> Bool {
   tzdata.load(time_zone) is some(loaded) and identical(wall.zone, loaded)
+}
+
+// Whether a warehouse ships to a destination by a method.
+internal spec fn Shop.ships(self, warehouse: Str, method: Str, destination: Str) -> Bool {
+  @carriers.has(method)
+    and @destinations.has(destination)
+    and @warehouses.get(warehouse) is some(sender)
+    and sender.services.get(method) is some(service)
+    and service.transit_days.has(destination)
+}
+
+// Whether a source goes by the calendars of its own warehouse, this method and this destination.
+internal spec fn Shop.is_source(self, source: Source, method: Str, destination: Str) -> Bool {
+  @carriers.get(method) is some(carrier)
+    and @destinations.get(destination) is some(place)
+    and @warehouses.get(source.warehouse) is some(sender)
+    and sender.services.get(method) is some(service)
+    and identical(source.preparation, sender.preparation)
+    and identical(source.route.hours, sender.hours)
+    and identical(source.route.pickups.clock, sender.hours.clock)
+    and source.route.pickups.weekly == service.pickups
+    and identical(source.route.pickups.warehouse_holidays, sender.hours.holidays)
+    and identical(source.route.pickups.carrier_holidays, carrier.holidays)
+    and identical(source.route.transit.carrier, carrier)
+    and service.transit_days.get(destination) == source.route.transit.days
+    and identical(source.route.transit.destination, place.days)
+    and identical(source.route.transit.destination_clock, place.clock)
 }
