@@ -1,13 +1,17 @@
-// Says which entry of a shop's or a stock's JSON was refused.
+// Says which entry of a shop or of stock was refused.
 import json
 
-// `path` is the way down to the entry, such as leeds.mug.due[0].at, with each name in full.
+// Words a refusal, beginning with its place in the JSON, or in settings that were built in code.
+pub fn refusal(place: Str, reason: Str) -> Text { "\"{place}\": {reason}" }
+
+// An entry that was refused as JSON was read. `path` is the way down to it, such as
+// leeds.mug.due[0].at, with each name in full.
 pub data BadEntry { path: Text, line: Int? = none, reason: Text }
 
 pub BadEntry is Shown {
   fn text(self) -> Text {
     on_line = if @line is some(number) { ", line {number}" } else { "" }
-    "\"{@path}{on_line}\": {@reason}"
+    refusal("{@path}{on_line}", @reason)
   }
 }
 
@@ -25,10 +29,15 @@ pub fn BadEntry.find(source: [u8], error: json.Error) -> BadEntry? {
   if steps.is_empty() { return none }
   BadEntry {
     path: steps.map(step => step.text()).join("").trim_prefix("."),
-    line: error.logged_path().cut_text(", line ").1?.to_int(),
+    line: line_of(error),
     reason: "{error.reason}",
   }
 }
+
+// Returns the line that json's own message gives, if it gives one. A json.Error has no field for
+// that, and only shows it at the end of its path for logs, as in "*.*.on_hand, line 7". Counting
+// lines up to its offset would give a line to refusals that have none, or that say it already.
+fn line_of(error: json.Error) -> Int? { error.logged_path().cut_text(", line ").1?.to_int() }
 
 type Step = name(Text) | index(Int)
 

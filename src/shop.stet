@@ -6,7 +6,7 @@ import time
 import tzdata
 import ./clock { WallClock, first_day }
 import ./days { Weekday, WorkingDays }
-import ./entries { BadEntry }
+import ./entries { BadEntry, refusal }
 import ./packing { PackingHours, Shift }
 import ./pickups { Pickups, WeeklyPickup }
 import ./route { Route }

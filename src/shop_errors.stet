@@ -13,36 +13,34 @@ pub type ShopError =
 
 pub ShopError is Shown {
   fn text(self) -> Text {
-    (path, reason) = match self {
-      :no_shipping_method => ("methods", "the shop has no shipping method")
+    match self {
+      :no_shipping_method => refusal("methods", "the shop has no shipping method")
       :unknown_time_zone(under, name) =>
-        ("{under}.time_zone", "there's no time zone called \"{name}\"")
-      :unknown_method(warehouse, method) => (
+        refusal("{under}.time_zone", "there's no time zone called \"{name}\"")
+      :unknown_method(warehouse, method) => refusal(
         "warehouses.{warehouse}.shipping.{method}",
         "{warehouse} ships by \"{method}\", which isn't a method",
       )
-      :unknown_destination(warehouse, method, destination) => (
+      :unknown_destination(warehouse, method, destination) => refusal(
         transit_path(warehouse, method, destination),
         "{warehouse} ships to \"{destination}\", which isn't a destination",
       )
-      :no_delivery_day(method, destination) => (
+      :no_delivery_day(method, destination) => refusal(
         "destinations.{destination}.delivery_days",
         "{method} works on none of the delivery days of {destination}",
       )
-      :preparation_too_long(warehouse, item) => (
+      :preparation_too_long(warehouse, item) => refusal(
         "warehouses.{warehouse}.preparation_minutes.{item}",
         "{warehouse} takes more than the limit of {max_preparation_minutes} minutes "
           + "to prepare \"{item}\"",
       )
-      :transit_too_long(warehouse, method, destination) => (
+      :transit_too_long(warehouse, method, destination) => refusal(
         transit_path(warehouse, method, destination),
         "{warehouse} takes more than the limit of {max_transit_days} transit days "
           + "by {method} to {destination}",
       )
-      :bad_entry(entry) => return "{entry}"
+      :bad_entry(entry) => "{entry}"
     }
-
-    "{BadEntry { path, reason }}"
   }
 }
 
