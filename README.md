@@ -1,13 +1,15 @@
 # Order By, Arrive By
 
-Turns warehouse cutoffs, packing hours and carrier calendars into a delivery promise, along with the
-last moment that the promise still holds.
+This is a Stet library, with a small command, that lets an online shop tell its customers "order within
+two hours for delivery on Thursday".
 
-For each shipping method, it follows a basket through preparation, pickup, transit and delivery, both
-as one shipment and as several. It's a Stet library, with a small command.
+You give it your warehouses' packing hours, your carriers' pickups and transit days, and your
+destinations' delivery days. For each shipping method, it says when a basket will arrive, as one shipment
+or as several, and gives the cutoff: the last minute at which an order still gets that date. Read its
+[limits](#limits) before you show its answers to customers.
 
-## The command
-Build it with `stet build`, and ask about the sample shop:
+## Quoting a basket
+Run `stet build` in this folder, and then ask about the sample shop:
 
     $ tmp/main examples/shop.json mug engraved-tray --to orkney --at 2027-01-06T14:00:00Z
     standard
@@ -19,25 +21,34 @@ Build it with `stet build`, and ask about the sample shop:
     express
       Can't send mug, engraved-tray to orkney.
 
-Without `--at`, the order is placed now. `--not-before DATE` [holds the delivery](#holding-a-delivery),
-`--stock FILE` gives the [stock](#stock), `--steps` shows the steps behind each date, and `--json` prints
-the library's whole answer. An option that takes a value can only be given once. It exits with 1 for an
-order that can't be quoted, with 2 for a bad shop file, stock file or command line, and with 3 if output
-was lost.
+Each mention of an item is one unit. Without `--at`, the order is placed now. `--steps` shows the steps
+behind each date, and `--json` prints the library's whole answer.
 
-In the report and in error messages, a name's control characters are shown as `\x0a`, `\x1b` and so on.
-`--json` writes the same characters as JSON escapes, such as `\u009b`, so it reads back with the exact
-names. The library's answer has the exact names too.
+The command exits with 1 for an order that can't be quoted, with 2 for a bad file or command line, and
+with 3 if its output was lost.
 
-## The library
-Load a `Shop` once, and call `quote` for each basket. It reads no clock or file. In your own
-project, run `stet add DIR shop/arrive_by`, where DIR is this folder, and then:
+## Using the library
+Load a `Shop` once, and call `quote` for each basket. It reads no clock or file. These commands make a
+project that uses it, where `$DIR` is the whole path of this folder:
+
+```sh
+stet new storefront tool empty
+cd storefront
+stet add "$DIR" shop/arrive_by
+cp "$DIR/examples/shop.json" src/
+```
+
+Put this program in its src/main.stet:
 
 ```stet
+import time
 import shop/arrive_by { Order, Shop, quote }
 
-pub fn print_countdowns(shop_json: [u8], now: Moment) {
+const shop_json: [u8] = embed "shop.json"
+
+fn main() {
   calendars = Shop.from_json(shop_json)
+  now = time.parse("2027-01-06T14:00:00Z") else panic("not a time")  // A shop would use Clock.now().
   order = Order { items: ["mug", "teapot"], destination: "london", placed: now }
   for offer in quote(calendars, order) {
     plan = offer.one_shipment else continue
@@ -47,21 +58,21 @@ pub fn print_countdowns(shop_json: [u8], now: Moment) {
 }
 ```
 
+Then `stet run src/main.stet` prints:
+
+```text
+standard: order within 15 min for 2027-01-08
+express: order within 105 min for 2027-01-07
+```
+
 [arrive_by.stet](arrive_by.stet) lists what you can import, and [src/quote.stet](src/quote.stet) has the
-types of the answer. To build a shop in code, pass `Shop.new` the records in
+types of the answer and its `OrderError`. A bad shop or bad stock fails with a `ShopError` or a
+`StockError` that says which entry is at fault, or with a `json.Error` if the text isn't a JSON object.
+
+## Describing your shop
+[examples/shop.json](examples/shop.json) is a whole shop. Only `holidays` may be left out, and there has to
+be at least one method. To build one in code, pass `Shop.new` the records in
 [src/settings.stet](src/settings.stet).
-
-A refusal of a shop or of stock says which entry is bad, as in `"leeds.teapot.on_hand": is needed`.
-`from_json` fails with a `ShopError` or a `StockError` for those, and with a `json.Error` if the text isn't
-a JSON object at all. Printing a `ShopError`, `StockError` or `OrderError` gives its exact names, so escape
-it before it goes to a terminal.
-
-Quote again when the order is placed, and ship by that quote. The date holds until the cutoff, but the
-warehouse, the steps and the number of parcels may change before then.
-
-## A shop's calendars
-[examples/shop.json](examples/shop.json) is a whole shop. Only `holidays` may be left out, and there
-has to be at least one method.
 
 | Under | Each has |
 |-|-|
@@ -70,41 +81,15 @@ has to be at least one method.
 | `warehouses` | a `time_zone`, `packing_hours`, `holidays`, `preparation_minutes` for each item that it has, and `shipping` |
 | `shipping`, by method | `pickups`, and `transit_days` for each destination that it reaches |
 
-A preparation time may be at most 525,600 minutes, and a transit time at most 365 days. If a warehouse
-doesn't have an item, leave the item out. A shop with a larger time is refused, whether it's read from
-JSON or built in code. The `ShopError` is `preparation_too_long(warehouse, item)` or
-`transit_too_long(warehouse, method, destination)`.
+Items are only prepared during packing hours, and the parcel takes the first pickup once it's ready.
+Transit days are the carrier's working days after that. The parcel is then delivered on the first day that
+suits both the carrier and the destination. [NOTES.md](NOTES.md) has the finer rules.
 
-**A shop that's within the limits can still be very slow to quote.** Preparation counts in packing
-minutes, so a warehouse that packs for two minutes a week can need thousands of years. If a plan can
-only come from there, its quote can take a minute, and if it's past 9998 the whole quote is refused.
-It can also slow down a plan from elsewhere that's held, or waits for stock, for many months.
-Even with ordinary hours, many items near the limit in many warehouses take seconds.
-
-Preparation only goes on during packing hours, and even an item that takes 0 minutes waits for them. The
-parcel takes the first pickup once it's ready. Transit days are the carrier's working days after that,
-and then it's delivered on the first day that suits both the carrier and the destination.
-[NOTES.md](NOTES.md) has the finer rules.
-
-There's no last delivery time: no transit days means that the carrier delivers on the day from every
-pickup that's listed. So for a same-day method, list only the pickups that it really delivers that day.
-
-## Stock
-Each mention of an item in the basket is one unit. A quote may be given stock, by warehouse and item, as
-in [examples/stock.json](examples/stock.json):
-
-    {"leeds": {"mug": {"on_hand": 2, "due": [{"quantity": 10, "at": "2027-01-11T10:00:00Z"}]}},
-     "venlo": {"mug": {"on_hand": 1}}}
-
-An item with no entry at a warehouse is never short there. `due` is optional, and in any order. What was
-due in the past counts as arrived, so take it out of `due` once you've added it to `on_hand`.
-
-**Quoting reserves nothing, and a cutoff assumes the same stock.** Two customers can be promised the same
-last mug. So quote again with fresh stock when the order is placed, and reserve its units yourself.
-
-One shipment waits until one warehouse has enough of everything. A split may divide an item's units among
-warehouses and dates. If a method's warehouses have too few between them, its offer has no plan, and
-`short_items` says how many there are:
+## Giving stock
+A stock file, such as [examples/stock.json](examples/stock.json), says what each warehouse has `on_hand`,
+and may list what's `due`, in any order. One shipment waits until one warehouse has enough of everything,
+while a split may divide an item's units among warehouses and dates. If a method's warehouses have too few
+between them, its offer has no plan, and its `short_items` says how many there are:
 
     $ tmp/main examples/shop.json $(yes mug | head -13) --to london --at 2027-01-06T14:00:00Z \
         --stock examples/stock.json
@@ -117,126 +102,106 @@ warehouses and dates. If a method's warehouses have too few between them, its of
     express
       Not enough mug: 12 of 13.
 
-If a shipment's slowest item has to wait for its units, `in_stock` in its steps says when they come in.
-
 In a program, call `quote(calendars, order, Stock.from_json(calendars, stock_json))`, or pass `Stock.new`
-the records in [src/stock.stet](src/stock.stet). Both check the stock against the shop, which needn't be
-loaded again, and fail with a `StockError` for an unknown warehouse, an item that its warehouse doesn't
-list, or a time outside the years 1 to 9998.
-
-A `Stock` still works after its shop is loaded again. But if it names a warehouse that the shop no longer
-has, `quote` fails with `OrderError.unknown_warehouse(name)`. **A renamed item isn't noticed.** It has no
-entry under its new name, so it's never short until you give stock that uses that name.
+the records in [src/stock.stet](src/stock.stet). New stock doesn't need the shop to be loaded again, and a
+`Stock` still works after it is.
 
 ## Holding a delivery
-An order may give the first date on which it's wanted, written YYYY-MM-DD. It's a date at the
-destination, and applies to every method and shipment:
+An order may give the first date on which it's wanted at its destination, for every method and shipment. A
+parcel that would arrive sooner is packed and collected as usual, and the carrier holds it. It can be
+ordered for as long as it still gets its date. Any other parcel keeps its date, so a date that has passed
+changes nothing.
 
-    $ tmp/main examples/shop.json mug --to london --at 2027-01-06T14:00:00Z \
-        --not-before 2027-01-14 --steps
+    $ tmp/main examples/shop.json mug --to orkney --at 2027-01-06T14:00:00Z \
+        --not-before 2027-01-19 --steps
     standard
-      In one shipment: order within 144 h 30 min (by Tue 12 Jan 14:30 GMT) for Thu 14 Jan 2027
+      In one shipment: order within 168 h 30 min (by Wed 13 Jan 14:30 GMT) for Tue 19 Jan 2027
         mug from leeds
           started     Wed 6 Jan 14:00 GMT, needing 30 min of packing hours for mug
           packed      Wed 6 Jan 14:30 GMT
           picked up   Wed 6 Jan 15:00 GMT
-          in transit  for 2 working days, until Fri 8 Jan 2027
-          delivered   Thu 14 Jan 2027, held for the customer
+          in transit  for 4 working days, until Tue 12 Jan 2027
+          delivered   Tue 19 Jan 2027, held for the customer
     express
-      ...
+      Can't send mug to orkney.
 
-A parcel that would arrive sooner is packed and collected as usual, and the carrier holds it until that
-date. Any other parcel keeps its date, so a date that has passed changes nothing. A held parcel can be
-ordered for as long as it still gets its date, and units that are held until the same day may share a
-shipment.
+In a program, write `Order { ..order, not_before: time.Date.of(2027, 1, 19) }`.
 
-**If the carrier doesn't work on that date, or the destination takes no deliveries, the parcel comes on
-the first day after it that suits both.** So show the customer the promise's date, and not the one that
-they gave. If that would be after 9998, the order is refused.
+## Limits
+### Quotes
+- Quoting reserves nothing, and a cutoff assumes the same stock, so two customers can be promised the same
+  last mug. The warehouse, the steps and the number of parcels may also change before the cutoff. Quote
+  again with fresh stock when the order is placed, reserve its units yourself, and ship by that quote.
+- A tie goes to the first warehouse listed, even if it waits for stock that another has on hand. Holding
+  makes more ties.
+- A split may have more parcels than it needs, and holding can add one.
+- A held parcel comes on the first day, on or after its date, that suits both the carrier and the
+  destination. So show the customer the promise's date, and not the one that they gave.
+- `Date.of` and `Date.parse` return none for a date that doesn't exist, and none means no hold. So a
+  program has to check a customer's date first.
+- Orders, pickups and arrivals have to be in the years 1 to 9998. One plan that's later, by any method,
+  refuses the whole quote.
+- The library's answers and errors have the exact names from your files, so escape them before they go to
+  a terminal. The command does that for you.
 
-In a program, give the order a `not_before`, as in
-`Order { ..order, not_before: time.Date.of(2027, 1, 14) }`. `Date.of` and `Date.parse` return none for a
-date that doesn't exist, and none means no hold, so check a customer's date first. A shipment is held if
-its `steps.transit_ends` is before that date.
+### Calendars
+- Only listed holidays are known, and a hold can reach far past them. List them as far ahead as you promise.
+- `GMT`, `EST` and `MST` have no summer time, so name a zone by its city, as in `Europe/London`. The zones'
+  rules are built in, so a country's new rules need a build with a newer Stet.
+- Transit counts from the day that a pickup is listed for. One at 24:00 shows as the next day's 00:00, even
+  if that's a holiday.
+- There's no last delivery time. With no transit days, the carrier delivers on the day from every pickup,
+  however late. So for a same-day method, list only the pickups that it really delivers that day.
+- A shop is refused if a preparation time is over 525,600 minutes, or a transit time over 365 days. If a
+  warehouse doesn't have an item, leave the item out.
+- A shop within those limits can still be very slow to quote. A warehouse that packs for two minutes a week
+  can need thousands of years, and a plan that can only come from there can take a minute or more. It can
+  also slow down a plan from elsewhere that's held, or waits for stock, for many months. Even with ordinary
+  hours, many items near the limit in many warehouses take seconds.
+
+### Stock
+- An item with no entry at a warehouse is never short there.
+- What was due in the past counts as arrived, so take it out of `due` once you've added it to `on_hand`.
+- Stock is matched to a shop by name alone. If it names a warehouse that the shop no longer has, the quote
+  is refused. But a renamed item isn't noticed, and is never short until your stock uses its new name. Nor
+  is it noticed if two warehouses swap names.
 
 ## What's proved, and what's only tested
-The proofs start from three things that are only tested. A mistake in one of them could make a date or a
-cutoff wrong, with every rule below still proved:
-- what a clock shows in a time zone. The zones' rules are built into the program, so a country's new rules
-  need a build with a newer Stet.
-- which minutes a warehouse is open, and when its pickups are, given its shifts, weekdays and holidays
-- which day a parcel's transit days count from. It's proved that this is never before the pickup's date,
-  but not that it's as early as it could be.
+The proofs start from three things that are only tested, so a mistake in one could still make a date or a
+cutoff wrong: what a clock shows in a time zone, which minutes a calendar's shifts and pickups fall on, and
+which day transit counts from.
 
-Given those, the following are proved of `quote`, for any shop, stock and order, and each method. A plan
-is either the single shipment or the split, and a method's warehouses are those that ship by it to the
-order's destination. [src/rules.stet](src/rules.stet) and [src/quote_terms.stet](src/quote_terms.stet)
-have the exact statements.
-
-Comparing two quotes with the same stock and not-before date, if neither is refused:
-- An order at any time from now until a plan's cutoff gets the same date and the same cutoff, and one
-  after it gets a later date.
-- Each shipment of a split has its own cutoff. Until then, an order gets as many of each of that
-  shipment's items by its date, though perhaps in other parcels. After it, fewer of at least one arrive
-  by that date.
-- Ordering later never gives an earlier arrival.
-- A combined shipment never arrives before one of its items would have alone.
-
-Dates:
-- Each date is the earliest that the stock, packing hours, pickups, transit days and delivery days
-  allow, on or after any not-before date. It goes by the calendars of the right method, destination and
-  warehouses.
-- No plan or shipment is promised for a day before the order's not-before date.
-- No shipment is promised for a day when, by the shop's settings, its carrier doesn't work or its
-  destination takes no deliveries.
-- No shipment is promised for a day that's already over, on the destination's clock, when it's
-  collected.
-
-Shipments:
-- A plan never counts on a unit that the given stock doesn't have, or on the same unit twice. Each item
-  gets its whole preparation time after its units are in.
-- Nothing is packed while its warehouse is closed. The first and last minutes of work in a shipment's
-  steps are in its packing hours, and even an item that takes no time waits for an open minute.
-- A split loses no unit and sends none twice, and by every date as many have arrived as could.
-- A shipment leaves from the first warehouse in the settings that can send it by its date, with the stock
-  that the plan's earlier shipments leave.
-- Its steps follow an item that's packed last. Each step is allowed by its calendar and waits no longer
-  than it has to, and the last is on the promised date. If that item's units come in after the order's
-  minute, the steps say when, and otherwise they don't.
-
-Offers and refusals:
-- Every method has an offer. It lacks the single shipment only if none of its warehouses ever has enough
-  of every item, and the split only if they have too few of some item between them.
-- An offer names exactly the items that none of its warehouses lists. It also names exactly those that
-  are short, with how many are wanted and available.
-- An order is refused exactly when its basket is empty, it has an unknown item or destination, its stock
-  names a warehouse that the shop doesn't have, or its time, a pickup or an arrival would be outside the
-  years 1 to 9998 (in UTC, for a time). One such plan, by any method, refuses the whole quote.
+Given those, these are proved of `quote`, for any shop, stock and order. The first two compare quotes that
+have the same stock and not-before date, when neither is refused.
+- An order up to a plan's cutoff gets the same date and cutoff, and one after it gets a later date. Ordering
+  later never gives an earlier arrival. Until a split shipment's own cutoff, an order gets as many of each
+  of that shipment's items by its date. After it, fewer of at least one arrive by then.
+- A combined shipment never arrives before any part of the basket would have alone.
+- Each date is the earliest that the stock and the calendars allow, on or after any not-before date.
+- No shipment is packed while its warehouse is closed. None is promised for a day when its carrier doesn't
+  work or its destination takes no deliveries, or one that's over there when it's collected.
+- No plan counts on a unit that the stock doesn't have, or on one unit twice. A split sends each unit once,
+  and by every date as many have arrived as could.
+- A shipment leaves from the first warehouse that can make its date with the stock that's left, and its
+  steps follow the calendars.
+- Every method has an offer, with each plan that its warehouses have enough for. The offer names just the
+  items that it can't send, and those that are short.
+- An order is refused just if its basket is empty, an item, its destination or a warehouse in its stock is
+  unknown, or it falls outside the years 1 to 9998.
 - `quote` always ends, and never panics.
 
-These are proved of `Shop.new`:
-- It accepts a shop exactly when it has a method, every preparation and transit time is within its
-  limit, every time zone is known, and each warehouse ships only by listed methods to listed
-  destinations, with a weekday that suits both.
-- A shop that it accepts has just the calendars and times that its settings list, and no quote for
-  it is empty.
+It's also proved that `Shop.new` and `Stock.new` refuse just the settings that fail their checks of
+methods, names, time zones, limits and delivery days, and otherwise keep what the settings list.
+[src/rules.stet](src/rules.stet) states the main rules exactly. The rest are the claims at the top of
+`quote`, `Shop.new` and `Stock.new`, and the files named `*_terms.stet` define most of their words.
 
-These are proved of `Stock.new`:
-- It accepts stock exactly when the shop has each warehouse, each warehouse lists its items, and every
-  time, rounded up, is in the years 1 to 9998.
-- Stock that it accepts has just the entries that were given, and each unit counts from the first whole
-  minute at or after it's due.
+These are only tested:
+- how JSON is read, and the reason that any refusal gives
+- that an item with no entry is never short, and that a not-before date that has passed changes nothing
+- which of a day's units share a shipment, which units go first, the order of shipments and of short
+  items, that a short item is listed once, and which of several equally slow items is named
+- the command, including its options, its output, its escaping of names and its exit codes
 
-These are only tested too:
-- reading the shop's and the stock's JSON, which files are refused as they're read, and the reason and
-  the names that any refusal gives
-- that an item with no entry in the stock is never short
-- which of a day's units share a shipment, which units go first, the order of the shipments, and which
-  item is named when several are equally slow
-- that a not-before date that has passed changes nothing
-- that `short_items` is in the basket's order, and has each item once
-- the command: how it reads a date, that it refuses a repeated option, its words, how it escapes names,
-  its JSON, its exit codes, when it shows a split or says that a parcel is held, and whose clock it uses
-
-The main tests compare whole quotes with a minute-by-minute model, on random shops with two methods
-and two destinations, around clock changes, with and without stock and a not-before date.
+The main tests compare whole quotes with a slow, minute-by-minute model, on random shops around clock
+changes, with and without stock and holding. To check everything, run `stet prove --thorough` and then
+`stet test --thorough --scripts`.
