@@ -211,8 +211,14 @@ fn several_shipments(sources: [Source], basket: Parcel, placed: Moment) -> Plan 
   var rest = Split.new(sources, basket, now), shipments = List<Shipment>()
   while not rest.waiting.is_empty() {
     decreases rest.waiting.size
+
+    // The shipments so far have just the units that are no longer waiting.
     invariant rest.is_right(sources, now) and match_split(rest, shipments, sources, basket)
+
+    // None of those units could arrive sooner.
     invariant are_soonest(shipments, rest, sources, now)
+
+    // Each shipment has the right cutoff and steps.
     invariant are_sound(shipments, sources, basket, placed)
 
     spec before = rest

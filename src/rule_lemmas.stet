@@ -251,9 +251,6 @@ proof fn plans_are_held(sources: [Source], order: Order, wanted: time.Date) {
     }
 
     promise_is_held(sources, order.items, grouping, order.placed, plan.promise, wanted)
-    prove every index, sent in plan.shipments { wanted <= sent.promise.arrives } by {
-      shipment_is_held(sent, plan.shipments[..index], sources, order.placed, wanted)
-    }
   }
 }
 
@@ -275,17 +272,6 @@ proof fn promise_is_held(
     prove every source in sources { source.units_by(items[0], now, day) == 0 }
     prove not arrive_by(sources, items, grouping, now, day)
   }
-}
-
-proof fn shipment_is_held(
-  sent: Shipment,
-  earlier: [Shipment],
-  sources: [Source],
-  placed: Moment,
-  wanted: time.Date,
-) {
-  require hold_until(sources, wanted) and sent.is_explained(sources, earlier, placed)
-  claim wanted <= sent.promise.arrives
 }
 
 spec fn source_packs_while_open(sent: Shipment, source: Source) -> Bool {

@@ -77,14 +77,6 @@ pub fn next_day(sources: [Source], item: Str, taken: [Size], now: Minute) -> Day
     NextUnit { source: sources[at], task: sources[at].task(item, taken[at] + 1, now) }
   })
 
-  prove every at, source in sources {
-    every deadline: Day {
-      (source.units_by(item, now, deadline) > taken[at])
-        == (units[at].task is some(task)
-          and source.route.arrives_by(task.start, task.work, deadline))
-    }
-  }
-
   soonest_of(
     units,
     unit => unit.task?.least_end(),
